@@ -1,0 +1,74 @@
+// Who is calling, and which rows they may reach. A statement takes each table from one of these
+// functions, and each of them asks for a caller who may use it.
+
+import json { Json }
+import keys
+import sql { Row }
+import server/auth
+import server/http { MaybeStaff, SignedIn, Staff }
+import server/row_ids { Id }
+import server/tables
+import server/verbs
+
+// ## Callers
+
+// In order of rank, since the library knows a role by its number.
+pub type Role = captain | accountant | admin
+pub Role is Json
+pub Role is Row
+
+// An accountant or an admin.
+pub type Office = Staff<Text>
+
+pub check Admin { staff: Office }
+
+pub Admin is verbs.Caller<Text> {
+  checks = ["admin"]
+  role = Int(Role.admin)
+  fn admit(take by: Office, _given: (), edit _tx: verbs.NoDatabase) -> Admin { Admin { staff: by } }
+}
+
+// The first migration adds this account, which is an admin.
+const admin_id: Str = "1"
+
+data TokenOwner is Row { id: Int, role: Role }
+
+// The admin's token is a setting. Every other is stored, as its hash.
+pub fn sign_in(request: http.SignInRequest, admin_token: keys.Key) -> auth.SignIn<Text> {
+  proof = auth.verify_key("ADMIN_TOKEN", request.bearer(), admin_token) catch e {
+    return auth.key_unavailable(e)
+  }
+
+  if proof is not none {
+    return auth.by_proof_lookup(proof, _ => :found(copy admin_id, Int(Role.admin)))
+  }
+
+  auth.by_hash(request.bearer(), hash => {
+    owner = Accounts.whole().find_by_token<TokenOwner>("token_hash", hash) else return :unknown
+    :found("{owner.id}", Int(owner.role))
+  })
+}
+
+// ## Tables
+// The office shares all of its books, so no row has an owner.
+
+pub type Accounts {}
+
+Accounts is tables.OfMember {
+  name = "account"
+  member_column = "id"
+}
+
+pub fn accounts(admin: Admin) -> sql.Writable<Accounts, sql.Everyone> {
+  Accounts.whole().for_staff(admin.staff)
+}
+
+pub type Agents {}
+Agents is tables.Shared { name = "agent" }
+
+pub Agents is row_ids.Table {
+  Key = Int
+  fn column() -> row_ids.Column { Agents.whole().ids_in("id") }
+}
+
+pub fn agents(_: Office) -> sql.Writable<Agents, sql.Everyone> { Agents.rows() }

@@ -1,0 +1,26 @@
+import keys
+import server/scenarios { anonymous }
+import ./helpers { add_accountant, admin, test_keys, with_server }
+
+with scenarios, Keys, keys.KeyChecks = test_keys()
+
+test "only an admin manages accounts" {
+  with_server(() => {
+    eleni = add_accountant("eleni")
+    expect anonymous().get("/accounts").status() == 401
+    expect eleni.get("/accounts").status() == 403
+    expect eleni.post("/accounts", `{"name":"friend","role":"admin"}`).status() == 403
+    expect eleni.post("/accounts/1/token", "").status() == 403
+    expect admin().get("/accounts").text_at("items.1.name") == "eleni"
+  })
+}
+
+test "a token stops working once it's replaced or revoked" {
+  with_server(() => {
+    (eleni, nikos) = (add_accountant("eleni"), add_accountant("nikos"))
+    expect eleni.get("/agents").status() == 200 and nikos.get("/agents").status() == 200
+    expect admin().post("/accounts/2/token", "").status() == 201
+    expect admin().delete("/accounts/3/token").status() == 204
+    expect eleni.get("/agents").status() == 401 and nikos.get("/agents").status() == 401
+  })
+}

@@ -1,0 +1,48 @@
+// What the scenes share. Each runs main beside a new database, on a simulated network and clock.
+import json
+import keys { FakeKeys }
+import server/db { Schema }
+import server/scenarios { Reply, TestClient, as_user }
+import server/test_db
+import ./database
+import ./main
+
+const admin_token: Str = "the admin's token for tests"
+
+// The test database accepts any client, so its password is empty.
+pub fn test_keys() -> FakeKeys {
+  FakeKeys.with_keys([("DATABASE_URL", "".bytes), ("ADMIN_TOKEN", admin_token.bytes)])
+}
+
+pub fn with_server(scene: fn()) { test_db.run(main.main, database.Migrations.steps, scene) }
+
+// A refusal's status and code, as in "409 name_taken", or else just the status.
+pub fn outcome(reply: Reply) -> Text {
+  if not reply.body.contains(`"code":`) { return "{reply.status()}" }
+  "{reply.status()} {reply.text_at("code")}"
+}
+
+pub fn created_id(reply: Reply) -> Int {
+  expect reply.status() == 201
+  reply.int_at("id")
+}
+
+fn with_token(name: Str, token: Str) -> TestClient {
+  as_user(name).with_header("authorization", "Bearer {token}")
+}
+
+pub fn admin() -> TestClient { with_token("admin", admin_token) }
+
+fn add_account(name: Str, body: Str) -> TestClient {
+  id = created_id(admin().post("/accounts", body))
+  with_token(name, admin().post("/accounts/{id}/token", "").text_at("token"))
+}
+
+pub fn add_accountant(name: Str) -> TestClient {
+  add_account(name, json.object().put("name", name).put("role", "accountant").finish())
+}
+
+// Adds a name to the register at `path`.
+pub fn enter(path: Str, name: Str) -> Int {
+  created_id(admin().post(path, json.object().put("name", name).finish()))
+}
