@@ -20,7 +20,7 @@ pub Role is Row
 // An accountant or an admin.
 pub type Office = Staff<Text>
 
-pub check Admin { staff: Office }
+pub check Admin { pub staff: Office }
 
 pub Admin is verbs.Caller<Text> {
   checks = ["admin"]
@@ -72,3 +72,23 @@ pub Agents is row_ids.Table {
 }
 
 pub fn agents(_: Office) -> sql.Writable<Agents, sql.Everyone> { Agents.rows() }
+
+pub type Vessels {}
+Vessels is tables.Shared { name = "vessel" }
+
+pub Vessels is row_ids.Table {
+  Key = Int
+  fn column() -> row_ids.Column { Vessels.whole().ids_in("id") }
+}
+
+pub fn vessels(_: Office) -> sql.Writable<Vessels, sql.Everyone> { Vessels.rows() }
+
+pub type Charterers {}
+Charterers is tables.Shared { name = "charterer" }
+
+pub Charterers is row_ids.Table {
+  Key = Int
+  fn column() -> row_ids.Column { Charterers.whole().ids_in("id") }
+}
+
+pub fn charterers(_: Office) -> sql.Writable<Charterers, sql.Everyone> { Charterers.rows() }

@@ -18,19 +18,27 @@ pub fn add_routes(edit router: http.Router<Text>) {
   router.change("DELETE /accounts/:id/token", revoke_token)
 }
 
-data Account is Json, Row { id: Int, name: Text, role: Role }
+data Account is Json, Row { id: Int, name: Text, role: Role, vessel_id: Int? }
 
 fn list_accounts(admin: Admin, paging: Paging) -> Page<Account> {
   db.page<Account>(access.accounts(admin), "id", paging.page())
 }
 
-data NewAccount is Json { name: Name, role: Role }
+data NewAccount is Json { name: Name, role: Role, vessel_id: Int? = none }
 data Added is Json, Row { id: Int }
 
 fn add_account(admin: Admin, edit tx: Tx, new: NewAccount) -> Created<Added> {
+  if (new.role == :captain) != (new.vessel_id is not none) {
+    fail inputs.invalid("vessel_id", "is needed for a captain, and for nobody else")
+  }
+
+  if new.vessel_id is some(vessel_id) {
+    inputs.check_exists(edit tx, access.vessels(admin.staff), "vessel_id", vessel_id)
+  }
+
   Created(row.required(tx.execute_one<Added>("""
-    insert into {access.accounts(admin)} (name, role) values ({new.name}, {new.role})
-    returning *
+    insert into {access.accounts(admin)} (name, role, vessel_id)
+    values ({new.name}, {new.role}, {new.vessel_id}) returning *
     """)))
 }
 

@@ -24,3 +24,18 @@ test "a token stops working once it's replaced or revoked" {
     expect eleni.get("/agents").status() == 401 and nikos.get("/agents").status() == 401
   })
 }
+
+test "a captain belongs to one vessel, and can't use the office's routes" {
+  with_server(() => {
+    captain = helpers.add_captain("maria", helpers.enter("/vessels", "Thalia"))
+    expect captain.get("/agents").status() == 403
+    for body in [
+      `{"name":"x","role":"captain"}`,
+      `{"name":"x","role":"captain","vessel_id":9}`,
+      `{"name":"x","role":"accountant","vessel_id":1}`,
+    ] {
+      refusal = admin().post("/accounts", body)
+      expect refusal.status() == 400 and refusal.text_at("field") == "vessel_id"
+    }
+  })
+}

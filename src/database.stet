@@ -31,5 +31,17 @@ pub Migrations is db.Schema {
         create unique index agent_name on agent (lower(name))
         """,
     ),
+    db.step(
+      "create_vessel_and_charterer",
+      """
+        create table vessel (id bigserial primary key, name text not null);
+        create unique index vessel_name on vessel (lower(name));
+        create table charterer (id bigserial primary key, name text not null);
+        create unique index charterer_name on charterer (lower(name));
+        alter table account
+          add vessel_id bigint references vessel,
+          add constraint captain_has_vessel check ((role = 'captain') = (vessel_id is not null))
+        """,
+    ),
   ]
 }

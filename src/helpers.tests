@@ -42,6 +42,11 @@ pub fn add_accountant(name: Str) -> TestClient {
   add_account(name, json.object().put("name", name).put("role", "accountant").finish())
 }
 
+pub fn add_captain(name: Str, vessel_id: Int) -> TestClient {
+  body = json.object().put("name", name).put("role", "captain").put("vessel_id", vessel_id)
+  add_account(name, body.finish())
+}
+
 // Adds a name to the register at `path`.
 pub fn enter(path: Str, name: Str) -> Int {
   created_id(admin().post(path, json.object().put("name", name).finish()))

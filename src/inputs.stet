@@ -1,5 +1,8 @@
 // Inputs that many routes take.
+import error
+import sql
 import unicode
+import server/db { Tx }
 import server/owned
 
 // Reads a list's `after` and `limit` from the query string.
@@ -10,3 +13,15 @@ pub type Paging = owned.Wanted<100>
 pub type Name = Text where is_name(it), "must have 1 to 100 characters, and no space at either end"
 
 fn is_name(text: Str) -> Bool { 1 <= text.char_count() <= 100 and unicode.trim(text) == text }
+
+// A 400 that names the field at fault.
+pub fn invalid(field: Str, take why: error.Sentence) -> error.Error {
+  error.with_field(error.bad_request(why), field)
+}
+
+// Fails with 400 unless the id that a request gave in `field` is that of one of `rows`.
+pub fn check_exists(edit tx: Tx, rows: any sql.Readable, field: Str, id: Int) {
+  _ = error.check_field(field, tx.find<Found>(rows, id), "doesn't exist")
+}
+
+data Found is sql.Row { id: Int }

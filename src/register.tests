@@ -6,7 +6,7 @@ with scenarios, Keys, keys.KeyChecks = test_keys()
 
 test "a name is entered once, however it's typed" {
   with_server(() => {
-    path = "/agents"
+    path = each("/agents", "/vessels", "/charterers")
     _ = enter(path, "Aegean")
     expect outcome(admin().post(path, `{"name":"AEGEAN"}`)) == "409 name_taken"
     expect admin().post(path, `{"name":"Aegean "}`).status() == 400
