@@ -92,3 +92,13 @@ pub Charterers is row_ids.Table {
 }
 
 pub fn charterers(_: Office) -> sql.Writable<Charterers, sql.Everyone> { Charterers.rows() }
+
+pub type Voyages {}
+Voyages is tables.Shared { name = "voyage" }
+
+pub Voyages is row_ids.Table {
+  Key = Int
+  fn column() -> row_ids.Column { Voyages.whole().ids_in("id") }
+}
+
+pub fn voyages(_: Office) -> sql.Writable<Voyages, sql.Everyone> { Voyages.rows() }

@@ -43,5 +43,18 @@ pub Migrations is db.Schema {
           add constraint captain_has_vessel check ((role = 'captain') = (vessel_id is not null))
         """,
     ),
+    db.step(
+      "create_voyage",
+      """
+        create table voyage (
+          id bigserial primary key,
+          vessel_id bigint not null references vessel,
+          charterer_id bigint not null references charterer,
+          reference text not null,
+          charterer_percent jsonb not null);
+        create unique index voyage_reference on voyage (vessel_id, lower(reference));
+        create index voyage_by_charterer on voyage (charterer_id, id)
+        """,
+    ),
   ]
 }

@@ -51,3 +51,18 @@ pub fn add_captain(name: Str, vessel_id: Int) -> TestClient {
 pub fn enter(path: Str, name: Str) -> Int {
   created_id(admin().post(path, json.object().put("name", name).finish()))
 }
+
+// A voyage of a new vessel for a new charterer, who bears the pilots, the tugs and half of the
+// agency fee.
+pub fn start_voyage(name: Str) -> Int {
+  created_id(
+    admin().post(
+      "/voyages",
+      """
+        \{"vessel_id":{enter("/vessels", name)},"charterer_id":{enter("/charterers", name)},
+         "reference":"{name} 1",
+         "charterer_percent":\{"unless_listed":0,"pilotage":100,"towage":100,"agency_fee":50}}
+        """,
+    )
+  )
+}

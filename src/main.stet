@@ -14,10 +14,12 @@ import ./access { Role }
 import ./accounts
 import ./database
 import ./register
+import ./voyages
 
 fn add_routes(edit router: http.Router<Text>) {
   accounts.add_routes(edit router)
   register.add_routes(edit router)
+  voyages.add_routes(edit router)
   router.health("/healthz", () => true)
 }
 
