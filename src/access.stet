@@ -102,3 +102,30 @@ pub Voyages is row_ids.Table {
 }
 
 pub fn voyages(_: Office) -> sql.Writable<Voyages, sql.Everyone> { Voyages.rows() }
+
+pub type PortCalls {}
+PortCalls is tables.Shared { name = "port_call" }
+
+pub PortCalls is row_ids.Table {
+  Key = Int
+  fn column() -> row_ids.Column { PortCalls.whole().ids_in("id") }
+}
+
+pub fn port_calls(_: Office) -> sql.Writable<PortCalls, sql.Everyone> { PortCalls.rows() }
+
+// The office sees every call, and a captain only those of their own vessel.
+pub fn visible_port_calls(user: MaybeStaff<Text>) -> sql.Rows<PortCalls> {
+  if user.staff is not none { return PortCalls.rows().read_only() }
+  PortCalls.rows().read_only().where("""
+    voyage_id in (
+      select voyage.id from {Voyages.rows()} where voyage.vessel_id in (
+        select account.vessel_id from {Accounts.readable(user.caller.owner())}))
+    """)
+}
+
+pub type EstimateLines {}
+EstimateLines is tables.Shared { name = "estimate_line" }
+
+pub fn estimate_lines(_: Office) -> sql.Writable<EstimateLines, sql.Everyone> {
+  EstimateLines.rows()
+}

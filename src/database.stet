@@ -1,5 +1,6 @@
 // The tables. `stet test` checks every statement in the program against them.
 import server/db
+import server/db_rules
 import server/idempotency_sql
 
 pub type Migrations {}
@@ -55,6 +56,36 @@ pub Migrations is db.Schema {
         create unique index voyage_reference on voyage (vessel_id, lower(reference));
         create index voyage_by_charterer on voyage (charterer_id, id)
         """,
+    ),
+    db.step(
+      "create_port_call",
+      """
+        create table port_call (
+          id bigserial primary key,
+          voyage_id bigint not null references voyage,
+          agent_id bigint not null references agent,
+          port text not null,
+          arrives_on date not null,
+          currency text not null,
+          estimate_rate numeric(16, 8) not null check (estimate_rate > 0));
+        create index port_call_by_voyage on port_call (voyage_id, id);
+        create index port_call_by_agent on port_call (agent_id, id);
+        create table estimate_line (
+          id bigserial primary key,
+          port_call_id bigint not null references port_call,
+          category text not null,
+          amount numeric(15, 3) not null check (amount >= 0),
+          description text not null);
+        create index estimate_line_by_call on estimate_line (port_call_id)
+        """,
+    ),
+
+    // This and the other rules that end in `_fit` keep each of a call's totals a `money.Amount`.
+    db_rules.always(
+      "estimate_lines_fit",
+      "port_call",
+      "(select coalesce(sum(amount), 0) < 1e12 from estimate_line where port_call_id = port_call.id)",
+      message: "An estimate has to total less than a trillion.",
     ),
   ]
 }

@@ -66,3 +66,21 @@ pub fn start_voyage(name: Str) -> Int {
     )
   )
 }
+
+// A call at which a dollar was expected to buy 0.80 euros, with an estimate of 8,000 in all.
+pub fn call_body(voyage_id: Int, agent_id: Int) -> Text {
+  """
+    \{"voyage_id":{voyage_id},"agent_id":{agent_id},"port":"Rotterdam","arrives_on":"2027-03-05",
+     "currency":"EUR","estimate":\{"rate":0.8,"lines":[
+       \{"category":"pilotage","amount":2000},
+       \{"category":"towage","amount":4000,"description":"Two tugs each way"},
+       \{"category":"agency_fee","amount":1200},
+       \{"category":"waste","amount":800}]}}
+    """
+}
+
+// Opens that call on a new voyage, with a new agent, and returns its path.
+pub fn start_call(name: Str) -> Text {
+  body = call_body(start_voyage(name), enter("/agents", name))
+  "/port-calls/{created_id(admin().post("/port-calls", body))}"
+}

@@ -4,6 +4,7 @@ import sql
 import unicode
 import server/db { Tx }
 import server/owned
+import ./money { Rate }
 
 // Reads a list's `after` and `limit` from the query string.
 pub type Paging = owned.Wanted<100>
@@ -13,6 +14,11 @@ pub type Paging = owned.Wanted<100>
 pub type Name = Text where is_name(it), "must have 1 to 100 characters, and no space at either end"
 
 fn is_name(text: Str) -> Bool { 1 <= text.char_count() <= 100 and unicode.trim(text) == text }
+
+pub type Note = Text where it.char_count() <= 500, "must have at most 500 characters"
+
+// The most lines that one estimate or bill may have.
+pub const max_lines = 200
 
 // A 400 that names the field at fault.
 pub fn invalid(field: Str, take why: error.Sentence) -> error.Error {
@@ -25,3 +31,8 @@ pub fn check_exists(edit tx: Tx, rows: any sql.Readable, field: Str, id: Int) {
 }
 
 data Found is sql.Row { id: Int }
+
+// Any other rate for dollars would invent an exchange difference.
+pub fn check_rate(currency: Str, rate: Rate, field: Str) {
+  if currency == "USD" and rate != 1 { fail invalid(field, "must be 1 for a call in USD") }
+}

@@ -13,6 +13,7 @@ import server/http
 import ./access { Role }
 import ./accounts
 import ./database
+import ./port_calls
 import ./register
 import ./voyages
 
@@ -20,6 +21,7 @@ fn add_routes(edit router: http.Router<Text>) {
   accounts.add_routes(edit router)
   register.add_routes(edit router)
   voyages.add_routes(edit router)
+  port_calls.add_routes(edit router)
   router.health("/healthz", () => true)
 }
 
@@ -33,7 +35,8 @@ pub fn main() {
     fail config.invalid("ADMIN_TOKEN", "it's under 16 bytes, so it could be guessed")
   }
 
-  http_config = http.Config { max_body: 65_536, staff_role: Int(Role.accountant) }
+  // A body has room for a bill with the most lines, each with the longest description.
+  http_config = http.Config { max_body: 2 << 20, staff_role: Int(Role.accountant) }
 
   // Check the settings first, since a migration can't be undone.
   http_config.validate(host)

@@ -1,0 +1,50 @@
+import keys
+import server/scenarios
+import ./helpers { add_captain, admin, call_body, start_call, test_keys, with_server }
+
+with scenarios, Keys, keys.KeyChecks = test_keys()
+
+test "a revised estimate replaces the last one" {
+  with_server(() => {
+    call = start_call("Thalia")
+    expect admin().get("{call}/estimate").int_at("lines.size") == 4
+    revised =
+      `{"rate":0.90000000,"lines":[{"category":"crew","amount":50.500,"description":"Taxi"}]}`
+    expect admin().put("{call}/estimate", revised).status() == 204
+    expect admin().get("{call}/estimate").body == revised
+    expect admin().put("/port-calls/9/estimate", revised).status() == 404
+  })
+}
+
+test "a call with a bad estimate isn't opened" {
+  with_server(() => {
+    _ = start_call("Thalia")
+    for (part, changed, status) in [
+      (`"voyage_id":1`, `"voyage_id":9`, 400),
+      (`"agent_id":1`, `"agent_id":9`, 400),
+      ("EUR", "eur", 400),
+      ("EUR", "USD", 400),
+      ("0.8", "0", 400),
+      ("2000", "-1", 400),
+      ("2000", "0.0001", 400),
+      ("waste", "bribes", 400),
+      ("2000", "999999999999", 409),
+    ] {
+      expect admin().post("/port-calls", call_body(1, 1).replace(part, changed)).status() == status
+    }
+
+    expect admin().get("/port-calls").int_at("items.size") == 1
+  })
+}
+
+test "a captain sees their own vessel's calls, but not the estimates" {
+  with_server(() => {
+    (others, own) = (start_call("Thalia"), start_call("Clio"))
+    captain = add_captain("maria", 2)
+    expect captain.get("/port-calls").json_at("items") == "[{captain.get(own).body}]"
+    expect captain.get(others).status() == 404
+    expect captain.get("{own}/estimate").status() == 403
+    expect admin().get("/port-calls?voyage_id=1").json_at("items") == "[{admin().get(others).body}]"
+    expect admin().get("/port-calls?agent_id=2").json_at("items") == "[{admin().get(own).body}]"
+  })
+}
