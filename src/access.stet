@@ -49,6 +49,11 @@ pub fn sign_in(request: http.SignInRequest, admin_token: keys.Key) -> auth.SignI
   })
 }
 
+// For recording who did something.
+pub fn account_id(caller_id: Str) -> Int {
+  caller_id.to_int() else panic("sign_in only returns an account's number")
+}
+
 // ## Tables
 // The office shares all of its books, so no row has an owner.
 
@@ -129,3 +134,13 @@ EstimateLines is tables.Shared { name = "estimate_line" }
 pub fn estimate_lines(_: Office) -> sql.Writable<EstimateLines, sql.Everyone> {
   EstimateLines.rows()
 }
+
+pub type Payments {}
+Payments is tables.Shared { name = "payment" }
+
+pub Payments is row_ids.Table {
+  Key = Int
+  fn column() -> row_ids.Column { Payments.whole().ids_in("id") }
+}
+
+pub fn payments(_: Office) -> sql.Writable<Payments, sql.Everyone> { Payments.rows() }

@@ -87,5 +87,33 @@ pub Migrations is db.Schema {
       "(select coalesce(sum(amount), 0) < 1e12 from estimate_line where port_call_id = port_call.id)",
       message: "An estimate has to total less than a trillion.",
     ),
+    db.step(
+      "create_payment",
+      """
+        create table payment (
+          id bigserial primary key,
+          port_call_id bigint not null references port_call,
+          kind text not null check (kind in ('advance', 'settlement', 'refund')),
+          reference text not null,
+          paid_on date not null,
+          amount numeric(15, 3) not null check (amount > 0),
+          amount_usd numeric(16, 2) not null check (amount_usd >= 0),
+          entered_by bigint not null references account,
+          voided_by bigint references account,
+          void_reason text);
+        create index payment_by_call on payment (port_call_id, id);
+        create unique index payment_entered_once on payment (port_call_id, lower(reference))
+          where voided_by is null
+        """,
+    ),
+    db_rules.always(
+      "payments_fit",
+      "port_call",
+      """
+        (select coalesce(sum(amount), 0) < 1e12 and coalesce(sum(amount_usd), 0) < 1e12
+         from payment where port_call_id = port_call.id and voided_by is null)
+        """,
+      message: "A call's payments have to total less than a trillion.",
+    ),
   ]
 }

@@ -84,3 +84,15 @@ pub fn start_call(name: Str) -> Text {
   body = call_body(start_voyage(name), enter("/agents", name))
   "/port-calls/{created_id(admin().post("/port-calls", body))}"
 }
+
+pub fn pay(call: Str, kind: Str, reference: Str, amount: Str, usd: Str) -> Reply {
+  admin().post(
+    "{call}/payments",
+    """
+      \{"kind":"{kind}","reference":"{reference}","paid_on":"2027-03-01",
+       "amount":{amount},"amount_usd":{usd}}
+      """,
+  )
+}
+
+pub const entered_wrongly: Str = `{"reason":"Entered wrongly"}`

@@ -1,5 +1,6 @@
 // Inputs that many routes take.
 import error
+import json { Json }
 import sql
 import unicode
 import server/db { Tx }
@@ -16,6 +17,12 @@ pub type Name = Text where is_name(it), "must have 1 to 100 characters, and no s
 fn is_name(text: Str) -> Bool { 1 <= text.char_count() <= 100 and unicode.trim(text) == text }
 
 pub type Note = Text where it.char_count() <= 500, "must have at most 500 characters"
+
+pub type Reason = Note where not it.is_blank(), "can't be blank"
+
+pub data Voiding is Json { reason: Reason }
+
+pub fn already_void() -> error.Error { error.conflict("That has been voided.", code: "void") }
 
 // The most lines that one estimate or bill may have.
 pub const max_lines = 200

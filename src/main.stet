@@ -13,6 +13,7 @@ import server/http
 import ./access { Role }
 import ./accounts
 import ./database
+import ./payments
 import ./port_calls
 import ./register
 import ./voyages
@@ -22,6 +23,7 @@ fn add_routes(edit router: http.Router<Text>) {
   register.add_routes(edit router)
   voyages.add_routes(edit router)
   port_calls.add_routes(edit router)
+  payments.add_routes(edit router)
   router.health("/healthz", () => true)
 }
 

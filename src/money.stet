@@ -6,6 +6,7 @@ pub type Usd = Decimal(2)
 
 // The limit allows for currencies with very small units, and JavaScript still reads every digit.
 pub type Amount = Local where 0 <= it <= 999_999_999_999.999
+pub type PositiveAmount = Amount where it > 0
 pub type Cost = Usd where 0 <= it <= 10_000_000_000_000
 
 // How much of the port's currency one dollar buys.

@@ -1,0 +1,49 @@
+import keys
+import tasks
+import server/scenarios
+import ./helpers {
+  admin, created_id, entered_wrongly, outcome, pay, start_call, test_keys, with_server,
+}
+
+with scenarios, Keys, keys.KeyChecks = test_keys()
+
+test "when two accountants enter one payment at once, it's recorded once" {
+  with_server(() => {
+    call = start_call("Thalia")
+    outcomes = tasks.map(
+      ["tt-1", "TT-1"],
+      reference => outcome(pay(call, "advance", reference, "80", "100")),
+    )
+    expect outcomes.sorted() == ["201", "409 duplicate_payment"]
+    expect admin().get("{call}/payments").int_at("items.size") == 1
+
+    // One transfer may cover several calls.
+    expect pay(start_call("Clio"), "advance", "TT-1", "80", "100").status() == 201
+  })
+}
+
+test "a voided payment stays on the list, and can be entered again" {
+  with_server(() => {
+    call = start_call("Thalia")
+    void = "/payments/{created_id(pay(call, "advance", "TT-1", "800", "100"))}/void"
+    expect admin().post(void, `{"reason":" "}`).status() == 400
+    expect admin().post(void, entered_wrongly).status() == 204
+    expect outcome(admin().post(void, entered_wrongly)) == "409 void"
+    expect pay(call, "advance", "TT-1", "80", "100").status() == 201
+    expect admin().get("{call}/payments").text_at("items.0.void_reason") == "Entered wrongly"
+  })
+}
+
+test "a payment's amounts have to make sense" {
+  with_server(() => {
+    call = start_call("Thalia")
+    expect pay(call, "advance", "A", "0", "0").status() == 400
+    expect pay(call, "advance", "A", "999999999999", "1").status() == 201
+    expect pay(call, "advance", "B", "1", "1").status() == 409
+
+    in_dollars = helpers.call_body(1, 1).replace("EUR", "USD").replace("0.8", "1")
+    houston = "/port-calls/{created_id(admin().post("/port-calls", in_dollars))}"
+    expect pay(houston, "advance", "A", "100", "101").status() == 400
+    expect pay(houston, "advance", "A", "100", "100").status() == 201
+  })
+}
