@@ -1,0 +1,181 @@
+// Decides which of a port call's charges are accepted, and which are held for review.
+import json { Json }
+import sql { Row }
+import ./money { Amount }
+import ./terms { Category }
+
+// A job is one pilot or one tug attending one movement, so two tugs in and two out are four jobs.
+// Hours are added up over the jobs.
+pub type Jobs = Int where 0 <= it <= 1000
+pub type Hours = Decimal(2) where 0 <= it <= 10_000
+
+data Work { jobs: Jobs, hours: Hours }
+
+pub data CaptainsLog is Json, Row {
+  pilot_jobs: Jobs,
+  pilot_hours: Hours,
+  tug_jobs: Jobs,
+  tug_hours: Hours,
+}
+
+pub fn is_logged(category: Category) -> Bool { category is :pilotage | :towage }
+
+fn CaptainsLog.work(self, category: Category) -> Work {
+  require is_logged(category)
+
+  if category == :pilotage { return Work { jobs: @pilot_jobs, hours: @pilot_hours } }
+  Work { jobs: @tug_jobs, hours: @tug_hours }
+}
+
+// `reviewed_amount` is what an accountant has allowed, which is 0 if they rejected the charge.
+pub data Charge is Row {
+  bill_id: Int,
+  category: Category,
+  amount: Amount,
+  jobs: Jobs,
+  hours: Hours,
+  reviewed_amount: Amount?,
+}
+
+pub type Hold = no_log | no_job_named | beyond_log | repeats_a_charge
+pub Hold is Json
+pub Hold is Row
+
+pub type Verdict = accepted(Amount) | held(Hold) | rejected
+
+// A held charge uses up the log too, since it may yet be accepted.
+fn Charge.uses_log(self, category: Category) -> Bool {
+  @category == category and @reviewed_amount != some(0)
+}
+
+// A rejected charge counts here, or sending it again would get it past its review.
+fn Charge.repeats(self, other: Charge) -> Bool {
+  @bill_id != other.bill_id and @category == other.category and @amount == other.amount
+}
+
+fn reason_to_hold(charge: Charge, earlier: [Charge], log: CaptainsLog?) -> Hold? {
+  category = charge.category
+  if not is_logged(category) {
+    return if earlier.any(other => charge.repeats(other)) { :repeats_a_charge } else { none }
+  }
+
+  filed = log else return :no_log
+  if charge.jobs == 0 { return :no_job_named }
+  logged = filed.work(category)
+  jobs = earlier.sum(other => if other.uses_log(category) { other.jobs } else { 0 })
+  hours = earlier.sum(other => if other.uses_log(category) { other.hours } else { 0 })
+  is_beyond = jobs + charge.jobs > logged.jobs or hours + charge.hours > logged.hours
+  if is_beyond { :beyond_log } else { none }
+}
+
+// `earlier` has the charges that were entered before this one, on any of the call's bills.
+fn verdict(charge: Charge, earlier: [Charge], log: CaptainsLog?) -> Verdict {
+  // A review is the last word.
+  claim if charge.reviewed_amount is some(allowed) {
+    result == if allowed == 0 { Verdict.rejected } else { Verdict.accepted(allowed) }
+  }
+
+  // Without one, a charge is accepted in full or else held.
+  claim if charge.reviewed_amount is none {
+    result == :accepted(charge.amount) or result is :held(_)
+  }
+
+  // The log has to cover it, on top of all that was billed before and not rejected.
+  claim if charge.reviewed_amount is none and charge.category is :pilotage | :towage {
+    (result is :accepted(_)) == is_covered(charge, earlier, log)
+  }
+
+  if charge.reviewed_amount is some(allowed) {
+    return if allowed == 0 { :rejected } else { :accepted(allowed) }
+  }
+
+  hold = reason_to_hold(charge, earlier, log) else return :accepted(charge.amount)
+  :held(hold)
+}
+
+pub data Vetted { charge: Charge, verdict: Verdict }
+
+// Takes all of a call's charges, in the order that they were entered.
+pub fn vet(charges: [Charge], log: CaptainsLog?) -> List<Vetted> {
+  claim result.size == charges.size
+  claim every at in 0..charges.size {
+    result[at].charge == charges[at]
+      and result[at].verdict == verdict(charges[at], charges[..at], log)
+  }
+
+  // However an agent spreads them over lines and bills, no more pilots or tugs get through without
+  // a review than the captain logged.
+  claim stays_within(result, :pilotage, log) and stays_within(result, :towage, log)
+
+  var vetted = List<Vetted>()
+  for at, charge in charges {
+    invariant vetted.size == at
+    invariant every i in 0..at {
+      vetted[i].charge == charges[i] and vetted[i].verdict == verdict(charges[i], charges[..i], log)
+    }
+
+    invariant stays_within(vetted, :pilotage, log) and stays_within(vetted, :towage, log)
+    invariant was_billed(vetted, charges[..at], :pilotage)
+      and was_billed(vetted, charges[..at], :towage)
+
+    vetted.push(Vetted { charge, verdict: verdict(charge, charges[..at], log) })
+  }
+
+  vetted
+}
+
+// ## What the claims mean
+// Hours are counted in hundredths here, and a log that hasn't been filed has no work in it.
+
+spec fn logged_jobs(log: CaptainsLog?, category: Category) -> Int {
+  logged = log else return 0
+  if category == :towage { logged.tug_jobs } else { logged.pilot_jobs }
+}
+
+spec fn logged_hours(log: CaptainsLog?, category: Category) -> Int {
+  logged = log else return 0
+  if category == :towage { logged.tug_hours.units } else { logged.pilot_hours.units }
+}
+
+spec fn stands(charge: Charge, category: Category) -> Bool {
+  charge.category == category and not (charge.reviewed_amount is some(allowed) and allowed == 0)
+}
+
+spec fn standing_jobs(charges: [Charge], category: Category) -> Int {
+  charges.sum(charge => if stands(charge, category) { charge.jobs } else { 0 })
+}
+
+spec fn standing_hours(charges: [Charge], category: Category) -> Int {
+  charges.sum(charge => if stands(charge, category) { charge.hours.units } else { 0 })
+}
+
+spec fn is_covered(charge: Charge, earlier: [Charge], log: CaptainsLog?) -> Bool {
+  category = charge.category
+  charge.jobs > 0
+    and standing_jobs(earlier, category) + charge.jobs <= logged_jobs(log, category)
+    and standing_hours(earlier, category) + charge.hours.units <= logged_hours(log, category)
+}
+
+spec fn got_through(one: Vetted, category: Category) -> Bool {
+  one.charge.category == category
+    and one.charge.reviewed_amount is none
+    and one.verdict is :accepted(_)
+}
+
+spec fn jobs_through(vetted: [Vetted], category: Category) -> Int {
+  vetted.sum(one => if got_through(one, category) { one.charge.jobs } else { 0 })
+}
+
+spec fn hours_through(vetted: [Vetted], category: Category) -> Int {
+  vetted.sum(one => if got_through(one, category) { one.charge.hours.units } else { 0 })
+}
+
+spec fn stays_within(vetted: [Vetted], category: Category, log: CaptainsLog?) -> Bool {
+  jobs_through(vetted, category) <= logged_jobs(log, category)
+    and hours_through(vetted, category) <= logged_hours(log, category)
+}
+
+spec fn was_billed(vetted: [Vetted], charges: [Charge], category: Category) -> Bool {
+  jobs_through(vetted, category) <= standing_jobs(charges, category)
+    and hours_through(vetted, category) <= standing_hours(charges, category)
+}
