@@ -144,3 +144,14 @@ pub Payments is row_ids.Table {
 }
 
 pub fn payments(_: Office) -> sql.Writable<Payments, sql.Everyone> { Payments.rows() }
+
+pub type Logs {}
+Logs is tables.Shared { name = "captains_log" }
+
+// Nothing can be read or added here unless the user can see the call.
+pub fn logs_of(user: MaybeStaff<Text>, port_call_id: Int) -> sql.Writable<Logs, sql.Everyone> {
+  Logs.rows().restrict_to("""
+    port_call_id = {port_call_id}
+    and exists (select 1 from {visible_port_calls(user)} where port_call.id = {port_call_id})
+    """)
+}

@@ -115,5 +115,20 @@ pub Migrations is db.Schema {
         """,
       message: "A call's payments have to total less than a trillion.",
     ),
+    db.step(
+      "create_captains_log",
+      """
+        create table captains_log (
+          id bigserial primary key,
+          port_call_id bigint not null references port_call,
+          pilot_jobs integer not null,
+          pilot_hours numeric(7, 2) not null,
+          tug_jobs integer not null,
+          tug_hours numeric(7, 2) not null,
+          filed_by bigint not null references account,
+          filed_at timestamptz not null default now());
+        create index captains_log_by_call on captains_log (port_call_id, id)
+        """,
+    ),
   ]
 }

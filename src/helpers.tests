@@ -96,3 +96,8 @@ pub fn pay(call: Str, kind: Str, reference: Str, amount: Str, usd: Str) -> Reply
 }
 
 pub const entered_wrongly: Str = `{"reason":"Entered wrongly"}`
+
+// A log of two pilots, and of two hours for each tug.
+pub fn log_of(tugs: Int) -> Text {
+  "\{\"pilot_jobs\":2,\"pilot_hours\":3,\"tug_jobs\":{tugs},\"tug_hours\":{tugs * 2}}"
+}

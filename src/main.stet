@@ -13,6 +13,7 @@ import server/http
 import ./access { Role }
 import ./accounts
 import ./database
+import ./logs
 import ./payments
 import ./port_calls
 import ./register
@@ -24,6 +25,7 @@ fn add_routes(edit router: http.Router<Text>) {
   voyages.add_routes(edit router)
   port_calls.add_routes(edit router)
   payments.add_routes(edit router)
+  logs.add_routes(edit router)
   router.health("/healthz", () => true)
 }
 
