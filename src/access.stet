@@ -155,3 +155,43 @@ pub fn logs_of(user: MaybeStaff<Text>, port_call_id: Int) -> sql.Writable<Logs, 
     and exists (select 1 from {visible_port_calls(user)} where port_call.id = {port_call_id})
     """)
 }
+
+pub type Bills {}
+Bills is tables.Shared { name = "bill" }
+
+pub Bills is row_ids.Table {
+  Key = Int
+  fn column() -> row_ids.Column { Bills.whole().ids_in("id") }
+}
+
+pub fn bills(_: Office) -> sql.Writable<Bills, sql.Everyone> { Bills.rows() }
+
+pub type Charges {}
+Charges is tables.Shared { name = "charge" }
+
+pub Charges is row_ids.Table {
+  Key = Int
+  fn column() -> row_ids.Column { Charges.whole().ids_in("id") }
+}
+
+pub fn charges(_: Office) -> sql.Writable<Charges, sql.Everyone> { Charges.rows() }
+
+pub data Books {
+  voyages: sql.Rows<Voyages>,
+  port_calls: sql.Rows<PortCalls>,
+  logs: sql.Rows<Logs>,
+  bills: sql.Rows<Bills>,
+  charges: sql.Writable<Charges, sql.Everyone>,
+}
+
+// This asks for no caller, since a captain's log can release a charge that they may not see.
+// package.stet lets only settlement.stet call it.
+pub fn books_to_settle() -> Books {
+  Books {
+    voyages: Voyages.rows().read_only(),
+    port_calls: PortCalls.rows().read_only(),
+    logs: Logs.rows().read_only(),
+    bills: Bills.rows().read_only(),
+    charges: Charges.rows(),
+  }
+}

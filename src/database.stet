@@ -130,5 +130,50 @@ pub Migrations is db.Schema {
         create index captains_log_by_call on captains_log (port_call_id, id)
         """,
     ),
+    db.step(
+      "create_bill_and_charge",
+      """
+        create table bill (
+          id bigserial primary key,
+          port_call_id bigint not null references port_call,
+          agent_id bigint not null references agent,
+          kind text not null check (kind in ('final', 'late')),
+          reference text not null,
+          issued_on date not null,
+          rate numeric(16, 8) not null check (rate > 0),
+          entered_by bigint not null references account,
+          voided_by bigint references account,
+          void_reason text);
+        create index bill_by_call on bill (port_call_id, id);
+        create unique index bill_entered_once on bill (agent_id, lower(reference))
+          where voided_by is null;
+        create unique index one_final_account on bill (port_call_id)
+          where kind = 'final' and voided_by is null;
+        create table charge (
+          id bigserial primary key,
+          port_call_id bigint not null references port_call,
+          bill_id bigint not null references bill,
+          category text not null,
+          description text not null,
+          amount numeric(15, 3) not null check (amount > 0),
+          jobs integer not null,
+          hours numeric(7, 2) not null,
+          reviewed_amount numeric(15, 3) check (reviewed_amount between 0 and amount),
+          status text not null default 'held',
+          hold text,
+          accepted_amount numeric(15, 3) not null default 0,
+          cost_usd numeric(16, 2) not null default 0,
+          owner_usd numeric(16, 2) not null default 0,
+          charterer_usd numeric(16, 2) not null default 0,
+          constraint accepts_no_more_than_billed check (accepted_amount between 0 and amount),
+          constraint divided_exactly
+            check (owner_usd >= 0 and charterer_usd >= 0 and owner_usd + charterer_usd = cost_usd),
+          constraint only_accepted_costs
+            check (status = 'accepted' or (accepted_amount = 0 and cost_usd = 0)));
+        create index charge_by_call on charge (port_call_id, id);
+        create index charge_by_bill on charge (bill_id);
+        create index charge_by_status on charge (status, id)
+        """,
+    ),
   ]
 }

@@ -101,3 +101,29 @@ pub const entered_wrongly: Str = `{"reason":"Entered wrongly"}`
 pub fn log_of(tugs: Int) -> Text {
   "\{\"pilot_jobs\":2,\"pilot_hours\":3,\"tug_jobs\":{tugs},\"tug_hours\":{tugs * 2}}"
 }
+
+pub fn bill_body(kind: Str, reference: Str, lines: [Str], rate: Str = "0.8") -> Text {
+  """
+    \{"kind":"{kind}","reference":"{reference}","issued_on":"2027-03-20","currency":"EUR",
+     "rate":{rate},"lines":[{lines.join(",")}]}
+    """
+}
+
+pub fn bill(call: Str, kind: Str, reference: Str, lines: [Str], rate: Str = "0.8") -> Reply {
+  admin().post("{call}/bills", bill_body(kind, reference, lines, rate))
+}
+
+pub fn line(category: Str, amount: Int, jobs: Int = 0) -> Text {
+  json.object().put("category", category).put("amount", amount).put("jobs", jobs).finish()
+}
+
+// Where each charge stands, as "held no_log", or as "accepted" with the owner's and then the
+// charterer's dollars.
+pub fn standings() -> List<Text> {
+  listed = admin().get("/charges")
+  List.filled_by(listed.int_at("items.size"), at => match listed.text_at("items.{at}.status") {
+    "held" => "held {listed.text_at("items.{at}.hold")}"
+    "accepted" => "accepted {listed.json_at("items.{at}.owner_usd")} {listed.json_at("items.{at}.charterer_usd")}"
+    else => listed.text_at("items.{at}.status")
+  })
+}

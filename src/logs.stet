@@ -9,6 +9,7 @@ import ./access
 import ./holds { CaptainsLog }
 import ./inputs { Paging }
 import ./port_calls
+import ./settlement
 
 pub fn add_routes(edit router: http.Router<Text>) {
   router.query("GET /port-calls/:id/log", list_versions)
@@ -29,4 +30,5 @@ fn file_log(user: MaybeStaff<Text>, edit tx: Tx, id: Int, work: CaptainsLog) {
   _ = port_calls.find(user, edit tx, id)
   filed_by = access.account_id(user.caller.id)
   tx.insert(access.logs_of(user, id), NewVersion { port_call_id: id, work, filed_by })
+  settlement.settle(edit tx, id)
 }

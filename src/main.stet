@@ -12,6 +12,8 @@ import server/db { Db, Tx }
 import server/http
 import ./access { Role }
 import ./accounts
+import ./bills
+import ./charges
 import ./database
 import ./logs
 import ./payments
@@ -26,6 +28,8 @@ fn add_routes(edit router: http.Router<Text>) {
   port_calls.add_routes(edit router)
   payments.add_routes(edit router)
   logs.add_routes(edit router)
+  bills.add_routes(edit router)
+  charges.add_routes(edit router)
   router.health("/healthz", () => true)
 }
 

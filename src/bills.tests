@@ -1,0 +1,100 @@
+import keys
+import tasks
+import server/scenarios
+import ./helpers {
+  admin, bill, bill_body, created_id, line, log_of, outcome, standings, start_call, test_keys,
+  with_server,
+}
+
+with scenarios, Keys, keys.KeyChecks = test_keys()
+
+test "a final account is converted at its own rate, and divided under the voyage's terms" {
+  with_server(() => {
+    call = start_call("Thalia")
+    _ = admin().put("{call}/log", log_of(4))
+    added = bill(
+      call,
+      "final",
+      "F1",
+      [
+        line("towage", 4000, 4),
+        line("agency_fee", 1000),
+        line("waste", 900),
+        line("pilotage", 3000, 3),
+      ],
+      "0.9",
+    )
+    expect added.status() == 201 and added.body == admin().get("/bills/1").body
+    expect standings() == [
+      "accepted 0.00 4444.44",
+      "accepted 555.56 555.55",
+      "accepted 1000.00 0.00",
+      "held beyond_log",
+    ]
+    expect admin().get("/charges?status=held").json_at("items")
+      == "[{admin().get("/charges/4").body}]"
+  })
+}
+
+test "the log releases a charge when it comes, and holds it again if it's corrected" {
+  with_server(() => {
+    call = start_call("Thalia")
+    captain = helpers.add_captain("maria", 1)
+    _ = bill(call, "final", "F1", [line("towage", 4000, 4)])
+    expect standings() == ["held no_log"]
+    _ = captain.put("{call}/log", log_of(4))
+    expect standings() == ["accepted 0.00 5000.00"]
+    _ = captain.put("{call}/log", log_of(3))
+    expect standings() == ["held beyond_log"]
+  })
+}
+
+test "when two late bills for the last tug come at once, only one is accepted" {
+  with_server(() => {
+    call = start_call("Thalia")
+    _ = admin().put("{call}/log", log_of(1))
+    statuses =
+      tasks.map_index(2, i => bill(call, "late", "L{i}", [line("towage", 800, 1)]).status())
+    expect statuses == [201, 201]
+    expect standings() == ["accepted 0.00 1000.00", "held beyond_log"]
+  })
+}
+
+test "a bill isn't entered twice, even on another call, and a call has one final account" {
+  with_server(() => {
+    (call, lines) = (start_call("Thalia"), [line("waste", 800)])
+    next_call = "/port-calls/{created_id(admin().post("/port-calls", helpers.call_body(1, 1)))}"
+    expect bill(call, "final", "F1", lines).status() == 201
+    expect outcome(bill(call, "final", "F2", lines)) == "409 duplicate_bill"
+    expect outcome(bill(next_call, "late", "f1", lines)) == "409 duplicate_bill"
+    expect bill(call, "late", "F1 (copy)", lines).status() == 201
+
+    // Another agent's numbers are their own.
+    expect bill(start_call("Clio"), "final", "F1", lines).status() == 201
+    expect standings()
+      == ["accepted 1000.00 0.00", "held repeats_a_charge", "accepted 1000.00 0.00"]
+  })
+}
+
+test "a retry gets the first reply, even if that was lost" {
+  with_server(() => {
+    (call, client) = (start_call("Thalia"), admin().with_header("idempotency-key", "k"))
+    body = bill_body("late", "L1", [line("waste", 800)])
+    _ = simulate(only: [:lost_reply], () => client.post("{call}/bills", body))
+    expect client.post("{call}/bills", body).status() == 201
+    expect standings() == ["accepted 1000.00 0.00"]
+  })
+}
+
+test "a bill has to have lines, be in the call's currency and fit" {
+  with_server(() => {
+    call = start_call("Thalia")
+    in_pounds = bill_body("late", "L1", [line("waste", 800)]).replace("EUR", "GBP")
+    expect admin().post("{call}/bills", in_pounds).text_at("field") == "currency"
+    expect bill(call, "late", "L1", []).status() == 400
+    expect bill(call, "late", "L1", [line("waste", 0)]).status() == 400
+    expect bill(call, "late", "L1", [line("waste", 999_999_999_999)]).status() == 201
+    expect outcome(bill(call, "late", "L2", [line("crew", 1)])) == "409 call_full"
+    expect admin().get("{call}/bills").int_at("items.size") == 1
+  })
+}
