@@ -176,6 +176,11 @@ pub Charges is row_ids.Table {
 
 pub fn charges(_: Office) -> sql.Writable<Charges, sql.Everyone> { Charges.rows() }
 
+pub type Reviews {}
+Reviews is tables.Shared { name = "review" }
+
+pub fn reviews(_: Office) -> sql.Writable<Reviews, sql.Everyone> { Reviews.rows() }
+
 pub data Books {
   voyages: sql.Rows<Voyages>,
   port_calls: sql.Rows<PortCalls>,

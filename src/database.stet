@@ -175,5 +175,18 @@ pub Migrations is db.Schema {
         create index charge_by_status on charge (status, id)
         """,
     ),
+    db.step(
+      "create_review",
+      """
+        create table review (
+          id bigserial primary key,
+          charge_id bigint not null references charge,
+          accepted_amount numeric(15, 3) not null,
+          reason text not null,
+          decided_by bigint not null references account,
+          decided_at timestamptz not null default now());
+        create index review_by_charge on review (charge_id, id)
+        """,
+    ),
   ]
 }

@@ -127,3 +127,9 @@ pub fn standings() -> List<Text> {
     else => listed.text_at("items.{at}.status")
   })
 }
+
+// `action` is "review" or "correction".
+pub fn allow(action: Str, charge_id: Int, amount: Int) -> Reply {
+  body = json.object().put("accepted_amount", amount).put("reason", "Checked").finish()
+  admin().post("/charges/{charge_id}/{action}", body)
+}

@@ -19,6 +19,7 @@ import ./logs
 import ./payments
 import ./port_calls
 import ./register
+import ./reviews
 import ./voyages
 
 fn add_routes(edit router: http.Router<Text>) {
@@ -30,6 +31,7 @@ fn add_routes(edit router: http.Router<Text>) {
   logs.add_routes(edit router)
   bills.add_routes(edit router)
   charges.add_routes(edit router)
+  reviews.add_routes(edit router)
   router.health("/healthz", () => true)
 }
 

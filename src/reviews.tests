@@ -1,0 +1,51 @@
+import keys
+import tasks
+import server/scenarios
+import ./helpers {
+  admin, allow, bill, line, log_of, outcome, standings, start_call, test_keys, with_server,
+}
+
+with scenarios, Keys, keys.KeyChecks = test_keys()
+
+// Four tugs are logged, and the first charge is for five.
+fn start_overbilled_call() -> Text {
+  call = start_call("Thalia")
+  _ = admin().put("{call}/log", log_of(4))
+  _ = bill(call, "final", "F1", [line("towage", 5000, 5)])
+  call
+}
+
+test "a review accepts part of a held charge, and outlasts a change to the log" {
+  with_server(() => {
+    call = start_overbilled_call()
+    expect allow("review", 1, 5001).status() == 400
+    expect outcome(allow("correction", 1, 4000)) == "409 held"
+    expect allow("review", 1, 4000).json_at("accepted_amount") == "4000.000"
+    _ = admin().put("{call}/log", log_of(each(0, 5)))
+    expect standings() == ["accepted 0.00 5000.00"]
+  })
+}
+
+test "rejecting a charge frees the log for the bill that replaces it" {
+  with_server(() => {
+    _ = bill(start_overbilled_call(), "late", "L1", [line("towage", 4000, 4)])
+    expect standings() == ["held beyond_log", "held beyond_log"]
+    _ = allow("review", 1, 0)
+    expect standings() == ["rejected", "accepted 0.00 5000.00"]
+
+    // Reversing that decision can't leave the same tugs accepted twice.
+    _ = allow("correction", 1, 4000)
+    expect standings() == ["accepted 0.00 5000.00", "held beyond_log"]
+    history = admin().get("/charges/1/reviews")
+    expect history.int_at("items.size") == 2 and history.int_at("items.0.decided_by") == 1
+  })
+}
+
+test "when two accountants review a charge at once, only one decides it" {
+  with_server(() => {
+    _ = start_overbilled_call()
+    outcomes = tasks.map([0, 5000], amount => outcome(allow("review", 1, amount)))
+    expect outcomes.sorted() == ["200", "409 not_held"]
+    expect standings() == [if outcomes[0] == "200" { "rejected" } else { "accepted 0.00 6250.00" }]
+  })
+}
