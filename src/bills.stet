@@ -11,7 +11,7 @@ import server/verbs { Verbs }
 import ./access { Bills, Office }
 import ./charges { Charge }
 import ./holds { Hours, Jobs }
-import ./inputs { Name, Note, Paging }
+import ./inputs { Name, Note, Paging, Voiding }
 import ./money { Amount, Currency, Local, PositiveAmount, Rate }
 import ./port_calls
 import ./settlement
@@ -21,6 +21,7 @@ pub fn add_routes(edit router: http.Router<Text>) {
   router.query("GET /port-calls/:id/bills", list_bills)
   router.change("POST /port-calls/:id/bills", add_bill)
   router.query("GET /bills/:id", show_bill)
+  router.change("POST /bills/:id/void", void_bill)
 }
 
 type Kind = final | late
@@ -117,4 +118,25 @@ fn check_room(office: Office, edit tx: Tx, port_call_id: Int, lines: Lines) {
       code: "call_full",
     )
   }
+}
+
+// A bill that was entered wrongly stays on the list, but no longer counts, and can be entered
+// again.
+fn void_bill(office: Office, edit tx: Tx, id: Int, voiding: Voiding) {
+  bill = error.found(tx.find<Bill>(access.bills(office), id))
+  if bill.voided_by is not none { fail inputs.already_void() }
+  tx.must_change("""
+    update {access.bills(office)}
+    set voided_by = {access.account_id(office.id)}, void_reason = {voiding.reason}
+    where id = {id}
+    """)
+
+  tx.must_change("""
+    update {access.charges(office)}
+    set status = 'void', hold = null, accepted_amount = 0, cost_usd = 0, owner_usd = 0,
+      charterer_usd = 0
+    where bill_id = {id}
+    """)
+
+  settlement.settle(edit tx, bill.port_call_id)
 }

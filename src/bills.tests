@@ -98,3 +98,17 @@ test "a bill has to have lines, be in the call's currency and fit" {
     expect admin().get("{call}/bills").int_at("items.size") == 1
   })
 }
+
+test "a voided bill frees its reference and its share of the log" {
+  with_server(() => {
+    call = start_call("Thalia")
+    _ = admin().put("{call}/log", log_of(4))
+    _ = bill(call, "final", "F1", [line("towage", 4000, 4), line("waste", 800)])
+    _ = bill(call, "late", "L1", [line("towage", 800, 1)])
+    expect admin().post("/bills/1/void", helpers.entered_wrongly).status() == 204
+    expect outcome(admin().post("/bills/1/void", helpers.entered_wrongly)) == "409 void"
+    expect outcome(helpers.allow("correction", 1, 4000)) == "409 void"
+    expect bill(call, "final", "F1", [line("waste", 800)]).status() == 201
+    expect standings() == ["void", "void", "accepted 0.00 1000.00", "accepted 1000.00 0.00"]
+  })
+}

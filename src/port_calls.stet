@@ -99,9 +99,18 @@ fn show_estimate(office: Office, edit tx: Tx, id: Int) -> Estimate {
   Estimate { rate, lines }
 }
 
+// Once the agent has billed, raising the estimate would hide an overrun.
 fn revise_estimate(office: Office, edit tx: Tx, id: Int, estimate: Estimate) {
   call = find_for_office(office, edit tx, id)
   inputs.check_rate(call.currency, estimate.rate, "rate")
+  standing_bill = tx.one<Int>(
+    "select id from {access.bills(office)} where port_call_id = {id} and voided_by is null limit 1"
+  )
+
+  if standing_bill is not none {
+    fail error.conflict("An estimate can't change once the call has a bill.", code: "billed")
+  }
+
   tx.must_change(
     "update {access.port_calls(office)} set estimate_rate = {estimate.rate} where id = {id}"
   )

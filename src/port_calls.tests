@@ -48,3 +48,13 @@ test "a captain sees their own vessel's calls, but not the estimates" {
     expect admin().get("/port-calls?agent_id=2").json_at("items") == "[{admin().get(own).body}]"
   })
 }
+
+test "an estimate can't change while the call has a bill" {
+  with_server(() => {
+    (call, revised) = (start_call("Thalia"), `{"rate":0.9,"lines":[]}`)
+    _ = helpers.bill(call, "late", "L1", [helpers.line("waste", 900)])
+    expect helpers.outcome(admin().put("{call}/estimate", revised)) == "409 billed"
+    _ = admin().post("/bills/1/void", helpers.entered_wrongly)
+    expect admin().put("{call}/estimate", revised).status() == 204
+  })
+}

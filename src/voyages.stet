@@ -8,12 +8,14 @@ import server/row_ids { Id }
 import server/verbs { Verbs }
 import ./access { Office, Voyages }
 import ./inputs { Name, Paging }
+import ./settlement
 import ./terms { Terms }
 
 pub fn add_routes(edit router: http.Router<Text>) {
   router.read("GET /voyages", list_voyages)
   router.query("GET /voyages/:id", find)
   router.change("POST /voyages", add_voyage)
+  router.change("PUT /voyages/:id/terms", amend_terms)
 }
 
 pub data Voyage is Json, Row {
@@ -55,4 +57,15 @@ fn add_voyage(office: Office, edit tx: Tx, new: NewVoyage) -> Created<Voyage> {
     on conflict do nothing returning *
     """)
   Created(added else fail error.conflict("The vessel has that voyage.", code: "duplicate_voyage"))
+}
+
+data Amendment is Json { charterer_percent: Terms }
+
+// The new terms apply to all of the voyage's costs, including those that are already accepted.
+fn amend_terms(office: Office, edit tx: Tx, id: Int, amendment: Amendment) {
+  agreed = json.AsText(amendment.charterer_percent)
+  tx.must_change("update {access.voyages(office)} set charterer_percent = {agreed} where id = {id}")
+  calls =
+    tx.all<Int>("select id from {access.port_calls(office)} where voyage_id = {id} order by id")
+  for port_call_id in calls { settlement.settle(edit tx, port_call_id) }
 }

@@ -36,3 +36,16 @@ test "a voyage needs a vessel, a charterer, a new reference and terms that make 
     expect outcome(admin().post("/voyages", good)) == "409 duplicate_voyage"
   })
 }
+
+test "amended terms divide that voyage's costs again, and no other's" {
+  with_server(() => {
+    for name in ["Thalia", "Clio"] {
+      _ = helpers.bill(helpers.start_call(name), "final", "F1", [helpers.line("waste", 800)])
+    }
+
+    amendment = `{"charterer_percent":{"unless_listed":25}}`
+    expect admin().put("/voyages/2/terms", amendment).status() == 204
+    expect admin().put("/voyages/9/terms", amendment).status() == 404
+    expect helpers.standings() == ["accepted 1000.00 0.00", "accepted 750.00 250.00"]
+  })
+}
