@@ -1,0 +1,122 @@
+// Explains why a call didn't cost what was estimated: how much is the agent's doing, and how much
+// is the exchange rate's. A positive exchange difference is a loss.
+import json { Json }
+import sql { Row }
+import ./money { Amount, Local, Rate, Usd }
+
+// Each charge is rounded by itself, so a call's total can be a little more than any one Cost.
+pub type UsdTotal = Usd where 0 <= it <= 20_000_000_000_000
+
+// The sums of one call's rows. Those that don't end in _usd are in the port's currency.
+pub data Totals is Row {
+  estimate_rate: Rate,
+  estimated: Amount,
+  held: Amount,
+  accepted: Amount,
+  cost_usd: UsdTotal,
+  advanced: Amount,
+  settled: Amount,
+  paid_usd: UsdTotal,  // for the advances and the settlements
+  refunded: Amount,
+  refunded_usd: UsdTotal,
+}
+
+// A positive balance is owed to the agent, and a negative one is the owner's money in their hands.
+pub data Figures is Json {
+  estimated: Local = 0,
+  held: Local = 0,
+  accepted: Local = 0,
+  overrun: Local = 0,
+  advanced: Local = 0,
+  settled: Local = 0,
+  refunded: Local = 0,
+  balance: Local = 0,
+  estimated_usd: Usd = 0,
+  overrun_usd: Usd = 0,
+  unspent_usd: Usd = 0,
+  exchange_on_bills_usd: Usd = 0,
+  cost_usd: Usd = 0,
+  exchange_on_payments_usd: Usd = 0,
+}
+
+// An agent answers for prices in their own currency, so that's where an overrun is measured.
+pub fn overrun(estimated: Amount, accepted: Amount) -> Amount { max(accepted - estimated, 0) }
+
+pub fn figures(totals: Totals) -> Figures {
+  claim result.overrun == max(totals.accepted - totals.estimated, 0)
+  claim result.balance == totals.accepted - totals.advanced - totals.settled + totals.refunded
+
+  // Every cent between the estimate and the cost is explained.
+  claim money.is_worth(totals.estimated, totals.estimate_rate, result.estimated_usd)
+  claim money.is_worth(
+    totals.accepted,
+    totals.estimate_rate,
+    result.estimated_usd + result.overrun_usd - result.unspent_usd,
+  )
+  claim result.cost_usd == totals.cost_usd
+  claim result.cost_usd
+    == result.estimated_usd + result.overrun_usd - result.unspent_usd + result.exchange_on_bills_usd
+
+  // An agent who kept to the estimate has no overrun, whatever it cost in dollars.
+  claim if totals.accepted <= totals.estimated {
+    result.overrun_usd == 0
+  } else {
+    result.unspent_usd == 0
+  }
+
+  // Once the agent is square, every dollar that was paid is either a cost or an exchange
+  // difference.
+  claim if result.balance == 0 and totals.advanced + totals.settled > 0 {
+    totals.paid_usd - totals.refunded_usd == result.cost_usd + result.exchange_on_payments_usd
+  }
+
+  estimated_usd = money.to_usd(totals.estimated, totals.estimate_rate)
+
+  // What the call would have cost if the rate had stayed where it was.
+  at_estimate_rate = money.to_usd(totals.accepted, totals.estimate_rate)
+  owed = Side {
+    local: totals.accepted + totals.refunded,
+    usd: totals.cost_usd + totals.refunded_usd,
+  }
+
+  paid = Side { local: totals.advanced + totals.settled, usd: totals.paid_usd }
+
+  // Nothing is gained or lost on a sum until it has been both billed and paid.
+  matched = min(owed.local, paid.local)
+  Figures {
+    estimated: totals.estimated,
+    held: totals.held,
+    accepted: totals.accepted,
+    overrun: overrun(totals.estimated, totals.accepted),
+    advanced: totals.advanced,
+    settled: totals.settled,
+    refunded: totals.refunded,
+    balance: owed.local - paid.local,
+    estimated_usd,
+    overrun_usd: max(at_estimate_rate - estimated_usd, 0),
+    unspent_usd: max(estimated_usd - at_estimate_rate, 0),
+    exchange_on_bills_usd: totals.cost_usd - at_estimate_rate,
+    cost_usd: totals.cost_usd,
+    exchange_on_payments_usd: paid.usd_for(matched) - owed.usd_for(matched),
+  }
+}
+
+// However the rate moves after the estimate, and whatever is paid, the overrun stays the same.
+pub proof fn overrun_ignores_exchange(a: Totals, b: Totals) {
+  require a.estimate_rate == b.estimate_rate
+    and a.estimated == b.estimated
+    and a.accepted == b.accepted
+  claim figures(a).overrun == figures(b).overrun
+    and figures(a).overrun_usd == figures(b).overrun_usd
+}
+
+// One side of the agent's account.
+data Side { local: Local, usd: Usd }
+
+// What part of this side came to in dollars, at its average rate.
+fn Side.usd_for(self, part: Local) -> Usd {
+  require 0 <= part <= @local
+
+  if part == 0 { return 0 }
+  @usd.mul_div_decimal(part, @local, :half_up) else panic("a part is no more than the whole")
+}
