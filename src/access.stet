@@ -181,6 +181,16 @@ Reviews is tables.Shared { name = "review" }
 
 pub fn reviews(_: Office) -> sql.Writable<Reviews, sql.Everyone> { Reviews.rows() }
 
+pub type Receipts {}
+Receipts is tables.Shared { name = "receipt" }
+
+pub Receipts is row_ids.Table {
+  Key = Int
+  fn column() -> row_ids.Column { Receipts.whole().ids_in("id") }
+}
+
+pub fn receipts(_: Office) -> sql.Writable<Receipts, sql.Everyone> { Receipts.rows() }
+
 pub data Books {
   voyages: sql.Rows<Voyages>,
   port_calls: sql.Rows<PortCalls>,

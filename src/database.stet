@@ -188,5 +188,25 @@ pub Migrations is db.Schema {
         create index review_by_charge on review (charge_id, id)
         """,
     ),
+    db.step(
+      "create_receipt",
+      """
+        create table receipt (
+          id bigserial primary key,
+          port_call_id bigint not null references port_call,
+          category text not null,
+          supplier text not null,
+          reference text not null,
+          amount numeric(15, 3) not null check (amount > 0));
+        create unique index receipt_entered_once
+          on receipt (port_call_id, category, lower(supplier), lower(reference))
+        """,
+    ),
+    db_rules.always(
+      "receipts_fit",
+      "port_call",
+      "(select coalesce(sum(amount), 0) < 1e12 from receipt where port_call_id = port_call.id)",
+      message: "A call's receipts have to total less than a trillion.",
+    ),
   ]
 }

@@ -133,3 +133,8 @@ pub fn allow(action: Str, charge_id: Int, amount: Int) -> Reply {
   body = json.object().put("accepted_amount", amount).put("reason", "Checked").finish()
   admin().post("/charges/{charge_id}/{action}", body)
 }
+
+pub fn receipt(call: Str, category: Str, reference: Str, amount: Int) -> Reply {
+  body = json.object().put("category", category).put("supplier", "Harbor Services")
+  admin().post("{call}/receipts", body.put("reference", reference).put("amount", amount).finish())
+}

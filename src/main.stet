@@ -18,6 +18,7 @@ import ./database
 import ./logs
 import ./payments
 import ./port_calls
+import ./receipts
 import ./register
 import ./reviews
 import ./voyages
@@ -32,6 +33,7 @@ fn add_routes(edit router: http.Router<Text>) {
   bills.add_routes(edit router)
   charges.add_routes(edit router)
   reviews.add_routes(edit router)
+  receipts.add_routes(edit router)
   router.health("/healthz", () => true)
 }
 
