@@ -138,3 +138,8 @@ pub fn receipt(call: Str, category: Str, reference: Str, amount: Int) -> Reply {
   body = json.object().put("category", category).put("supplier", "Harbor Services")
   admin().post("{call}/receipts", body.put("reference", reference).put("amount", amount).finish())
 }
+
+// The numbers in the object at `path` that have these names, with spaces between them.
+pub fn numbers(reply: Reply, path: Str, names: Str) -> Text {
+  names.words().map(name => reply.json_at("{path}.{name}")).join(" ")
+}

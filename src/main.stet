@@ -20,6 +20,7 @@ import ./payments
 import ./port_calls
 import ./receipts
 import ./register
+import ./reports
 import ./reviews
 import ./voyages
 
@@ -34,6 +35,7 @@ fn add_routes(edit router: http.Router<Text>) {
   charges.add_routes(edit router)
   reviews.add_routes(edit router)
   receipts.add_routes(edit router)
+  reports.add_routes(edit router)
   router.health("/healthz", () => true)
 }
 

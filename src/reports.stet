@@ -1,0 +1,143 @@
+// What the books show. Nothing here is stored, so it can't fall out of step with the rows.
+import json { Json }
+import sql { Row }
+import server/db { Tx }
+import server/http
+import server/row
+import server/verbs { Verbs }
+import ./access { Office }
+import ./money { Amount, Local, Usd }
+import ./port_calls { PortCall }
+import ./terms { Category }
+import ./variance { Figures, Totals }
+
+pub fn add_routes(edit router: http.Router<Text>) {
+  router.query("GET /port-calls/:id/account", show_account)
+}
+
+// ## One call's account
+
+data CallTotals is Row {
+  id: Int,
+  agent_id: Int,
+  currency: Text,
+  totals: Totals,
+  owner_usd: Usd,
+  charterer_usd: Usd,
+}
+
+// A charge that isn't accepted has no cost, which a constraint ensures.
+fn call_totals(office: Office) -> sql.Rows<CallTotals> {
+  """
+    select port_call.id, port_call.agent_id, port_call.currency, port_call.estimate_rate,
+      estimate.*, billed.*, paid.*
+    from {access.port_calls(office)},
+      lateral (
+        select coalesce(sum(amount), 0) as estimated
+        from {access.estimate_lines(office)} where port_call_id = port_call.id) estimate,
+      lateral (
+        select coalesce(sum(amount) filter (where status = 'held'), 0) as held,
+          coalesce(sum(accepted_amount), 0) as accepted,
+          coalesce(sum(cost_usd), 0) as cost_usd,
+          coalesce(sum(owner_usd), 0) as owner_usd,
+          coalesce(sum(charterer_usd), 0) as charterer_usd
+        from {access.charges(office)} where port_call_id = port_call.id) billed,
+      lateral (
+        select coalesce(sum(amount) filter (where kind = 'advance'), 0) as advanced,
+          coalesce(sum(amount) filter (where kind = 'settlement'), 0) as settled,
+          coalesce(sum(amount_usd) filter (where kind <> 'refund'), 0) as paid_usd,
+          coalesce(sum(amount) filter (where kind = 'refund'), 0) as refunded,
+          coalesce(sum(amount_usd) filter (where kind = 'refund'), 0) as refunded_usd
+        from {access.payments(office)}
+        where port_call_id = port_call.id and voided_by is null) paid
+    """
+}
+
+// One category's estimate, beside its bills and receipts, in the port's currency.
+data Match is Json {
+  category: Category,
+  estimated: Local,
+  billed: Local,
+  held: Local,
+  rejected: Local,
+  accepted: Local,
+  overrun: Local,
+  receipted: Local,
+  without_receipt: Local,
+}
+
+data Sum is Row { category: Category, amount: Amount }
+
+data Billed is Row {
+  category: Category,
+  billed: Amount = 0,
+  held: Amount = 0,
+  accepted: Amount = 0,
+}
+
+fn match_by_category(office: Office, edit tx: Tx, id: Int) -> List<Match> {
+  estimates = tx.all<Sum>("""
+    select category, sum(amount) as amount from {access.estimate_lines(office)}
+    where port_call_id = {id} group by category
+    """)
+
+  receipts = tx.all<Sum>("""
+    select category, sum(amount) as amount from {access.receipts(office)}
+    where port_call_id = {id} group by category
+    """)
+
+  bills = tx.all<Billed>("""
+    select category, sum(amount) as billed, sum(accepted_amount) as accepted,
+      coalesce(sum(amount) filter (where status = 'held'), 0) as held
+    from {access.charges(office)} where port_call_id = {id} and status <> 'void' group by category
+    """)
+
+  var matches = List<Match>()
+  for category in Category.all {
+    estimated: Amount = estimates.first_where(sum => sum.category == category)?.amount else 0
+    receipted: Amount = receipts.first_where(sum => sum.category == category)?.amount else 0
+    sums = bills.first_where(sum => sum.category == category) else Billed { category }
+    Billed { billed, held, accepted, .. } = sums
+    if estimated == 0 and billed == 0 and receipted == 0 { continue }
+    matches.push(Match {
+      category,
+      estimated,
+      billed,
+      held,
+      rejected: billed - held - accepted,
+      accepted,
+      overrun: variance.overrun(estimated, accepted),
+      receipted,
+      without_receipt: max(accepted - receipted, 0),
+    })
+  }
+
+  matches
+}
+
+data Account is Json {
+  port_call: PortCall,
+  has_final_account: Bool,
+  categories: List<Match>,
+  totals: Figures,
+  owner_usd: Usd,
+  charterer_usd: Usd,
+}
+
+fn show_account(office: Office, edit tx: Tx, id: Int) -> Account {
+  port_call = port_calls.find_for_office(office, edit tx, id)
+  call = row.required(tx.find<CallTotals>(call_totals(office), id))
+  final_account = tx.one<Int>("""
+    select id from {access.bills(office)}
+    where port_call_id = {id} and kind = 'final' and voided_by is null
+    """)
+
+  Account {
+    port_call,
+    has_final_account: final_account is not none,
+    categories: match_by_category(office, edit tx, id),
+    totals: variance.figures(call.totals),
+    owner_usd: call.owner_usd,
+    charterer_usd: call.charterer_usd,
+  }
+}

@@ -1,0 +1,83 @@
+import keys
+import server/scenarios
+import ./helpers {
+  admin, allow, bill, line, log_of, numbers, pay, receipt, start_call, test_keys, with_server,
+}
+
+with scenarios, Keys, keys.KeyChecks = test_keys()
+
+// The euro has risen from $1.25 to $1.60 by the final account, and a stray tug follows it.
+fn start_billed_call() -> Text {
+  call = start_call("Thalia")
+  _ = pay(call, "advance", "TT-1", "8000", "10000")
+  _ = admin().put("{call}/log", log_of(4))
+  _ = bill(
+    call,
+    "final",
+    "F1",
+    [
+      line("pilotage", 2000, 2),
+      line("towage", 4400, 4),
+      line("agency_fee", 1200),
+      line("crew", 800),
+    ],
+    "0.625",
+  )
+  _ = bill(call, "late", "L1", [line("towage", 1100, 1)], "0.625")
+  call
+}
+
+test "a call's account matches bills and receipts to the estimate, by category" {
+  with_server(() => {
+    call = start_billed_call()
+    _ = receipt(call, "towage", "R1", 3000)
+    _ = allow("correction", 4, 600)
+    account = admin().get("{call}/account")
+    columns = "category estimated billed held rejected accepted overrun receipted without_receipt"
+    expect List.filled_by(
+      account.int_at("categories.size"),
+      at => numbers(account, "categories.{at}", columns).replace(".000", ""),
+    )
+      == [
+        `"pilotage" 2000 2000 0 0 2000 0 0 2000`,
+        `"towage" 4000 5500 1100 0 4400 400 3000 1400`,
+        `"agency_fee" 1200 1200 0 0 1200 0 0 1200`,
+        `"crew" 0 800 0 200 600 600 0 600`,
+        `"waste" 800 0 0 0 0 0 0 0`,
+      ]
+  })
+}
+
+test "a call's account shows the overrun apart from the exchange differences" {
+  with_server(() => {
+    call = start_billed_call()
+    account = admin().get("{call}/account")
+    expect account.json_at("has_final_account") == "true"
+    expect numbers(account, "totals", "held accepted overrun balance")
+      == "1100.000 8400.000 400.000 400.000"
+    expect numbers(account, "totals", "estimated_usd overrun_usd exchange_on_bills_usd cost_usd")
+      == "10000.00 500.00 2940.00 13440.00"
+    expect account.json_at("owner_usd") == "2240.00"
+      and account.json_at("charterer_usd") == "11200.00"
+
+    // The advance was bought before the rise, so $10,640 pays for costs of $13,440.
+    _ = pay(call, "settlement", "TT-2", "400", "640")
+    expect numbers(admin().get("{call}/account"), "totals", "balance exchange_on_payments_usd")
+      == "0.000 -2800.00"
+  })
+}
+
+test "what has been voided isn't in the account" {
+  with_server(() => {
+    call = start_billed_call()
+    for path in ["/bills/1", "/bills/2", "/payments/1"] {
+      _ = admin().post("{path}/void", helpers.entered_wrongly)
+    }
+
+    (account, untouched) =
+      (admin().get("{call}/account"), admin().get("{start_call("Clio")}/account"))
+    for part in ["has_final_account", "categories", "totals", "owner_usd", "charterer_usd"] {
+      expect account.json_at(part) == untouched.json_at(part)
+    }
+  })
+}
