@@ -1,21 +1,24 @@
 // What the books show. Nothing here is stored, so it can't fall out of step with the rows.
+import error
 import json { Json }
 import sql { Row }
-import server/db { Tx }
+import server/db { Page, Tx }
 import server/http
 import server/row
 import server/verbs { Verbs }
 import ./access { Office }
+import ./inputs { Paging }
 import ./money { Amount, Local, Usd }
 import ./port_calls { PortCall }
+import ./register { Agent }
 import ./terms { Category }
 import ./variance { Figures, Totals }
 
 pub fn add_routes(edit router: http.Router<Text>) {
   router.query("GET /port-calls/:id/account", show_account)
+  router.query("GET /agents/:id/statement", show_statement)
+  router.query("GET /balances", list_balances)
 }
-
-// ## One call's account
 
 data CallTotals is Row {
   id: Int,
@@ -52,6 +55,8 @@ fn call_totals(office: Office) -> sql.Rows<CallTotals> {
         where port_call_id = port_call.id and voided_by is null) paid
     """
 }
+
+// ## One call's account
 
 // One category's estimate, beside its bills and receipts, in the port's currency.
 data Match is Json {
@@ -140,4 +145,46 @@ fn show_account(office: Office, edit tx: Tx, id: Int) -> Account {
     owner_usd: call.owner_usd,
     charterer_usd: call.charterer_usd,
   }
+}
+
+// ## Balances by agent
+
+data StatementLine is Json { port_call_id: Int, currency: Text, totals: Figures }
+
+// The calls that make up an agent's balances.
+fn show_statement(office: Office, edit tx: Tx, id: Int, paging: Paging) -> Page<StatementLine> {
+  _ = error.found(tx.find<Agent>(access.agents(office), id))
+  calls = tx.page<CallTotals>(call_totals(office).where("agent_id = {id}"), "id", paging.page())
+  items = calls.items.map(call => StatementLine {
+    port_call_id: call.id,
+    currency: call.currency,
+    totals: variance.figures(call.totals),
+  })
+
+  Page { items, next: calls.next }
+}
+
+// An agent may work in several countries, and their currencies are never added together.
+data Balances is Json { agent: Agent, currencies: Map<Text, Figures> }
+data Filter is http.Query { agent_id: Int? = none }
+
+fn list_balances(office: Office, edit tx: Tx, filter: Filter, paging: Paging) -> Page<Balances> {
+  var rows = access.agents(office)
+  if filter.agent_id is some(id) { rows = rows.where("id = {id}") }
+  agents = tx.page<Agent>(rows, "id", paging.page())
+  Page { items: agents.items.map(agent => balances_of(office, edit tx, agent)), next: agents.next }
+}
+
+fn balances_of(office: Office, edit tx: Tx, agent: Agent) -> Balances {
+  calls = tx.all<CallTotals>(
+    "select * from {call_totals(office)} calls where agent_id = {agent.id.value} order by currency"
+  )
+
+  var currencies = Map<Text, Figures>()
+  for call in calls {
+    edit sum = currencies.get_or_insert(call.currency, Figures {})
+    sum = sum.plus(variance.figures(call.totals))
+  }
+
+  Balances { agent, currencies }
 }

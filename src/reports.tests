@@ -81,3 +81,28 @@ test "what has been voided isn't in the account" {
     }
   })
 }
+
+test "an agent's balances add up their calls, in each currency" {
+  with_server(() => {
+    _ = start_billed_call()
+    _ = pay(start_call("Clio"), "advance", "TT-1", "1", "1")
+    for currency in ["EUR", "GBP"] {
+      _ = admin().post("/port-calls", helpers.call_body(1, 1).replace("EUR", currency))
+    }
+
+    _ = pay("/port-calls/3", "advance", "TT-1", "1000", "1250")
+    _ = pay("/port-calls/3", "refund", "TT-2", "100", "120")
+    _ = pay("/port-calls/4", "advance", "TT-1", "70", "90")
+
+    (balances, columns) = (admin().get("/balances"), "balance held overrun")
+    expect numbers(balances, "items.0.currencies.EUR", columns) == "-500.000 1100.000 400.000"
+    expect numbers(balances, "items.0.currencies.GBP", columns) == "-70.000 0.000 0.000"
+    expect numbers(balances, "items.1.currencies.EUR", columns) == "-1.000 0.000 0.000"
+    expect admin().get("/balances?agent_id=2").json_at("items") == "[{balances.json_at("items.1")}]"
+
+    first = admin().get("/agents/1/statement?limit=2")
+    rest = admin().get("/agents/1/statement?after={first.text_at("next")}")
+    expect first.json_at("items.1.totals.balance") == "-900.000"
+    expect rest.int_at("items.size") == 1 and rest.int_at("items.0.port_call_id") == 4
+  })
+}

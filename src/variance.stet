@@ -39,6 +39,26 @@ pub data Figures is Json {
   exchange_on_payments_usd: Usd = 0,
 }
 
+// Adds another call in the same currency. What one call saved doesn't offset another's overrun.
+pub fn Figures.plus(self, other: Figures) -> Figures {
+  Figures {
+    estimated: @estimated + other.estimated,
+    held: @held + other.held,
+    accepted: @accepted + other.accepted,
+    overrun: @overrun + other.overrun,
+    advanced: @advanced + other.advanced,
+    settled: @settled + other.settled,
+    refunded: @refunded + other.refunded,
+    balance: @balance + other.balance,
+    estimated_usd: @estimated_usd + other.estimated_usd,
+    overrun_usd: @overrun_usd + other.overrun_usd,
+    unspent_usd: @unspent_usd + other.unspent_usd,
+    exchange_on_bills_usd: @exchange_on_bills_usd + other.exchange_on_bills_usd,
+    cost_usd: @cost_usd + other.cost_usd,
+    exchange_on_payments_usd: @exchange_on_payments_usd + other.exchange_on_payments_usd,
+  }
+}
+
 // An agent answers for prices in their own currency, so that's where an overrun is measured.
 pub fn overrun(estimated: Amount, accepted: Amount) -> Amount { max(accepted - estimated, 0) }
 

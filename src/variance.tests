@@ -54,3 +54,19 @@ test "a canceled call's advance may come back worth less" {
 }
 
 test "any totals have figures" (totals: Totals) { _ = figures(totals) }
+
+test "adding figures leaves none out" {
+  call = figures(Totals {
+    ..estimated,
+    held: 1,
+    accepted: each(7000, 9000),
+    cost_usd: 12_000,
+    advanced: 2,
+    settled: 3,
+    paid_usd: 4,
+    refunded: 6,
+    refunded_usd: 7,
+  })
+
+  expect Figures {}.plus(call) == call and call.plus(Figures {}) == call
+}
