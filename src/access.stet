@@ -191,6 +191,16 @@ pub Receipts is row_ids.Table {
 
 pub fn receipts(_: Office) -> sql.Writable<Receipts, sql.Everyone> { Receipts.rows() }
 
+pub type Invoices {}
+Invoices is tables.Shared { name = "invoice" }
+
+pub fn invoices(_: Office) -> sql.Writable<Invoices, sql.Everyone> { Invoices.rows() }
+
+pub type InvoiceLines {}
+InvoiceLines is tables.Shared { name = "invoice_line" }
+
+pub fn invoice_lines(_: Office) -> sql.Writable<InvoiceLines, sql.Everyone> { InvoiceLines.rows() }
+
 pub data Books {
   voyages: sql.Rows<Voyages>,
   port_calls: sql.Rows<PortCalls>,

@@ -33,6 +33,7 @@ pub data Charge is Json, Row {
   cost_usd: Usd,
   owner_usd: Usd,
   charterer_usd: Usd,
+  invoiced_usd: Usd,
 }
 
 pub fn find(office: Office, edit tx: Tx, id: Int) -> Charge {

@@ -208,5 +208,38 @@ pub Migrations is db.Schema {
       "(select coalesce(sum(amount), 0) < 1e12 from receipt where port_call_id = port_call.id)",
       message: "A call's receipts have to total less than a trillion.",
     ),
+    db.step(
+      "create_invoice",
+      """
+        create table invoice (
+          id bigserial primary key,
+          voyage_id bigint not null references voyage,
+          total_usd numeric(18, 2) not null,
+          issued_by bigint not null references account,
+          issued_at timestamptz not null default now());
+        create index invoice_by_voyage on invoice (voyage_id, id);
+        create table invoice_line (
+          invoice_id bigint not null references invoice,
+          charge_id bigint not null references charge,
+          amount_usd numeric(16, 2) not null,
+          primary key (invoice_id, charge_id));
+        create index invoice_line_by_charge on invoice_line (charge_id);
+        alter table charge add invoiced_usd numeric(16, 2) not null default 0;
+        create index charge_unbilled on charge (port_call_id) where charterer_usd <> invoiced_usd
+        """,
+    ),
+    db_rules.always(
+      "invoiced_as_recorded",
+      "charge",
+      """
+        invoiced_usd =
+          (select coalesce(sum(amount_usd), 0) from invoice_line where charge_id = charge.id)
+        """,
+    ),
+    db_rules.on_insert(
+      "invoice_adds_up",
+      "invoice",
+      "new.total_usd = (select sum(amount_usd) from invoice_line where invoice_id = new.id)",
+    ),
   ]
 }

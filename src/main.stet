@@ -15,6 +15,7 @@ import ./accounts
 import ./bills
 import ./charges
 import ./database
+import ./invoices
 import ./logs
 import ./payments
 import ./port_calls
@@ -36,6 +37,7 @@ fn add_routes(edit router: http.Router<Text>) {
   reviews.add_routes(edit router)
   receipts.add_routes(edit router)
   reports.add_routes(edit router)
+  invoices.add_routes(edit router)
   router.health("/healthz", () => true)
 }
 
