@@ -1,0 +1,77 @@
+// Tests of the server as a whole.
+import keys
+import server/access_test { Customer }
+import server/db { Db }
+import server/scenarios
+import server/test_db
+import ./helpers { admin, bill, created_id, line, log_of, standings, test_keys, with_server }
+
+with scenarios, Keys, keys.KeyChecks = test_keys()
+
+// A vessel whose call has been through every step. The office sees all vessels, so it's the
+// captains who have to be kept apart.
+fn set_up_vessel(name: Str) -> Customer {
+  call = helpers.start_call(name)
+  voyage_id = admin().get(call).int_at("voyage_id")
+  captain = helpers.add_captain(name, admin().get("/voyages/{voyage_id}").int_at("vessel_id"))
+  for tugs in [3, 4] { _ = captain.put("{call}/log", log_of(tugs)) }
+  _ = captain.get("{call}/log?after={captain.get("{call}/log?limit=1").text_at("next")}")
+  _ = helpers.pay(call, "advance", name, "8000", "10000")
+  _ = helpers.receipt(call, "towage", name, 4000)
+  _ = bill(call, "final", name, [line("towage", 4000, 4), line("pilotage", 3000, 3)])
+  _ = admin().post("/voyages/{voyage_id}/invoices", "")
+  _ = created_id(admin().post("/accounts", "\{\"name\":\"{name}'s admin\",\"role\":\"admin\"}"))
+  accountant = helpers.add_accountant("{name}'s accountant")
+  Customer {
+    people: [captain],
+    staff: [admin(), accountant],
+    refused: [
+      (captain, "/* except /port-calls /port-calls/:id /port-calls/:id/log /healthz"),
+      (accountant, "/accounts/*"),
+    ],
+    staff_only: [
+      "/accounts/*", "/agents/*", "/vessels", "/charterers", "/voyages/*", "POST /port-calls",
+      "/port-calls/:id/estimate", "/port-calls/:id/payments", "/port-calls/:id/bills",
+      "/port-calls/:id/receipts", "/port-calls/:id/account", "/payments/*", "/bills/*",
+      "/charges/*", "/receipts/*", "/balances", "/unbilled", "/invoices/*",
+    ],
+  }
+}
+
+// This finds each route by itself, including any that are added later.
+test "a captain reaches only their own vessel's calls and logs" {
+  set_time_limit(5m)
+  access_test.run(with_server, set_up_vessel)
+}
+
+test "a bill is saved whole and once, whatever fails" {
+  set_time_limit(5m)
+  with_server(() => {
+    call = helpers.start_call("Thalia")
+    lines = [line("waste", 800), line("towage", 4000, 4)]
+    _ = simulate(() => bill(call, "final", "F1", lines))
+    expect helpers.outcome(bill(call, "final", "F1", lines)) is "201" | "409 duplicate_bill"
+    expect standings() == ["accepted 1000.00 0.00", "held no_log"]
+  })
+}
+
+test "the database refuses books that don't add up" {
+  with_server(() => {
+    _ = set_up_vessel("Thalia")
+    with Db = test_db.of_scene() {
+      expect db.transaction(
+        tx => tx.execute("update charge set owner_usd = 0.01 where id = 1")
+      ) fails _
+      expect db.transaction(
+        tx => tx.execute("update charge set status = 'held' where id = 1")
+      ) fails _
+      expect db.transaction(
+        tx => tx.execute("update charge set invoiced_usd = 0 where id = 1")
+      ) fails _
+      expect db.transaction(
+        tx => tx.execute("insert into invoice (voyage_id, total_usd, issued_by) values (1, 5, 1)")
+      ) fails _
+      db.transaction(tx => tx.execute("update charge set description = 'Tugs' where id = 1"))
+    }
+  })
+}
