@@ -1,0 +1,125 @@
+#!/usr/bin/env python3
+"""Runs two copies of the built server on one database, with the largest call and a busy office."""
+import json
+import os
+import subprocess
+import time
+import urllib.error
+import urllib.request
+from concurrent.futures import ThreadPoolExecutor
+from decimal import Decimal
+
+TOKEN = "the-admin's-token-for-this-script"
+PORTS = [int(os.environ["PORT"]), int(os.environ["PORT"]) + 1]
+opener = urllib.request.build_opener(urllib.request.ProxyHandler({}))
+
+
+def send(method, path, body=None, expect=(200, 201, 204), copy=0):
+    request = urllib.request.Request(
+        f"http://127.0.0.1:{PORTS[copy]}{path}",
+        None if body is None else json.dumps(body, ensure_ascii=False).encode(),
+        {"authorization": f"Bearer {TOKEN}", "content-type": "application/json"},
+        method=method,
+    )
+    try:
+        reply = opener.open(request, timeout=60)
+    except urllib.error.HTTPError as refusal:
+        reply = refusal
+    text = reply.read()
+    assert reply.status in expect, (method, path, reply.status, text[:300])
+    return json.loads(text, parse_float=Decimal) if text else None
+
+
+def wait_until_up(copy):
+    for _ in range(300):
+        try:
+            return send("GET", "/agents", copy=copy)
+        except OSError:
+            time.sleep(0.1)
+    raise SystemExit("the server didn't start")
+
+
+def open_call(name, rate, lines):
+    agent, vessel, charterer = (
+        send("POST", path, {"name": name})["id"] for path in ["/agents", "/vessels", "/charterers"]
+    )
+    voyage = send("POST", "/voyages", {
+        "vessel_id": vessel, "charterer_id": charterer, "reference": name,
+        "charterer_percent": {"unless_listed": 100},
+    })["id"]
+    call = send("POST", "/port-calls", {
+        "voyage_id": voyage, "agent_id": agent, "port": name, "arrives_on": "2027-03-05",
+        "currency": "IDR", "estimate": {"rate": rate, "lines": lines},
+    })["id"]
+    return f"/voyages/{voyage}", f"/port-calls/{call}"
+
+
+def bill(reference, rate, lines):
+    return {"kind": "late", "reference": reference, "issued_on": "2027-03-20", "currency": "IDR",
+            "rate": rate, "lines": lines}
+
+
+def log(jobs):
+    return {"pilot_jobs": jobs, "pilot_hours": 0, "tug_jobs": jobs, "tug_hours": 0}
+
+
+def largest_call():
+    """The most charges, with the longest descriptions and nearly the most dollars."""
+    line = {"amount": 499_999_999, "description": "🚢" * 500}
+    voyage, call = open_call("Largest", 10_000_000, [{**line, "category": "towage"}] * 200)
+    for n in range(10):
+        category = ["towage", "pilotage"][n % 2]
+        lines = [{**line, "category": category, "jobs": 1}] * 200
+        send("POST", f"{call}/bills", bill(f"L{n}", 0.1, lines))
+    one_more = bill("L10", 0.1, [{"category": "crew", "amount": 1}])
+    assert send("POST", f"{call}/bills", one_more, expect=[409])["code"] == "call_full"
+
+    send("PUT", f"{call}/log", log(1000))
+    cost = 2000 * 4_999_999_990
+    assert send("GET", f"{call}/account")["totals"]["cost_usd"] == cost
+    assert send("GET", "/balances")["items"][0]["currencies"]["IDR"]["cost_usd"] == cost
+    assert send("POST", f"{voyage}/invoices")["total_usd"] == cost
+    send("PUT", f"{voyage}/terms", {"charterer_percent": {"unless_listed": 50}})
+    assert send("POST", f"{voyage}/invoices")["total_usd"] == -cost // 2
+
+
+def busy_office():
+    """Eight accountants enter 15 stray tugs for each of 4 calls, and invoice as they go."""
+    calls = [open_call(f"Busy {n}", 10, []) for n in range(4)]
+    for _, call in calls:
+        send("PUT", f"{call}/log", log(9))
+
+    def invoice(voyage, copy):
+        reply = send("POST", f"{voyage}/invoices", expect=[201, 409], copy=copy)
+        assert reply.get("code") in (None, "nothing_to_bill"), reply
+        return reply.get("total_usd", 0)
+
+    def enter(n):
+        voyage, call = calls[n % 4]
+        tug = {"category": "towage", "amount": 1000, "jobs": 1}
+        send("POST", f"{call}/bills", bill(f"T{n}", 10, [tug]), copy=n // 4 % 2)
+        return invoice(voyage, n % 2)
+
+    with ThreadPoolExecutor(8) as pool:
+        assert sum(pool.map(enter, range(60))) == 4 * 900
+    for _, call in calls:
+        totals = send("GET", f"{call}/account")["totals"]
+        assert (totals["accepted"], totals["held"]) == (9000, 6000), totals
+    assert send("GET", "/unbilled")["items"] == []
+
+
+servers = [
+    subprocess.Popen(
+        [os.environ["PROGRAM"]], env={**os.environ, "PORT": str(port), "ADMIN_TOKEN": TOKEN}
+    )
+    for port in PORTS
+]
+try:
+    for copy in range(len(servers)):
+        wait_until_up(copy)
+    largest_call()
+    busy_office()
+finally:
+    for server in servers:
+        server.terminate()
+        server.wait()
