@@ -18,3 +18,21 @@ SPEC.md is silent on each of these. This is what the service does until the owne
 5. No bill or payment is counted twice.
 6. A charterer is billed their part of each cost once: nothing is missed, and nothing is repeated.
 7. A captain sees no money, and writes only their own ship's log.
+
+## Other rules
+- Tug and pilot charges use up the log in the order that they were entered. One that's held, or accepted in part, uses all that it billed. One that's rejected or void uses nothing.
+- A charge's `hold` says why it's held: `no_log` has been filed, it has `no_job_named` (as with a surcharge), its jobs or hours are `beyond_log`, or it `repeats_a_charge`.
+- A repeat is a charge, other than for a tug or a pilot, with the same category and amount as one on an earlier bill for the call. A rejected one counts, and a void one doesn't.
+- The log only checks lines that are entered as `towage` or `pilotage`, and it doesn't check their prices.
+- A change to the log, a review or a voided bill can release a charge, or hold one that was accepted. A charge that has been reviewed is never held again.
+- The office may file a log for the captain. Each version records who filed it.
+- Nobody can accept more of a charge than was billed, and a bill has no negative lines.
+- An invoice never changes. If a billed cost does, the difference is unbilled, and may be a credit.
+- Half a cent is rounded up in a conversion, and goes to the owner in a division. Each charge is rounded by itself, so `exchange_on_bills_usd` can be a few cents when the rate hasn't moved.
+- A call's overrun is measured on its total, so a saving in one category offsets another. A saving on one call doesn't offset another call.
+- A call has one agent and one currency, and all of its bills are settled through that agent. A call in USD has a rate of 1.
+- A call has one final account. A late bill may come before it, or at any time after.
+- A bill's reference is used once for each agent, and a payment's once for each call, unless it's voided. A receipt's is used once for each call, category and supplier. These and names are compared without regard to case, though beyond A to Z that depends on the database's locale.
+- A payment is recorded whatever the balance is, since it has already been made.
+- An amount has up to 3 decimal places, a percentage 2, and a rate 8. One with more is refused, and not rounded. A rate is from 0.1 to 10,000,000.
+- An estimate or a bill has up to 200 lines, and a call up to 2,000 charges. A call's estimate, bills, payments and receipts each total less than a trillion.
