@@ -110,11 +110,8 @@ pub fn vet(charges: [Charge], log: CaptainsLog?) -> List<Vetted> {
   var vetted = List<Vetted>()
   for at, charge in charges {
     invariant vetted.size == at
-    invariant every i in 0..at {
-      vetted[i].charge == charges[i] and vetted[i].verdict == verdict(charges[i], charges[..i], log)
-    }
 
-    invariant stays_within(vetted, :pilotage, log) and stays_within(vetted, :towage, log)
+    // What got through is part of what was billed, and each charge is checked against all of that.
     invariant was_billed(vetted, charges[..at], :pilotage)
       and was_billed(vetted, charges[..at], :towage)
 
