@@ -85,6 +85,14 @@ fn verdict(charge: Charge, earlier: [Charge], log: CaptainsLog?) -> Verdict {
     (result is :accepted(_)) == is_covered(charge, earlier, log)
   }
 
+  // Any other is held if it's a copy of one on an earlier bill, and only then.
+  claim if charge.reviewed_amount is none and charge.category is not :pilotage | :towage {
+    (result is :held(_)) == any other in earlier { is_copy(charge, other) }
+  }
+
+  // The reviewer is told the true reason.
+  claim if result is :held(hold) { hold == true_reason(charge, log) }
+
   if charge.reviewed_amount is some(allowed) {
     return if allowed == 0 { :rejected } else { :accepted(allowed) }
   }
@@ -106,6 +114,15 @@ pub fn vet(charges: [Charge], log: CaptainsLog?) -> List<Vetted> {
   // However an agent spreads them over lines and bills, no more pilots or tugs get through without
   // a review than the captain logged.
   claim stays_within(result, :pilotage, log) and stays_within(result, :towage, log)
+
+  // Nor does a copy of a bill get any other cost paid a second time.
+  claim every later in 0..charges.size {
+    every first in 0..later {
+      if is_copy(charges[later], charges[first]) and result[later].verdict is :accepted(_) {
+        charges[later].reviewed_amount is not none or charges[later].category is :pilotage | :towage
+      }
+    }
+  }
 
   var vetted = List<Vetted>()
   for at, charge in charges {
@@ -151,6 +168,18 @@ spec fn is_covered(charge: Charge, earlier: [Charge], log: CaptainsLog?) -> Bool
   charge.jobs > 0
     and standing_jobs(earlier, category) + charge.jobs <= logged_jobs(log, category)
     and standing_hours(earlier, category) + charge.hours.units <= logged_hours(log, category)
+}
+
+spec fn is_copy(charge: Charge, other: Charge) -> Bool {
+  charge.category == other.category
+    and charge.amount.units == other.amount.units
+    and charge.bill_id != other.bill_id
+}
+
+spec fn true_reason(charge: Charge, log: CaptainsLog?) -> Hold {
+  if charge.category is not :pilotage | :towage { return :repeats_a_charge }
+  if log is none { return :no_log }
+  if charge.jobs == 0 { :no_job_named } else { :beyond_log }
 }
 
 spec fn got_through(one: Vetted, category: Category) -> Bool {
