@@ -23,18 +23,7 @@ pub data Outcome is Json, Row {
 }
 
 fn outcome_of(verdict: Verdict, rate: Rate, charterer_percent: Percent) -> Outcome {
-  claim result.owner_usd + result.charterer_usd == result.cost_usd
-  claim (result.status == :accepted) == (verdict is :accepted(_))
-  claim if verdict is :accepted(amount) {
-    result.accepted_amount == amount
-      and money.is_worth(amount, rate, result.cost_usd)
-      and terms.is_share(result.cost_usd, charterer_percent, result.charterer_usd)
-  }
-
-  // Nobody owes anything for a charge that isn't accepted.
-  claim if result.status != :accepted {
-    result.accepted_amount == 0 and result.owner_usd == 0 and result.charterer_usd == 0
-  }
+  claim follows(result, verdict, rate, charterer_percent)
 
   match verdict {
     :held(hold) => Outcome { status: :held, hold }
@@ -53,8 +42,44 @@ fn outcome_of(verdict: Verdict, rate: Rate, charterer_percent: Percent) -> Outco
   }
 }
 
+spec fn follows(outcome: Outcome, verdict: Verdict, rate: Rate, percent: Percent) -> Bool {
+  match verdict {
+    :accepted(amount) => outcome.status == :accepted
+      and outcome.hold is none
+      and outcome.accepted_amount == amount
+      and money.is_worth(amount, rate, outcome.cost_usd)
+      and terms.is_share(outcome.cost_usd, percent, outcome.charterer_usd)
+      and outcome.owner_usd + outcome.charterer_usd == outcome.cost_usd
+    :held(hold) => outcome.status == :held and outcome.hold == some(hold) and costs_nobody(outcome)
+    :rejected => outcome.status == :rejected and outcome.hold is none and costs_nobody(outcome)
+  }
+}
+
+spec fn costs_nobody(outcome: Outcome) -> Bool {
+  outcome.accepted_amount == 0
+    and outcome.cost_usd == 0
+    and outcome.owner_usd == 0
+    and outcome.charterer_usd == 0
+}
+
 data Saved is Row { id: Int, outcome: Outcome }
 data Line is Row { saved: Saved, charge: holds.Charge, rate: Rate }
+
+// Takes all of a call's lines, in the order that they were entered.
+fn outcomes(lines: [Line], log: CaptainsLog?, agreed: Terms) -> List<Outcome> {
+  // Each gets its own verdict, its own bill's rate and its own category's percentage.
+  claim result.size == lines.size
+  claim every at, line in lines {
+    verdict = holds.vet(lines.map(each => each.charge), log)[at].verdict
+    follows(result[at], verdict, line.rate, agreed.charterer_percent(line.charge.category))
+  }
+
+  vetted = holds.vet(lines.map(line => line.charge), log)
+  List.filled_by(lines.size, at => {
+    line = lines[at]
+    outcome_of(vetted[at].verdict, line.rate, agreed.charterer_percent(line.charge.category))
+  })
+}
 
 // Brings the call's charges up to date. It returns nothing, since its caller may be a captain.
 pub fn settle(edit tx: Tx, port_call_id: Int) {
@@ -76,10 +101,8 @@ pub fn settle(edit tx: Tx, port_call_id: Int) {
     order by charge.id
     """)
 
-  for at, vetted in holds.vet(lines.map(line => line.charge), log) {
-    line = lines[at]
-    percent = agreed.value.charterer_percent(line.charge.category)
-    outcome = outcome_of(vetted.verdict, line.rate, percent)
-    tx.save(books.charges, line.saved, Saved { ..line.saved, outcome })
+  for at, outcome in outcomes(lines, log, agreed.value) {
+    saved = lines[at].saved
+    tx.save(books.charges, saved, Saved { ..saved, outcome })
   }
 }

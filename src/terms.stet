@@ -40,6 +40,8 @@ pub data Terms {
 pub Terms is Json { is_saved = true }
 
 pub fn Terms.charterer_percent(self, category: Category) -> Percent {
+  claim is_agreed(self, category, result)
+
   listed = match category {
     :pilotage => @pilotage
     :towage => @towage
@@ -55,6 +57,26 @@ pub fn Terms.charterer_percent(self, category: Category) -> Percent {
   }
 
   listed else @unless_listed
+}
+
+// Whether `percent` is what the terms list for `category`, or else what they say for the rest.
+pub spec fn is_agreed(terms: Terms, category: Category, percent: Percent) -> Bool {
+  listed: [(Category, Percent?)] = [
+    (:pilotage, terms.pilotage),
+    (:towage, terms.towage),
+    (:mooring, terms.mooring),
+    (:port_dues, terms.port_dues),
+    (:canal_dues, terms.canal_dues),
+    (:cargo_handling, terms.cargo_handling),
+    (:agency_fee, terms.agency_fee),
+    (:crew, terms.crew),
+    (:supplies, terms.supplies),
+    (:waste, terms.waste),
+    (:other, terms.other),
+  ]
+
+  listed.has((category, some(percent)))
+    or (listed.has((category, none)) and percent == terms.unless_listed)
 }
 
 pub data Split { owner: Cost, charterer: Cost }
