@@ -41,6 +41,11 @@ pub data Figures is Json {
 
 // Adds another call in the same currency. What one call saved doesn't offset another's overrun.
 pub fn Figures.plus(self, other: Figures) -> Figures {
+  // An agent's overrun is that of their calls, and no exchange difference gets into it.
+  claim result.overrun == @overrun + other.overrun
+    and result.overrun_usd == @overrun_usd + other.overrun_usd
+  claim if adds_up(self) and adds_up(other) { adds_up(result) }
+
   Figures {
     estimated: @estimated + other.estimated,
     held: @held + other.held,
@@ -59,12 +64,25 @@ pub fn Figures.plus(self, other: Figures) -> Figures {
   }
 }
 
+// The balance and the cost can both be worked out from the figures that are shown beside them.
+spec fn adds_up(shown: Figures) -> Bool {
+  shown.balance == shown.accepted - shown.advanced - shown.settled + shown.refunded
+    and shown.cost_usd
+      == shown.estimated_usd + shown.overrun_usd - shown.unspent_usd + shown.exchange_on_bills_usd
+}
+
 // An agent answers for prices in their own currency, so that's where an overrun is measured.
 pub fn overrun(estimated: Amount, accepted: Amount) -> Amount { max(accepted - estimated, 0) }
 
 pub fn figures(totals: Totals) -> Figures {
   claim result.overrun == max(totals.accepted - totals.estimated, 0)
   claim result.balance == totals.accepted - totals.advanced - totals.settled + totals.refunded
+  claim result.estimated == totals.estimated
+    and result.held == totals.held
+    and result.accepted == totals.accepted
+    and result.advanced == totals.advanced
+    and result.settled == totals.settled
+    and result.refunded == totals.refunded
 
   // Every cent between the estimate and the cost is explained.
   claim money.is_worth(totals.estimated, totals.estimate_rate, result.estimated_usd)
@@ -74,8 +92,8 @@ pub fn figures(totals: Totals) -> Figures {
     result.estimated_usd + result.overrun_usd - result.unspent_usd,
   )
   claim result.cost_usd == totals.cost_usd
-  claim result.cost_usd
-    == result.estimated_usd + result.overrun_usd - result.unspent_usd + result.exchange_on_bills_usd
+  claim adds_up(result)
+  claim result.overrun_usd >= 0 and result.unspent_usd >= 0
 
   // An agent who kept to the estimate has no overrun, whatever it cost in dollars.
   claim if totals.accepted <= totals.estimated {
@@ -89,6 +107,10 @@ pub fn figures(totals: Totals) -> Figures {
   claim if result.balance == 0 and totals.advanced + totals.settled > 0 {
     totals.paid_usd - totals.refunded_usd == result.cost_usd + result.exchange_on_payments_usd
   }
+
+  // Until then, the smaller side counts in full, and as much of the larger at its average rate.
+  claim is_exchange_on_payments(totals, result.exchange_on_payments_usd)
+  claim never panics
 
   estimated_usd = money.to_usd(totals.estimated, totals.estimate_rate)
 
@@ -119,6 +141,23 @@ pub fn figures(totals: Totals) -> Figures {
     cost_usd: totals.cost_usd,
     exchange_on_payments_usd: paid.usd_for(matched) - owed.usd_for(matched),
   }
+}
+
+// Sums are in thousandths here, and dollars in cents.
+spec fn is_exchange_on_payments(totals: Totals, loss: Usd) -> Bool {
+  paid = totals.advanced.units + totals.settled.units
+  owed = totals.accepted.units + totals.refunded.units
+  owed_cents = totals.cost_usd.units + totals.refunded_usd.units
+  if paid == 0 or owed == 0 { return loss == 0 }
+  if paid <= owed {
+    return is_nearest(totals.paid_usd.units - loss.units, owed_cents * paid, owed)
+  }
+
+  is_nearest(owed_cents + loss.units, totals.paid_usd.units * owed, paid)
+}
+
+spec fn is_nearest(whole: Int, numerator: Int, denominator: Int) -> Bool {
+  -denominator < 2 * (whole * denominator - numerator) <= denominator
 }
 
 // However the rate moves after the estimate, and whatever is paid, the overrun stays the same.
