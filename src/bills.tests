@@ -3,7 +3,7 @@ import tasks
 import server/scenarios
 import ./helpers {
   admin, bill, bill_body, created_id, line, log_of, outcome, standings, start_call, test_keys,
-  with_server,
+  timed_line, with_server,
 }
 
 with scenarios, Keys, keys.KeyChecks = test_keys()
@@ -46,6 +46,36 @@ test "the log releases a charge when it comes, and holds it again if it's correc
     expect standings() == ["accepted 0.00 5000.00"]
     _ = captain.put("{call}/log", log_of(3))
     expect standings() == ["held beyond_log"]
+  })
+}
+
+test "a line's hours are kept, and add up over bills against the log's" {
+  with_server(() => {
+    // The log has 3 hours for pilots and 8 for tugs, and the jobs always fit.
+    (call, (category, rest)) =
+      (start_call("Thalia"), each(("pilotage", "0.75"), ("towage", "5.75")))
+    _ = admin().put("{call}/log", log_of(4))
+    first = bill(call, "final", "F1", [timed_line(category, 800, 1, "2.25")])
+    expect first.json_at("charges.0.hours") == "2.25"
+
+    _ = bill(call, "late", "L1", [timed_line(category, 400, 1, rest.replace(".75", ".76"))])
+    expect standings() == ["accepted 0.00 1000.00", "held beyond_log"]
+    _ = admin().post("/bills/2/void", helpers.entered_wrongly)
+    _ = bill(call, "late", "L1", [timed_line(category, 400, 1, rest)])
+    expect standings() == ["accepted 0.00 1000.00", "void", "accepted 0.00 500.00"]
+
+    shorter = `{"pilot_jobs":2,"pilot_hours":2.99,"tug_jobs":4,"tug_hours":7.99}`
+    _ = admin().put("{call}/log", shorter)
+    expect standings() == ["accepted 0.00 1000.00", "void", "held beyond_log"]
+  })
+}
+
+test "hours that are negative, too many or too fine are refused" {
+  with_server(() => {
+    call = start_call("Thalia")
+    for (hours, status) in [("-0.01", 400), ("10000.01", 400), ("1.001", 400), ("10000", 201)] {
+      expect bill(call, "late", "L1", [timed_line("towage", 800, 1, hours)]).status() == status
+    }
   })
 }
 

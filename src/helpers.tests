@@ -117,6 +117,10 @@ pub fn line(category: Str, amount: Int, jobs: Int = 0) -> Text {
   json.object().put("category", category).put("amount", amount).put("jobs", jobs).finish()
 }
 
+pub fn timed_line(category: Str, amount: Int, jobs: Int, hours: Str) -> Text {
+  "\{\"category\":\"{category}\",\"amount\":{amount},\"jobs\":{jobs},\"hours\":{hours}}"
+}
+
 // Where each charge stands, as "held no_log", or as "accepted" with the owner's and then the
 // charterer's dollars.
 pub fn standings() -> List<Text> {

@@ -67,6 +67,31 @@ test "a call's account shows the overrun apart from the exchange differences" {
   })
 }
 
+test "a refund's dollars are an exchange difference, and never a cost or an overrun" {
+  with_server(() => {
+    call = start_call("Thalia")
+    _ = pay(call, "advance", "TT-1", "8000", "10000")
+    _ = bill(call, "final", "F1", [line("crew", 6000)])
+    columns = "refunded balance overrun_usd cost_usd exchange_on_payments_usd"
+
+    // The 2,000 euros that are left were bought for $2,500. Half come back as $1,200.
+    _ = pay(call, "refund", "TT-2", "1000", "1200")
+    expect numbers(admin().get("{call}/account"), "totals", columns)
+      == "1000.000 -1000.000 0.00 7500.00 50.00"
+
+    // The rest come back as $1,400, so $7,400 has paid for costs of $7,500.
+    _ = pay(call, "refund", "TT-3", "1000", "1400")
+    square = "2000.000 0.000 0.00 7500.00 -100.00"
+    expect numbers(admin().get("{call}/account"), "totals", columns) == square
+    expect numbers(admin().get("/agents/1/statement"), "items.0.totals", columns) == square
+    expect numbers(admin().get("/balances"), "items.0.currencies.EUR", columns) == square
+
+    _ = admin().post("/payments/2/void", helpers.entered_wrongly)
+    expect numbers(admin().get("{call}/account"), "totals", columns)
+      == "1000.000 -1000.000 0.00 7500.00 -150.00"
+  })
+}
+
 test "what has been voided isn't in the account" {
   with_server(() => {
     call = start_billed_call()
