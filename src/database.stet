@@ -241,5 +241,51 @@ pub Migrations is db.Schema {
       "invoice",
       "new.total_usd = (select sum(amount_usd) from invoice_line where invoice_id = new.id)",
     ),
+
+    // ## What settling a call has to leave behind
+    // These say again, in their own way, what holds.stet and settlement.stet work out. So a write
+    // that forgets `settlement.settle`, or gives it the wrong rows, isn't committed.
+    //
+    // Tie all of a rule's tables to one key. A rule that goes from a call to its charges, and on to
+    // their reviews, has none, so every write in the office would have to take turns.
+    db_rules.always(
+      "charges_are_vetted",
+      "port_call",
+      """
+        not exists (
+          select 1
+          from (
+            select bill_id, category, status, amount, accepted_amount, reviewed_amount, jobs,
+              sum(jobs) filter (where status <> 'rejected')
+                over (partition by category order by id) as jobs_so_far,
+              sum(hours) filter (where status <> 'rejected')
+                over (partition by category order by id) as hours_so_far,
+              first_value(bill_id) over (partition by category, amount order by id) as first_bill_id
+            from charge where port_call_id = port_call.id and status <> 'void') line
+          left join (
+            select tug_jobs, tug_hours, pilot_jobs, pilot_hours from captains_log
+            where port_call_id = port_call.id order by id desc limit 1) log on true
+          where case
+            when line.reviewed_amount = 0 then line.status = 'rejected'
+            when line.reviewed_amount > 0 then line.accepted_amount = line.reviewed_amount
+            when line.status = 'held' then true
+            else line.accepted_amount = line.amount and case line.category
+              when 'towage' then line.jobs > 0
+                and line.jobs_so_far <= log.tug_jobs and line.hours_so_far <= log.tug_hours
+              when 'pilotage' then line.jobs > 0
+                and line.jobs_so_far <= log.pilot_jobs and line.hours_so_far <= log.pilot_hours
+              else line.bill_id = line.first_bill_id
+            end
+          end is not true)
+        """,
+    ),
+    db_rules.always(
+      "reviewed_as_recorded",
+      "charge",
+      """
+        reviewed_amount is not distinct from
+          (select accepted_amount from review where charge_id = charge.id order by id desc limit 1)
+        """,
+    ),
   ]
 }

@@ -1,0 +1,139 @@
+// Sends the writes that a faulty route might, straight to the database. Each test also has a write
+// that's nearly the same and is saved, so a rule that refused everything wouldn't pass.
+import keys
+import sql
+import server/db { Db }
+import server/scenarios
+import server/test_db
+import ./helpers { admin, allow, bill, line, log_of, test_keys, timed_line, with_server }
+
+with scenarios, Keys, keys.KeyChecks = test_keys()
+
+// Sends the statements in one transaction. Returns "saved", or the name of the rule that they
+// broke.
+fn attempt(statements: [sql.Statement]) -> Text {
+  with Db = test_db.of_scene() {
+    db.transaction(tx => for statement in statements { tx.execute(statement) }) catch e {
+      return "{e.detail()}".trim_prefix("it broke the rule ")
+    }
+  }
+
+  "saved"
+}
+
+// These accept a charge in full, at the bill's rate. It's all the charterer's, or all the owner's.
+fn accept_for_charterer(id: Int) -> sql.Statement {
+  """
+    update charge set status = 'accepted', hold = null, accepted_amount = amount,
+      cost_usd = amount / 0.8, charterer_usd = amount / 0.8
+    where id = {id}
+    """
+}
+
+fn accept_for_owner(id: Int) -> sql.Statement {
+  """
+    update charge set status = 'accepted', hold = null, accepted_amount = amount,
+      cost_usd = amount / 0.8, owner_usd = amount / 0.8
+    where id = {id}
+    """
+}
+
+fn file_log(
+  call_id: Int,
+  pilots: Int,
+  pilot_hours: Int,
+  tugs: Int,
+  tug_hours: Int,
+) -> sql.Statement {
+  """
+    insert into captains_log (port_call_id, pilot_jobs, pilot_hours, tug_jobs, tug_hours, filed_by)
+    values ({call_id}, {pilots}, {pilot_hours}, {tugs}, {tug_hours}, 1)
+    """
+}
+
+fn record_review(charge_id: Int, amount: Int) -> sql.Statement {
+  """
+    insert into review (charge_id, accepted_amount, reason, decided_by)
+    values ({charge_id}, {amount}, 'Checked', 1)
+    """
+}
+
+const unvetted: Str = "charges_are_vetted"
+
+test "a log can't be changed without settling the charges that it no longer covers" {
+  with_server(() => {
+    (call, _) = (helpers.start_call("Thalia"), helpers.start_call("Clio"))
+    _ = admin().put("{call}/log", log_of(4))
+    _ = bill(call, "final", "F1", [timed_line("towage", 3000, 3, "5")])
+    _ = bill(call, "late", "L1", [
+      timed_line("towage", 800, 1, "3"),
+      timed_line("pilotage", 800, 2, "3"),
+    ])
+    expect attempt([file_log(1, 1, 3, 4, 8)]) == unvetted
+    expect attempt([file_log(1, 2, 2, 4, 8)]) == unvetted
+    expect attempt([file_log(1, 2, 3, 3, 8)]) == unvetted
+    expect attempt([file_log(1, 2, 3, 4, 7)]) == unvetted
+    expect attempt([file_log(1, 2, 3, 3, 8), file_log(2, 9, 9, 9, 9)]) == unvetted
+    expect attempt(["delete from captains_log"]) == unvetted
+    expect attempt(["update charge set hours = 5.01 where id = 1"]) == unvetted
+    expect attempt([file_log(1, 0, 0, 0, 0), file_log(1, 2, 3, 4, 8)]) == "saved"
+  })
+}
+
+test "a held tug can't be accepted until the log covers it, or it's reviewed" {
+  with_server(() => {
+    call = helpers.start_call("Thalia")
+    _ = bill(call, "final", "F1", [
+      line("towage", 800, 5),
+      line("towage", 800, 1),
+      line("towage", 800),
+    ])
+    expect attempt([accept_for_charterer(2)]) == unvetted
+
+    // The first charge is held, and uses up the log all the same.
+    expect attempt([file_log(1, 0, 0, 5, 0), accept_for_charterer(2)]) == unvetted
+    expect attempt([file_log(1, 0, 0, 6, 0), accept_for_charterer(2)]) == "saved"
+
+    // The last names no job, so no log can cover it.
+    expect attempt([accept_for_charterer(3)]) == unvetted
+    reviewed: sql.Statement = "update charge set reviewed_amount = 800 where id = 3"
+    expect attempt([reviewed, accept_for_charterer(3)]) == "reviewed_as_recorded"
+    expect attempt([record_review(3, 800), reviewed, accept_for_charterer(3)]) == "saved"
+  })
+}
+
+test "a repeat can't be accepted without a review, even if the first was rejected" {
+  with_server(() => {
+    call = helpers.start_call("Thalia")
+    for reference in ["L1", "L2"] { _ = bill(call, "late", reference, [line("waste", 800)]) }
+    expect attempt([accept_for_owner(2)]) == unvetted
+    _ = allow("correction", 1, 0)
+    expect attempt([accept_for_owner(2)]) == unvetted
+    expect attempt(["update charge set amount = 400 where id = 2", accept_for_owner(2)]) == "saved"
+  })
+}
+
+test "a charge stands as its newest review says, or else in full" {
+  with_server(() => {
+    _ = bill(helpers.start_call("Thalia"), "final", "F1", [
+      line("waste", 800),
+      line("towage", 800, 1),
+    ])
+    halve: sql.Statement =
+      "update charge set accepted_amount = 400, cost_usd = 500, owner_usd = 500 where id = 1"
+    expect attempt([halve]) == unvetted
+    expect attempt([record_review(1, 400)]) == "reviewed_as_recorded"
+    note_half: sql.Statement = "update charge set reviewed_amount = 400 where id = 1"
+    expect attempt([record_review(1, 400), note_half]) == unvetted
+    expect attempt([record_review(1, 400), record_review(1, 800), note_half, halve])
+      == "reviewed_as_recorded"
+    expect attempt([record_review(1, 800), record_review(1, 400), note_half, halve]) == "saved"
+
+    reject: sql.Statement = "update charge set status = 'rejected', hold = null where id = 2"
+    note_nothing: sql.Statement = "update charge set reviewed_amount = 0 where id = 2"
+    expect attempt([reject]) == unvetted
+    expect attempt(["update charge set status = 'paid' where id = 2"]) == unvetted
+    expect attempt([record_review(2, 0), note_nothing]) == unvetted
+    expect attempt([record_review(2, 0), note_nothing, reject]) == "saved"
+  })
+}
