@@ -287,5 +287,65 @@ pub Migrations is db.Schema {
           (select accepted_amount from review where charge_id = charge.id order by id desc limit 1)
         """,
     ),
+
+    // A cost is the accepted amount at its bill's rate, and a charge is void just when its bill is.
+    db_rules.always(
+      "charges_follow_their_bill",
+      "port_call",
+      """
+        not exists (
+          select 1
+          from charge left join bill on bill.id = charge.bill_id and bill.port_call_id = port_call.id
+          where charge.port_call_id = port_call.id
+            and (bill.agent_id = port_call.agent_id
+              and (charge.status = 'void') = (bill.voided_by is not null)
+              and charge.cost_usd * 100 = div(200 * charge.accepted_amount + bill.rate, 2 * bill.rate)
+            ) is not true)
+        """,
+    ),
+
+    // The terms are two keys away from a charge, so this rule is a pair of plain triggers. They
+    // take no turns, and count on main's serializable transactions to keep writers apart.
+    db.step(
+      "divided_by_the_terms",
+      """
+        create function check_division() returns trigger language plpgsql as $$
+        declare
+          is_broken boolean;
+        begin
+          if tg_table_name = 'charge' then
+            is_broken := exists (select 1 from misdivided where charge_id = new.id);
+          else
+            is_broken := exists (select 1 from misdivided where voyage_id = new.id);
+          end if;
+          if is_broken then
+            raise check_violation using constraint = 'divided_by_the_terms';
+          end if;
+          return null;
+        end $$;
+        create view misdivided as
+          select charge.id as charge_id, voyage.id as voyage_id
+          from charge
+            join port_call on port_call.id = charge.port_call_id
+            join voyage on voyage.id = port_call.voyage_id
+          where charge.owner_usd is distinct from round(charge.cost_usd * 0.01 * (100 - coalesce(
+            voyage.charterer_percent ->> charge.category,
+            voyage.charterer_percent ->> 'unless_listed')::numeric), 2);
+        create constraint trigger divided_by_the_terms
+          after insert or update of port_call_id, category, cost_usd, owner_usd on charge
+          initially deferred for each row when (new.cost_usd <> 0) execute function check_division();
+        create constraint trigger divided_by_the_terms
+          after update of charterer_percent on voyage
+          initially deferred for each row execute function check_division();
+        do $$ begin
+          if exists (select 1 from misdivided) then
+            raise 'a stored cost is not divided by its terms';
+          end if;
+        end $$
+        """,
+    ),
+
+    // Moving a call would put its costs under other terms, and on another charterer's invoices.
+    db_rules.on_update("call_stays_on_its_voyage", "port_call", "new.voyage_id = old.voyage_id"),
   ]
 }

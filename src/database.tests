@@ -6,6 +6,8 @@ import server/db { Db }
 import server/scenarios
 import server/test_db
 import ./helpers { admin, allow, bill, line, log_of, test_keys, timed_line, with_server }
+import ./money
+import ./terms
 
 with scenarios, Keys, keys.KeyChecks = test_keys()
 
@@ -14,7 +16,7 @@ with scenarios, Keys, keys.KeyChecks = test_keys()
 fn attempt(statements: [sql.Statement]) -> Text {
   with Db = test_db.of_scene() {
     db.transaction(tx => for statement in statements { tx.execute(statement) }) catch e {
-      return "{e.detail()}".trim_prefix("it broke the rule ")
+      return "{e.detail()}".words().last()?.trim_suffix(")") else ""
     }
   }
 
@@ -135,5 +137,81 @@ test "a charge stands as its newest review says, or else in full" {
     expect attempt(["update charge set status = 'paid' where id = 2"]) == unvetted
     expect attempt([record_review(2, 0), note_nothing]) == unvetted
     expect attempt([record_review(2, 0), note_nothing, reject]) == "saved"
+  })
+}
+
+test "a cost is at its own bill's rate, and is void just when that bill is" {
+  with_server(() => {
+    (call, _) = (helpers.start_call("Thalia"), helpers.start_call("Clio"))
+    _ = bill(call, "final", "F1", [line("waste", 800)])
+    _ = bill(call, "late", "L1", [line("crew", 800)], "0.64")
+    rule = "charges_follow_their_bill"
+    expect attempt(["update charge set cost_usd = 1000.01, owner_usd = 1000.01 where id = 1"])
+      == rule
+    expect attempt(["update charge set cost_usd = 999.99, owner_usd = 999.99 where id = 1"]) == rule
+    expect attempt(["update charge set bill_id = 2 where id = 1"]) == rule
+    expect attempt(["update charge set port_call_id = 2 where id = 1"]) == rule
+    expect attempt(["update bill set rate = 0.64 where id = 1"]) == rule
+    expect attempt(["update bill set agent_id = 2 where id = 1"]) == rule
+
+    void_bill: sql.Statement = "update bill set voided_by = 1 where id = 1"
+    void_charge: sql.Statement = "update charge set status = 'void', accepted_amount = 0, cost_usd = 0, owner_usd = 0 where id = 1"
+    expect attempt([void_bill]) == rule
+    expect attempt([void_charge]) == rule
+    expect attempt([void_bill, void_charge]) == "saved"
+  })
+}
+
+fn amend_terms(percents: Str) -> sql.Statement {
+  "update voyage set charterer_percent = {percents}::text::jsonb where id = 1"
+}
+
+fn give_owner(id: Int, cents: Int) -> sql.Statement {
+  """
+    update charge set owner_usd = {cents} * 0.01, charterer_usd = cost_usd - {cents} * 0.01
+    where id = {id}
+    """
+}
+
+test "a cost can't be left divided by any percentage but its voyage's" {
+  with_server(() => {
+    (call, _) = (helpers.start_call("Thalia"), helpers.start_call("Clio"))
+
+    // The fee is $1,111.11 and is halved, and the waste is $1,000 and is the owner's.
+    _ = bill(call, "final", "F1", [line("agency_fee", 1000), line("waste", 900)], "0.9")
+    rule = "divided_by_the_terms"
+    expect attempt([give_owner(1, 55_555)]) == rule
+    expect attempt([give_owner(1, 55_557)]) == rule
+    expect attempt([give_owner(2, 99_999)]) == rule
+    expect attempt(["update charge set category = 'crew' where id = 1"]) == rule
+    expect attempt([amend_terms(`{"unless_listed":0}`)]) == rule
+    expect attempt([amend_terms(`{"agency_fee":50}`)]) == rule
+    expect attempt(["update port_call set voyage_id = 2 where id = 1"])
+      == "call_stays_on_its_voyage"
+
+    quarter = amend_terms(`{"unless_listed":25,"agency_fee":50}`)
+    expect attempt([quarter]) == rule
+    expect attempt([quarter, give_owner(2, 75_000)]) == "saved"
+  })
+}
+
+test "the database and the server round alike, whatever the amount, rate and percentage" (
+  amount: money.PositiveAmount,
+  rate: money.Rate,
+  percent: terms.Percent,
+) {
+  with_server(() => {
+    waste = "\{\"category\":\"waste\",\"amount\":{amount}}"
+    expect bill(helpers.start_call("Thalia"), "final", "F1", [waste], "{rate}").status() == 201
+    amendment = "\{\"charterer_percent\":\{\"unless_listed\":{percent}}}"
+    expect admin().put("/voyages/1/terms", amendment).status() == 204
+  })
+}
+
+test "half a cent is rounded alike, in a conversion and in a division" {
+  with_server(() => {
+    fee = `{"category":"agency_fee","amount":0.004}`
+    expect bill(helpers.start_call("Thalia"), "final", "F1", [fee]).status() == 201
+    expect helpers.standings() == ["accepted 0.01 0.00"]
   })
 }
