@@ -347,5 +347,32 @@ pub Migrations is db.Schema {
 
     // Moving a call would put its costs under other terms, and on another charterer's invoices.
     db_rules.on_update("call_stays_on_its_voyage", "port_call", "new.voyage_id = old.voyage_id"),
+
+    // ## What has been recorded stays as it is
+    db_rules.on_update("invoice_is_final", "invoice", "false"),
+    db_rules.on_delete("invoice_is_kept", "invoice", "false"),
+    db_rules.on_update("invoice_line_is_final", "invoice_line", "false"),
+    db_rules.on_delete("invoice_line_is_kept", "invoice_line", "false"),
+
+    // `now()` is when the transaction began, so a line can't be added to an earlier invoice.
+    db_rules.on_insert(
+      "line_comes_with_its_invoice",
+      "invoice_line",
+      "(select issued_at = now() from invoice where id = new.invoice_id)",
+    ),
+
+    // An invoice is to its voyage's charterer.
+    db_rules.on_update(
+      "voyage_keeps_its_charterer",
+      "voyage",
+      "new.charterer_id = old.charterer_id",
+    ),
+
+    // With `invoiced_as_recorded`, this makes each line of an invoice just what was unbilled.
+    db_rules.on_update(
+      "invoiced_up_to_the_share",
+      "charge",
+      "new.invoiced_usd in (old.invoiced_usd, new.charterer_usd)",
+    ),
   ]
 }

@@ -215,3 +215,72 @@ test "half a cent is rounded alike, in a conversion and in a division" {
     expect helpers.standings() == ["accepted 0.01 0.00"]
   })
 }
+
+// The charterer has been invoiced $1,000 for the first charge, and owes $500 for the second.
+fn start_invoiced_call() {
+  call = helpers.start_call("Thalia")
+  _ = bill(call, "final", "F1", [line("agency_fee", 1600)])
+  expect admin().post("/voyages/1/invoices", "").status() == 201
+  _ = bill(call, "late", "L1", [line("agency_fee", 800)])
+  scenarios.wait(1s)
+}
+
+fn add_invoice_line(invoice_id: Int, charge_id: Int, usd: Int) -> sql.Statement {
+  "insert into invoice_line values ({invoice_id}, {charge_id}, {usd})"
+}
+
+fn note_invoiced(charge_id: Int, usd: Int) -> sql.Statement {
+  "update charge set invoiced_usd = {usd} where id = {charge_id}"
+}
+
+test "an invoice can't be changed, added to or deleted, even if the sums still agree" {
+  with_server(() => {
+    start_invoiced_call()
+    _ = helpers.start_voyage("Clio")
+    expect attempt(["update invoice set total_usd = 999"]) == "invoice_is_final"
+    expect attempt(["update invoice set voyage_id = 2"]) == "invoice_is_final"
+    expect attempt(["update invoice_line set amount_usd = amount_usd"]) == "invoice_line_is_final"
+    expect attempt([add_invoice_line(1, 2, 500), note_invoiced(2, 500)])
+      == "line_comes_with_its_invoice"
+    expect attempt(["update voyage set charterer_id = 2 where id = 1"])
+      == "voyage_keeps_its_charterer"
+
+    // With its bill void, the charge would be right to have nothing invoiced.
+    _ = admin().post("/bills/1/void", helpers.entered_wrongly)
+    remove_lines: sql.Statement = "delete from invoice_line"
+    expect attempt([remove_lines, note_invoiced(1, 0)]) == "invoice_line_is_kept"
+    expect attempt([remove_lines, note_invoiced(1, 0), "delete from invoice"]) == "invoice_is_kept"
+    expect attempt(["truncate invoice cascade"]) != "saved"
+    expect admin().get("/invoices/1/lines").json_at("items.0.amount_usd") == "1000.00"
+  })
+}
+
+fn add_invoice(usd: Int) -> sql.Statement {
+  "insert into invoice (id, voyage_id, total_usd, issued_by) values (2, 1, {usd}, 1)"
+}
+
+test "a new invoice can't bill a cost again, or bill more or less of one than is due" {
+  with_server(() => {
+    start_invoiced_call()
+    rule = "invoiced_up_to_the_share"
+    expect attempt([add_invoice(1000), add_invoice_line(2, 1, 1000), note_invoiced(1, 2000)])
+      == rule
+    for (usd, outcome) in [(499, rule), (501, rule), (500, "saved")] {
+      expect attempt([add_invoice(usd), add_invoice_line(2, 2, usd), note_invoiced(2, usd)])
+        == outcome
+    }
+  })
+}
+
+// A later rule would refuse most of these too, so this asks which one did.
+test "the sums in a charge and in an invoice have to agree" {
+  with_server(() => {
+    start_invoiced_call()
+    expect attempt(["update charge set charterer_usd = 0 where id = 2"]) == "divided_exactly"
+    expect attempt(["update charge set status = 'held' where id = 2"]) == "only_accepted_costs"
+    expect attempt([note_invoiced(2, 500)]) == "invoiced_as_recorded"
+    expect attempt([add_invoice(500), add_invoice_line(2, 2, 500)]) == "invoiced_as_recorded"
+    expect attempt([add_invoice(501), add_invoice_line(2, 2, 500), note_invoiced(2, 500)])
+      == "invoice_adds_up"
+  })
+}
