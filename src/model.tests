@@ -1,176 +1,171 @@
-// Runs generated histories of one call on the server and on a plain model, which calls none of the
-// server's code. The model counts whole euros and US cents.
-import keys
-import server/scenarios { kill, start }
-import ./helpers { admin, test_keys, with_server }
+// A plain model of the office's books, written from SPEC.md, NOTES.md and README.md. It calls none
+// of the server's code, and works everything out again each time that it's asked.
+//
+// It counts thousandths of a port's currency, US cents and hundredths of an hour. A rate is the
+// ten-thousandths that a dollar buys. A row's id is its position plus one.
 
-with scenarios, Keys, keys.KeyChecks = test_keys()
+pub type Service = towage | pilotage | waste | crew
+pub type PaymentKind = advance | settlement | refund
 
-// There are few values of each, so that charges often repeat and reach the log.
-type Few = Int where 0 <= it <= 3
-type Service = towage | pilotage | waste
-data Item { service: Service, jobs: Few, is_dear: Bool }
+pub data Work { jobs: Int, hours: Int }
+pub data Log { pilots: Work, tugs: Work }
+pub data Terms { unless_listed: Int, listed: List<(Service, Int)> = [] }
+pub data Voyage { charterer: Int, terms: Terms }
 
-type Action =
-  | bill(Item, Item?, Few)
-  | log(Few)
-  | decide(Few, Few)
-  | void(Few)
-  | amend(Few)
-  | pay
-  | invoice
-  | crash
-
-type Actions = List<Action> where it.size <= 14
-
-const euro_cents_per_dollar = [80, 64, 93, 107]
-const percents = [0, 33, 50, 100]
-
-fn Item.euros(self) -> Int {
-  if @is_dear { 9001 } else { 777 }
+pub data Call {
+  voyage: Int,
+  agent: Int,
+  currency: Text,
+  estimated: Int,
+  estimate_rate: Int,
+  log: Log? = none,
 }
 
-data Entry { item: Item, bill: Int, rate: Int, allowed: Int? = none }
+pub data Bill { call: Int, rate: Int, is_void: Bool = false }
+pub data Charge { bill: Int, service: Service, amount: Int, work: Work, allowed: Int? = none }
+pub data Payment { call: Int, kind: PaymentKind, amount: Int, cents: Int, is_void: Bool = false }
+pub data InvoiceLine { charge: Int, cents: Int }
+pub data Invoice { voyage: Int, lines: List<InvoiceLine> }
 
-data Model {
-  entries: List<Entry> = [],
-  is_void: List<Bool> = [],
-  tugs_logged: Int? = none,
-  percent: Int? = none,
-  euros_paid: Int = 0,
-  cents_invoiced: Int = 0,
+pub data Books {
+  voyages: List<Voyage>,
+  calls: List<Call>,
+  bills: List<Bill> = [],
+  charges: List<Charge> = [],
+  payments: List<Payment> = [],
+  invoices: List<Invoice> = [],
 }
 
-fn Model.is_held(self, at: Int) -> Bool {
-  entry = @entries[at]
-  if @is_void[entry.bill] or entry.allowed is not none { return false }
-  alike = @entries[..=at].filter(
-    other => other.item.service == entry.item.service and not @is_void[other.bill]
-  )
-  if entry.item.service == :waste {
-    return alike.any(other => other.bill != entry.bill and other.item.euros() == entry.item.euros())
+fn nearest(numerator: Int, denominator: Int) -> Int {
+  numerator / denominator + if 2 * (numerator % denominator) >= denominator { 1 } else { 0 }
+}
+
+pub fn in_cents(amount: Int, rate: Int) -> Int { nearest(amount * 1000, rate) }
+
+// The positions below `size` that pass the test.
+pub fn positions(size: Int, test: fn(Int) -> Bool) -> List<Int> {
+  List.filled_by(size, at => at).filter(at => test(at))
+}
+
+// ## Where a charge stands
+
+pub fn Books.call_of(self, charge: Int) -> Int { @bills[@charges[charge].bill].call }
+
+pub fn Books.charges_of(self, call: Int) -> List<Int> {
+  positions(@charges.size, at => @call_of(at) == call)
+}
+
+// Its status, and for one that's held, why.
+pub fn Books.standing(self, at: Int) -> Str {
+  charge = @charges[at]
+  if @bills[charge.bill].is_void { return "void" }
+  if charge.allowed is some(amount) {
+    return if amount == 0 { "rejected" } else { "accepted" }
   }
 
-  tugs = @tugs_logged else return true
-  jobs = alike.filter(other => other.allowed != some(0)).sum(other => other.item.jobs)
-  entry.item.jobs == 0 or jobs > if entry.item.service == :towage { tugs } else { 2 }
+  alike = @charges[..=at].filter(other => {
+    bill = @bills[other.bill]
+    other.service == charge.service and bill.call == @call_of(at) and not bill.is_void
+  })
+
+  if charge.service is :waste | :crew {
+    is_repeat = alike.any(other => other.bill < charge.bill and other.amount == charge.amount)
+    return if is_repeat { "held repeats_a_charge" } else { "accepted" }
+  }
+
+  log = @calls[@call_of(at)].log else return "held no_log"
+  if charge.work.jobs == 0 { return "held no_job_named" }
+  var left = if charge.service == :towage { log.tugs } else { log.pilots }
+  for other in alike.filter(one => one.allowed != some(0)) {
+    left.jobs -= other.work.jobs
+    left.hours -= other.work.hours
+  }
+
+  if left.jobs < 0 or left.hours < 0 { "held beyond_log" } else { "accepted" }
 }
 
-data Sums { accepted: Int = 0, held: Int = 0, cost: Int = 0, charterer: Int = 0 }
+pub fn Books.is_held(self, at: Int) -> Bool { @standing(at).starts_with("held") }
 
-fn Model.sums(self) -> Sums {
-  var sums = Sums {}
-  for at, entry in @entries {
-    if @is_held(at) { sums.held += entry.item.euros() }
-    if @is_held(at) or @is_void[entry.bill] { continue }
-    euros = entry.allowed else entry.item.euros()
-    cents = (euros * 20_000 + entry.rate) / (2 * entry.rate)
-    percent = @percent else if entry.item.service == :waste { 0 } else { 100 }
-    owners_cents = (cents * (100 - percent) + 50) / 100
-    sums.accepted += euros
-    sums.cost += cents
-    sums.charterer += cents - owners_cents
+pub data Cost { accepted: Int = 0, cents: Int = 0, owner: Int = 0, charterer: Int = 0 }
+
+pub fn Books.cost(self, at: Int) -> Cost {
+  if @standing(at) != "accepted" { return Cost {} }
+  charge = @charges[at]
+  accepted = charge.allowed else charge.amount
+  cents = in_cents(accepted, @bills[charge.bill].rate)
+  terms = @voyages[@calls[@call_of(at)].voyage].terms
+  percent = terms.listed.first_where(pair => pair.0 == charge.service)?.1 else terms.unless_listed
+  owner = nearest(cents * (100 - percent), 100)
+  Cost { accepted, cents, owner, charterer: cents - owner }
+}
+
+// ## What a charterer is billed
+
+pub fn Books.invoiced(self, charge: Int) -> Int {
+  @invoices.sum(
+    invoice => invoice.lines.filter(line => line.charge == charge).sum(line => line.cents)
+  )
+}
+
+pub fn Books.unbilled(self, voyage: Int) -> List<InvoiceLine> {
+  positions(@charges.size, at => @calls[@call_of(at)].voyage == voyage)
+    .map(at => InvoiceLine { charge: at, cents: @cost(at).charterer - @invoiced(at) })
+    .filter(line => line.cents != 0)
+}
+
+// ## An agent's account
+
+// A call's figures, by the names that README.md gives them.
+pub fn Books.figures(self, call: Int) -> Map<Text, Int> {
+  Call { estimated, estimate_rate, .. } = @calls[call]
+  charges = @charges_of(call)
+  (accepted, cost) = (charges.sum(at => @cost(at).accepted), charges.sum(at => @cost(at).cents))
+  (advanced, advanced_cents) = @paid(call, :advance)
+  (settled, settled_cents) = @paid(call, :settlement)
+  (refunded, refunded_cents) = @paid(call, :refund)
+
+  // What went to the agent is set against what came back, in services or in money.
+  (sent, sent_cents) = (advanced + settled, advanced_cents + settled_cents)
+  (back, back_cents) = (accepted + refunded, cost + refunded_cents)
+  on_payments = if sent == 0 or back == 0 {
+    0
+  } else if sent < back {
+    sent_cents - nearest(back_cents * sent, back)
+  } else {
+    nearest(sent_cents * back, sent) - back_cents
+  }
+
+  (expected, at_old_rate) = (in_cents(estimated, estimate_rate), in_cents(accepted, estimate_rate))
+  Map.of_pairs([
+    ("estimated", estimated),
+    ("held", charges.filter(at => @is_held(at)).sum(at => @charges[at].amount)),
+    ("accepted", accepted),
+    ("overrun", if accepted > estimated { accepted - estimated } else { 0 }),
+    ("advanced", advanced),
+    ("settled", settled),
+    ("refunded", refunded),
+    ("balance", back - sent),
+    ("estimated_usd", expected),
+    ("overrun_usd", if accepted > estimated { at_old_rate - expected } else { 0 }),
+    ("unspent_usd", if accepted < estimated { expected - at_old_rate } else { 0 }),
+    ("exchange_on_bills_usd", cost - at_old_rate),
+    ("cost_usd", cost),
+    ("exchange_on_payments_usd", on_payments),
+  ])
+}
+
+fn Books.paid(self, call: Int, kind: PaymentKind) -> (Int, Int) {
+  made = @payments.filter(one => one.call == call and one.kind == kind and not one.is_void)
+  (made.sum(one => one.amount), made.sum(one => one.cents))
+}
+
+// Each figure of the agent's calls in that currency, added up.
+pub fn Books.balances(self, agent: Int, currency: Str) -> Map<Text, Int> {
+  var sums = Map<Text, Int>()
+  for at, call in @calls {
+    if call.agent != agent or call.currency != currency { continue }
+    for name, figure in @figures(at) { sums.get_or_insert(name, 0) += figure }
   }
 
   sums
-}
-
-fn Model.act(edit self, call: Str, action: Action) {
-  match action {
-    :bill(first, second, choice) => {
-      var items: List<Item> = [first]
-      if second is some(item) { items.push(item) }
-      (rate, bill) = (euro_cents_per_dollar[choice], @is_void.size)
-      lines = items.map(item => helpers.line(item.service.name, item.euros(), item.jobs))
-      expect helpers.bill(call, "late", "L{bill}", lines.map(line => line[..]), hundredths(rate))
-          .status()
-        == 201
-      for item in items { @entries.push(Entry { item, bill, rate }) }
-      @is_void.push(false)
-    }
-    :log(tugs) => {
-      expect admin().put("{call}/log", helpers.log_of(tugs)).status() == 204
-      @tugs_logged = tugs
-    }
-    :decide(at, thirds) => if @entries.get(at) is some(entry) {
-      (euros, is_void) = (entry.item.euros() * thirds / 3, @is_void[entry.bill])
-      reply = helpers.allow(if @is_held(at) { "review" } else { "correction" }, at + 1, euros)
-      expect reply.status() == if is_void { 409 } else { 200 }
-      @entries[at].allowed = euros
-    }
-    :void(bill) => if bill < @is_void.size {
-      reply = admin().post("/bills/{bill + 1}/void", helpers.entered_wrongly)
-      expect reply.status() == if @is_void[bill] { 409 } else { 204 }
-      @is_void[bill] = true
-    }
-    :amend(choice) => {
-      body = "\{\"charterer_percent\":\{\"unless_listed\":{percents[choice]}}}"
-      expect admin().put("/voyages/1/terms", body).status() == 204
-      @percent = percents[choice]
-    }
-    :pay => {
-      expect helpers.pay(call, "advance", "TT-{@euros_paid}", "500", "611.11").status() == 201
-      @euros_paid += 500
-    }
-    :invoice => {
-      (reply, due) = (admin().post("/voyages/1/invoices", ""), @sums().charterer - @cents_invoiced)
-      if reply.status() == 201 {
-        expect reply.json_at("total_usd") == hundredths(due)
-      } else {
-        expect helpers.outcome(reply) == "409 nothing_to_bill" and due == 0
-      }
-
-      @cents_invoiced += due
-    }
-    :crash => {
-      kill()
-      start([])
-    }
-  }
-}
-
-fn hundredths(n: Int) -> Text {
-  "{if n < 0 { "-" } else { "" }}{n.abs() / 100}.{(n.abs() % 100).zero_pad(2)}"
-}
-
-fn Model.compare(self, call: Str) {
-  (sums, account) = (@sums(), admin().get("{call}/account"))
-  expect account.json_at("owner_usd") == hundredths(sums.cost - sums.charterer)
-  expect account.json_at("charterer_usd") == hundredths(sums.charterer)
-
-  // The estimate is 8,000 euros, at $1.25 each.
-  totals = "items.0.currencies.EUR"
-  balances = admin().get("/balances")
-  expect balances.json_at(totals) == account.json_at("totals")
-  expect balances.json_at("{totals}.held") == "{sums.held}.000"
-  expect balances.json_at("{totals}.balance") == "{sums.accepted - @euros_paid}.000"
-  expect balances.json_at("{totals}.overrun_usd") == hundredths(max(sums.accepted - 8000, 0) * 125)
-  expect balances.json_at("{totals}.exchange_on_bills_usd")
-    == hundredths(sums.cost - sums.accepted * 125)
-
-  unbilled = admin().get("/unbilled")
-  total = if unbilled.int_at("items.size") == 0 {
-    "0.00"
-  } else {
-    unbilled.json_at("items.0.total_usd")
-  }
-
-  expect total == hundredths(sums.charterer - @cents_invoiced)
-}
-
-test "the server agrees with the model after every step" (
-  first: Item,
-  second: Item,
-  actions: Actions,
-) {
-  set_time_limit(5m)
-  with_server(() => {
-    call = helpers.start_call("Thalia")
-    var model = Model {}
-    model.act(call, :bill(first, second, 1))
-    for action in actions {
-      model.act(call, action)
-      model.compare(call)
-    }
-  })
 }

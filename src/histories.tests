@@ -1,0 +1,357 @@
+// Runs histories of an office on the server and on the model, and compares what each then shows.
+import keys
+import random
+import server/scenarios { Reply, kill, start }
+import ./helpers { admin, created_id, entered_wrongly, outcome, test_keys, with_server }
+import ./model {
+  Bill, Books, Call, Charge, Invoice, InvoiceLine, Log, Payment, PaymentKind, Service, Terms,
+  Voyage, Work, positions,
+}
+
+with scenarios, Keys, keys.KeyChecks = test_keys()
+
+// There are few values of each, so that charges often repeat and reach the log.
+type Few = Int where 0 <= it <= 3
+data Effort { jobs: Few, hours: Few }
+data Item { service: Service, effort: Effort, is_dear: Bool }
+
+// An action that names a charge, a bill or a payment counts back from the call's newest.
+type Action =
+  | bill(Item, Item?, Few)
+  | log(Effort, Effort)
+  | decide(Few, Few)
+  | void_bill(Few)
+  | amend(Few)
+  | revise(Few)
+  | pay(PaymentKind, Few)
+  | void_payment(Few)
+  | invoice
+  | crash
+
+data Step { call: Few, action: Action }
+
+const rates = [8000, 6400, 9300, 3075]
+
+const choices_of_terms: List<Terms> = [
+  Terms { unless_listed: 0, listed: [(:pilotage, 100), (:towage, 100)] },
+  Terms { unless_listed: 33 },
+  Terms { unless_listed: 50, listed: [(:towage, 0), (:waste, 75)] },
+  Terms { unless_listed: 100, listed: [(:pilotage, 10), (:crew, 0)] },
+]
+
+fn Effort.work(self) -> Work { Work { jobs: @jobs, hours: @hours * 125 } }
+
+// ## Writing the model's numbers as the server does
+
+fn decimal(units: Int, places: Int) -> Text {
+  one = 10.pow(places)
+  "{if units < 0 { "-" } else { "" }}{units.abs() / one}.{(units.abs() % one).zero_pad(places)}"
+}
+
+fn usd(cents: Int) -> Text { decimal(cents, 2) }
+fn local(amount: Int) -> Text { decimal(amount, 3) }
+
+fn figures_json(figures: Map<Text, Int>) -> Text {
+  members =
+    figures.map((name, n) => "\"{name}\":{if name.ends_with("_usd") { usd(n) } else { local(n) }}")
+  "\{{members.join(",")}}"
+}
+
+fn terms_json(terms: Terms) -> Text {
+  listed = terms.listed.map(((service, percent)) => ",\"{service.name}\":{percent}")
+  "\{\"unless_listed\":{terms.unless_listed}{listed.join("")}}"
+}
+
+fn estimate_json(call: Call) -> Text {
+  """
+    \{"rate":{decimal(call.estimate_rate, 4)},"lines":[\{"category":"waste","amount":1},
+      \{"category":"towage","amount":{local(call.estimated - 1000)}}]}
+    """
+}
+
+// ## Acting on both
+
+// The calls share voyages, agents and currencies in different ways, and no voyage has its
+// charterer's number. So a sum that's grouped by the wrong one comes out wrong.
+fn open_books() -> Books {
+  books = Books {
+    voyages: [
+      Voyage { charterer: 1, terms: choices_of_terms[0] },
+      Voyage { charterer: 0, terms: choices_of_terms[2] },
+    ],
+    calls: [
+      Call { voyage: 0, agent: 0, currency: "EUR", estimated: 8_000_000, estimate_rate: 8000 },
+      Call { voyage: 1, agent: 0, currency: "EUR", estimated: 1_500_000, estimate_rate: 9100 },
+      Call { voyage: 0, agent: 1, currency: "EUR", estimated: 9_001_000, estimate_rate: 7000 },
+      Call { voyage: 1, agent: 0, currency: "KWD", estimated: 700_001, estimate_rate: 3075 },
+    ],
+  }
+
+  _ = helpers.enter("/vessels", "Thalia")
+  for path in ["/agents", "/charterers"] {
+    for name in ["First", "Second"] { _ = helpers.enter(path, name) }
+  }
+
+  for at, voyage in books.voyages {
+    _ = created_id(
+      admin().post(
+        "/voyages",
+        """
+          \{"vessel_id":1,"charterer_id":{voyage.charterer + 1},"reference":"{at}",
+           "charterer_percent":{terms_json(voyage.terms)}}
+          """,
+      )
+    )
+  }
+
+  for call in books.calls {
+    _ = created_id(
+      admin().post(
+        "/port-calls",
+        """
+          \{"voyage_id":{call.voyage + 1},"agent_id":{call.agent + 1},"port":"Port",
+           "arrives_on":"2027-03-05","currency":"{call.currency}","estimate":{estimate_json(call)}}
+          """,
+      )
+    )
+  }
+
+  books
+}
+
+fn call_path(call: Int) -> Text { "/port-calls/{call + 1}" }
+
+// Goes round again if the list is short, so that few actions are wasted.
+fn count_back(list: [Int], steps: Int) -> Int? {
+  if list.is_empty() { none } else { list[list.size - 1 - steps % list.size] }
+}
+
+fn act(edit books: Books, step: Step) {
+  (call, voyage) = (step.call, books.calls[step.call].voyage)
+  bills = positions(books.bills.size, at => books.bills[at].call == call)
+  match step.action {
+    :bill(first, second, choice) => {
+      var items: List<Item> = [first]
+      if second is some(item) { items.push(item) }
+      add_bill(edit books, call, items, rates[choice])
+    }
+    :log(pilots, tugs) => {
+      log = Log { pilots: pilots.work(), tugs: tugs.work() }
+      body = """
+        \{"pilot_jobs":{log.pilots.jobs},"pilot_hours":{decimal(log.pilots.hours, 2)},
+         "tug_jobs":{log.tugs.jobs},"tug_hours":{decimal(log.tugs.hours, 2)}}
+        """
+      expect admin().put("{call_path(call)}/log", body).status() == 204
+      books.calls[call].log = log
+    }
+    :decide(back, thirds) => if count_back(books.charges_of(call), back) is some(at) {
+      amount = books.charges[at].amount * thirds / 3
+      route = if books.is_held(at) { "review" } else { "correction" }
+      body = "\{\"accepted_amount\":{local(amount)},\"reason\":\"Checked\"}"
+      reply = admin().post("/charges/{at + 1}/{route}", body)
+      expect outcome(reply) == if books.standing(at) == "void" { "409 void" } else { "200" }
+      books.charges[at].allowed = amount
+    }
+    :void_bill(back) => if count_back(bills, back) is some(at) {
+      void("/bills/{at + 1}", edit books.bills[at].is_void)
+    }
+    :amend(choice) => {
+      body = "\{\"charterer_percent\":{terms_json(choices_of_terms[choice])}}"
+      expect admin().put("/voyages/{voyage + 1}/terms", body).status() == 204
+      books.voyages[voyage].terms = choices_of_terms[choice]
+    }
+    :revise(choice) => {
+      revised = Call {
+        ..books.calls[call],
+        estimated: 777_125 + choice * 4_000_000,
+        estimate_rate: rates[choice],
+      }
+
+      is_billed = bills.any(at => not books.bills[at].is_void)
+      reply = admin().put("{call_path(call)}/estimate", estimate_json(revised))
+      expect outcome(reply) == if is_billed { "409 billed" } else { "204" }
+      if not is_billed { books.calls[call] = revised }
+    }
+    :pay(kind, choice) => {
+      amount = [500_000, 777_125, 9_001_000, 20_000_001][choice]
+      cents = model.in_cents(amount, 8181 + 700 * Int(kind))
+      reference = "TT-{books.payments.size}"
+      expect helpers.pay(call_path(call), kind.name, reference, local(amount), usd(cents)).status()
+        == 201
+      books.payments.push(Payment { call, kind, amount, cents })
+    }
+    :void_payment(back) => {
+      payments = positions(books.payments.size, at => books.payments[at].call == call)
+      if count_back(payments, back) is some(at) {
+        void("/payments/{at + 1}", edit books.payments[at].is_void)
+      }
+    }
+    :invoice => {
+      (reply, lines) = (admin().post("/voyages/{voyage + 1}/invoices", ""), books.unbilled(voyage))
+      expect outcome(reply) == if lines.is_empty() { "409 nothing_to_bill" } else { "201" }
+      if not lines.is_empty() {
+        expect reply.json_at("total_usd") == usd(lines.sum(line => line.cents))
+        books.invoices.push(Invoice { voyage, lines })
+      }
+    }
+    :crash => {
+      kill()
+      start([])
+    }
+  }
+}
+
+fn add_bill(edit books: Books, call: Int, items: [Item], rate: Int) {
+  bill = books.bills.size
+  charges = items.map(item => Charge {
+    bill,
+    service: item.service,
+    amount: if item.is_dear { 9_001_000 } else { 777_125 },
+    work: item.effort.work(),
+  })
+
+  lines = charges.map(charge => """
+    \{"category":"{charge.service.name}","amount":{local(charge.amount)},
+     "jobs":{charge.work.jobs},"hours":{decimal(charge.work.hours, 2)}}
+    """)
+
+  body = helpers.bill_body("late", "L{bill}", lines.map(line => line[..]), decimal(rate, 4))
+  in_currency = body.replace("EUR", books.calls[call].currency)
+  expect admin().post("{call_path(call)}/bills", in_currency).status() == 201
+  books.bills.push(Bill { call, rate })
+  books.charges.append(charges)
+}
+
+fn void(path: Str, edit is_void: Bool) {
+  reply = admin().post("{path}/void", entered_wrongly)
+  expect outcome(reply) == if is_void { "409 void" } else { "204" }
+  is_void = true
+}
+
+// ## Comparing them
+
+// The named fields of each of a list's items.
+fn items(reply: Reply, names: Str) -> List<Text> {
+  List.filled_by(reply.int_at("items.size"), at => helpers.numbers(reply, "items.{at}", names))
+}
+
+fn compare_charges(books: Books) {
+  listed = admin().get("/charges")
+  shown =
+    items(listed, "port_call_id accepted_amount cost_usd owner_usd charterer_usd invoiced_usd")
+  expect shown.size == books.charges.size
+  for at, numbers in shown {
+    status = listed.text_at("items.{at}.status")
+    has_hold = listed.json_at("items.{at}").contains(`"hold":`)
+    expect books.standing(at)
+      == if has_hold { "{status} {listed.text_at("items.{at}.hold")}" } else { status }
+    cost = books.cost(at)
+    dollars = [cost.cents, cost.owner, cost.charterer, books.invoiced(at)].map(cents => usd(cents))
+    expect numbers == "{books.call_of(at) + 1} {local(cost.accepted)} {dollars.join(" ")}"
+  }
+}
+
+fn compare_account(books: Books, call: Int) {
+  account = admin().get("{call_path(call)}/account")
+  costs = books.charges_of(call).map(at => books.cost(at))
+  expect account.json_at("totals") == figures_json(books.figures(call))
+  expect account.json_at("owner_usd") == usd(costs.sum(cost => cost.owner))
+  expect account.json_at("charterer_usd") == usd(costs.sum(cost => cost.charterer))
+}
+
+fn compare_sums(books: Books) {
+  (first, in_dinars) =
+    (figures_json(books.balances(0, "EUR")), figures_json(books.balances(0, "KWD")))
+  expect items(admin().get("/balances"), "agent.id currencies") == [
+    "1 \{\"EUR\":{first},\"KWD\":{in_dinars}}",
+    "2 \{\"EUR\":{figures_json(books.balances(1, "EUR"))}}",
+  ]
+
+  waiting = positions(books.voyages.size, at => not books.unbilled(at).is_empty()).map(at => {
+    lines = books.unbilled(at)
+    "{at + 1} {books.voyages[at].charterer + 1} {lines.size} {usd(lines.sum(line => line.cents))}"
+  })
+
+  expect items(admin().get("/unbilled"), "voyage_id charterer_id lines total_usd") == waiting
+}
+
+fn compare_lines(books: Books, path: Str, lines: [InvoiceLine]) {
+  expect items(admin().get(path), "charge_id port_call_id amount_usd")
+    == lines.map(line => "{line.charge + 1} {books.call_of(line.charge) + 1} {usd(line.cents)}")
+}
+
+// This comes last, so it also shows that each invoice is still as it was issued.
+fn compare_details(books: Books) {
+  for agent in [0, 1] {
+    calls = positions(books.calls.size, at => books.calls[at].agent == agent)
+    expect items(admin().get("/agents/{agent + 1}/statement"), "port_call_id totals")
+      == calls.map(at => "{at + 1} {figures_json(books.figures(at))}")
+  }
+
+  for voyage in 0..books.voyages.size {
+    compare_lines(books, "/voyages/{voyage + 1}/unbilled", books.unbilled(voyage))
+    issued = books.invoices.filter(invoice => invoice.voyage == voyage)
+    expect items(admin().get("/voyages/{voyage + 1}/invoices"), "total_usd")
+      == issued.map(invoice => usd(invoice.lines.sum(line => line.cents)))
+  }
+
+  for at, invoice in books.invoices {
+    compare_lines(books, "/invoices/{at + 1}/lines", invoice.lines)
+  }
+}
+
+fn run(steps: [Step]) {
+  with_server(() => {
+    var books = open_books()
+    for step in steps {
+      act(edit books, step)
+      compare_charges(books)
+      compare_account(books, step.call)
+      compare_sums(books)
+    }
+
+    compare_details(books)
+  })
+}
+
+type Actions = List<Action> where it.size <= 14
+
+test "one call agrees with the model after every step" (
+  first: Item,
+  second: Item,
+  actions: Actions,
+) {
+  set_time_limit(5m)
+  opening: List<Action> = [:bill(first, second, 1)]
+  run((opening + actions).map(action => Step { call: 0, action }))
+}
+
+// A generated list is mostly too short to fill four calls, so these histories are drawn evenly.
+fn draw_step(edit rng: random.Rng) -> Step {
+  [call, a, b] = [rng.below(4), rng.below(4), rng.below(4)]
+  action: Action = match rng.below(20) {
+    0..=5 => :bill(draw_item(edit rng), draw_item(edit rng), a)
+    6..=8 => :log(Effort { jobs: max(a, 1), hours: 3 }, Effort { jobs: 3, hours: b })
+    9..=10 => :decide(a, b)
+    11 => :void_bill(a)
+    12 => :amend(a)
+    13 => :revise(a)
+    14..=16 => :pay(PaymentKind.all[rng.below(3)], a)
+    17 => if b == 0 { :crash } else { :void_payment(a) }
+    else => :invoice
+  }
+
+  Step { call, action }
+}
+
+fn draw_item(edit rng: random.Rng) -> Item {
+  effort = Effort { jobs: [0, 1, 1, 1, 2][rng.below(5)], hours: rng.below(3) }
+  Item { service: Service.all[rng.below(4)], effort, is_dear: rng.below(2) == 0 }
+}
+
+test "a busy office agrees with the model after every step" {
+  set_time_limit(5m)
+  var rng = random.new(each(0..8)), steps = List<Step>()
+  for _ in 0..80 { steps.push(draw_step(edit rng)) }
+  run(steps)
+}
