@@ -2,8 +2,10 @@
 import keys
 import server/access_test { Customer }
 import server/db { Db }
-import server/scenarios
+import server/request_search
+import server/scenarios { Reply }
 import server/test_db
+import server/two_worlds
 import ./helpers { admin, bill, created_id, line, log_of, standings, test_keys, with_server }
 
 with scenarios, Keys, keys.KeyChecks = test_keys()
@@ -42,6 +44,44 @@ fn set_up_vessel(name: Str) -> Customer {
 test "a captain reaches only their own vessel's calls and logs" {
   set_time_limit(5m)
   access_test.run(with_server, set_up_vessel)
+}
+
+// The database refuses a write that breaks one of its rules with a 500, which fails this. A seed
+// takes about 40 s, so it has two of the 128.
+test "no sequence of requests breaks a rule, or gets a 500" {
+  set_time_limit(5m)
+  request_search.run(with_server, each(0, 1), set_up_vessel, requests: 150)
+}
+
+// Plays a call twice, with different money each time. The captain mustn't be able to tell, even by
+// filing a log that releases the tugs in one and holds them in the other.
+test "nothing that a captain is sent depends on the money" {
+  set_time_limit(5m)
+  two_worlds.run(with_server, worlds => {
+    call = helpers.start_call("Thalia")
+    captain = helpers.add_captain("maria", 1)
+    _ = captain.put("{call}/log", log_of(4))
+    _ = worlds.secretly_either(
+      owner: admin(),
+      outsiders: [captain],
+      () => enter_money(call),
+      () => admin().put("{call}/estimate", `{"rate":0.9,"lines":[]}`),
+    )
+
+    for tugs in [0, 3, 5] { _ = captain.put("{call}/log", log_of(tugs)) }
+    worlds.also_get(["/port-calls?agent_id=1", "/port-calls?voyage_id=1", "{call}/log?limit=1"])
+  })
+}
+
+fn enter_money(call: Str) -> Reply {
+  _ = helpers.pay(call, "advance", "TT-1", "8000", "10000")
+  _ = helpers.receipt(call, "towage", "R1", 4000)
+  _ = bill(call, "final", "F1", [line("towage", 4000, 4), line("pilotage", 3000, 3)])
+  _ = helpers.allow("review", 2, 2000)
+  _ = admin().put("/voyages/1/terms", `{"charterer_percent":{"unless_listed":25}}`)
+  invoice = admin().post("/voyages/1/invoices", "")
+  expect invoice.status() == 201
+  invoice
 }
 
 test "a bill is saved whole and once, whatever fails" {
