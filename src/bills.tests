@@ -90,6 +90,38 @@ test "when two late bills for the last tug come at once, only one is accepted" {
   })
 }
 
+test "a bill that races a change to the log or the terms ends up under the new ones" {
+  set_time_limit(5m)
+  with_server(() => {
+    call = start_call("Thalia")
+    _ = admin().put("{call}/log", log_of(4))
+    (path, body, standing) = each(
+      ("{call}/log", log_of(3), "held beyond_log"),
+      (
+        "/voyages/1/terms",
+        `{"charterer_percent":{"unless_listed":25}}`,
+        "accepted 3750.00 1250.00",
+      ),
+    )
+
+    statuses = simulate(only: [], () => tasks.map_index(2, i => {
+      if i == 0 { return admin().put(path, body).status() }
+      bill(call, "final", "F1", [line("towage", 4000, 4)]).status()
+    }))
+
+    expect statuses == [204, 201] and standings() == [standing]
+  })
+}
+
+test "when a bill and its copy come at once, only one is accepted" {
+  with_server(() => {
+    call = start_call("Thalia")
+    statuses = tasks.map_index(2, i => bill(call, "late", "L{i}", [line("waste", 800)]).status())
+    expect statuses == [201, 201]
+    expect standings() == ["accepted 1000.00 0.00", "held repeats_a_charge"]
+  })
+}
+
 test "a bill isn't entered twice, even on another call, and a call has one final account" {
   with_server(() => {
     (call, lines) = (start_call("Thalia"), [line("waste", 800)])

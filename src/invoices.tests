@@ -68,3 +68,14 @@ test "a correction that races an invoice isn't lost" {
     expect test_db.rows("select sum(total_usd) from invoice") == [["4750.00"]]
   })
 }
+
+test "a voyage is billed whole and once, whatever fails" {
+  set_time_limit(5m)
+  with_server(() => {
+    _ = start_billed_call("Thalia")
+    _ = simulate(() => invoice())
+    expect outcome(invoice()) is "201" | "409 nothing_to_bill"
+    expect test_db.rows("select total_usd from invoice") == [["5750.00"]]
+    expect admin().get("/unbilled").int_at("items.size") == 0
+  })
+}

@@ -49,3 +49,27 @@ test "when two accountants review a charge at once, only one decides it" {
     expect standings() == [if outcomes[0] == "200" { "rejected" } else { "accepted 0.00 6250.00" }]
   })
 }
+
+test "each entry and decision records the accountant who made it" {
+  with_server(() => {
+    (call, eleni) = (start_overbilled_call(), helpers.add_accountant("eleni"))
+    payment =
+      `{"kind":"advance","reference":"TT-1","paid_on":"2027-03-01","amount":8,"amount_usd":10}`
+    _ = eleni.post("{call}/payments", payment)
+    _ = eleni.post("{call}/bills", helpers.bill_body("late", "L1", [line("waste", 800)]))
+    _ = eleni.post("/charges/1/review", `{"accepted_amount":4000,"reason":"Four tugs"}`)
+    expect eleni.post("/voyages/1/invoices", "").int_at("issued_by") == 2
+    for path in ["/bills/2", "/payments/1"] {
+      _ = eleni.post("{path}/void", helpers.entered_wrongly)
+    }
+
+    expect helpers.numbers(
+      admin().get("/charges/1/reviews"),
+      "items.0",
+      "decided_by accepted_amount reason",
+    ) == `2 4000.000 "Four tugs"`
+    expect helpers.numbers(admin().get("/bills/2"), "bill", "entered_by voided_by") == "2 2"
+    expect helpers.numbers(admin().get("{call}/payments"), "items.0", "entered_by voided_by")
+      == "2 2"
+  })
+}
