@@ -73,3 +73,30 @@ test "each entry and decision records the accountant who made it" {
       == "2 2"
   })
 }
+
+test "the log doesn't release tugs that a review has already accepted on another bill" {
+  with_server(() => {
+    call = start_call("Thalia")
+    for reference in ["L1", "L1 (copy)"] {
+      _ = bill(call, "late", reference, [line("towage", 4000, 4)])
+    }
+
+    _ = allow("review", 2, 4000)
+    _ = admin().put("{call}/log", log_of(4))
+    expect standings() == ["held beyond_log", "accepted 0.00 5000.00"]
+    _ = admin().put("{call}/log", log_of(8))
+    expect standings() == ["accepted 0.00 5000.00", "accepted 0.00 5000.00"]
+  })
+}
+
+test "accepting a tug beyond the log doesn't hold those that were within it" {
+  with_server(() => {
+    call = start_call("Thalia")
+    _ = admin().put("{call}/log", log_of(4))
+    _ = bill(call, "final", "F1", [line("towage", 4000, 4)])
+    _ = bill(call, "late", "L1", [line("towage", 800, 1)])
+    _ = allow("review", 2, 800)
+    _ = admin().put("{call}/log", log_of(4))
+    expect standings() == ["accepted 0.00 5000.00", "accepted 0.00 1000.00"]
+  })
+}
