@@ -28,6 +28,7 @@ fn CaptainsLog.work(self, category: Category) -> Work {
 }
 
 // `reviewed_amount` is what an accountant has allowed, which is 0 if they rejected the charge.
+// `was_accepted` is how it stood before the change that's being settled.
 pub data Charge is Row {
   bill_id: Int,
   category: Category,
@@ -35,6 +36,7 @@ pub data Charge is Row {
   jobs: Jobs,
   hours: Hours,
   reviewed_amount: Amount?,
+  was_accepted: Bool,
 }
 
 pub type Hold = no_log | no_job_named | beyond_log | repeats_a_charge
@@ -115,7 +117,12 @@ pub fn vet(charges: [Charge], log: CaptainsLog?) -> List<Vetted> {
   // a review than the captain logged.
   claim stays_within(result, :pilotage, log) and stays_within(result, :towage, log)
 
-  // Nor does a copy of a bill get any other cost paid a second time.
+  // Whenever a pilot or a tug is newly accepted without a review, the log covers all that the owner
+  // then pays for, including what accountants have accepted.
+  claim if releases_any(result, :pilotage) { covers_all_accepted(result, :pilotage, log) }
+  claim if releases_any(result, :towage) { covers_all_accepted(result, :towage, log) }
+
+  // A copy of a bill doesn't get any other cost paid a second time.
   claim every later in 0..charges.size {
     every first in 0..later {
       if is_copy(charges[later], charges[first]) and result[later].verdict is :accepted(_) {
@@ -199,6 +206,27 @@ spec fn hours_through(vetted: [Vetted], category: Category) -> Int {
 spec fn stays_within(vetted: [Vetted], category: Category, log: CaptainsLog?) -> Bool {
   jobs_through(vetted, category) <= logged_jobs(log, category)
     and hours_through(vetted, category) <= logged_hours(log, category)
+}
+
+spec fn releases_any(vetted: [Vetted], category: Category) -> Bool {
+  vetted.any(one => got_through(one, category) and not one.charge.was_accepted)
+}
+
+spec fn is_paid_for(one: Vetted, category: Category) -> Bool {
+  one.charge.category == category and one.verdict is :accepted(_)
+}
+
+spec fn jobs_paid_for(vetted: [Vetted], category: Category) -> Int {
+  vetted.sum(one => if is_paid_for(one, category) { one.charge.jobs } else { 0 })
+}
+
+spec fn hours_paid_for(vetted: [Vetted], category: Category) -> Int {
+  vetted.sum(one => if is_paid_for(one, category) { one.charge.hours.units } else { 0 })
+}
+
+spec fn covers_all_accepted(vetted: [Vetted], category: Category, log: CaptainsLog?) -> Bool {
+  jobs_paid_for(vetted, category) <= logged_jobs(log, category)
+    and hours_paid_for(vetted, category) <= logged_hours(log, category)
 }
 
 spec fn was_billed(vetted: [Vetted], charges: [Charge], category: Category) -> Bool {

@@ -6,7 +6,15 @@ const two_pilots_four_tugs = CaptainsLog {
 }
 
 fn billed(category: Category, jobs: Jobs = 0, hours: Hours = 0) -> Charge {
-  Charge { bill_id: 1, category, amount: 100, jobs, hours, reviewed_amount: none }
+  Charge {
+    bill_id: 1,
+    category,
+    amount: 100,
+    jobs,
+    hours,
+    reviewed_amount: none,
+    was_accepted: false,
+  }
 }
 
 fn holds_of(charges: [Charge], log: CaptainsLog? = two_pilots_four_tugs) -> List<Hold?> {

@@ -95,7 +95,8 @@ pub fn settle(edit tx: Tx, port_call_id: Int) {
   )
 
   lines = tx.all<Line>("""
-    select charge.*, bill.rate from {books.charges} join {books.bills} on bill.id = charge.bill_id
+    select charge.*, charge.status = 'accepted' as was_accepted, bill.rate
+    from {books.charges} join {books.bills} on bill.id = charge.bill_id
     where charge.port_call_id = {port_call_id} and bill.port_call_id = {port_call_id}
       and charge.status <> 'void'
     order by charge.id
