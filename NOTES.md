@@ -21,6 +21,7 @@ SPEC.md is silent on each of these. This is what the service does until the owne
 
 ## Other rules
 - Tug and pilot charges use up the log in the order that they were entered. One that's held, or accepted in part, uses all that it billed. One that's rejected or void uses nothing.
+- A held tug or pilot charge is released only if the log also covers the later ones that a review has accepted. Accepting a later one never holds a charge that's already accepted.
 - A charge's `hold` says why it's held: `no_log` has been filed, it has `no_job_named` (as with a surcharge), its jobs or hours are `beyond_log`, or it `repeats_a_charge`.
 - A repeat is a charge, other than for a tug or a pilot, with the same category and amount as one on an earlier bill for the call. A rejected one counts, and a void one doesn't.
 - The log only checks lines that are entered as `towage` or `pilotage`, and it doesn't check their prices.

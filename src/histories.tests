@@ -305,6 +305,7 @@ fn run(steps: [Step]) {
     var books = open_books()
     for step in steps {
       act(edit books, step)
+      books.note_accepted()
       compare_charges(books)
       compare_account(books, step.call)
       compare_sums(books)

@@ -50,12 +50,20 @@ fn Charge.uses_log(self, category: Category) -> Bool {
   @category == category and @reviewed_amount != some(0)
 }
 
+// A later charge counts against this one only if it was accepted first. So no job is released a
+// second time, and yet accepting an extra job doesn't hold those that were within the log.
+fn Charge.yields_to(self, later: Charge) -> Bool {
+  not @was_accepted
+    and later.uses_log(@category)
+    and (later.was_accepted or later.reviewed_amount is not none)
+}
+
 // A rejected charge counts here, or sending it again would get it past its review.
 fn Charge.repeats(self, other: Charge) -> Bool {
   @bill_id != other.bill_id and @category == other.category and @amount == other.amount
 }
 
-fn reason_to_hold(charge: Charge, earlier: [Charge], log: CaptainsLog?) -> Hold? {
+fn reason_to_hold(charge: Charge, earlier: [Charge], later: [Charge], log: CaptainsLog?) -> Hold? {
   category = charge.category
   if not is_logged(category) {
     return if earlier.any(other => charge.repeats(other)) { :repeats_a_charge } else { none }
@@ -65,13 +73,16 @@ fn reason_to_hold(charge: Charge, earlier: [Charge], log: CaptainsLog?) -> Hold?
   if charge.jobs == 0 { return :no_job_named }
   logged = filed.work(category)
   jobs = earlier.sum(other => if other.uses_log(category) { other.jobs } else { 0 })
+    + later.sum(other => if charge.yields_to(other) { other.jobs } else { 0 })
   hours = earlier.sum(other => if other.uses_log(category) { other.hours } else { 0 })
+    + later.sum(other => if charge.yields_to(other) { other.hours } else { 0 })
   is_beyond = jobs + charge.jobs > logged.jobs or hours + charge.hours > logged.hours
   if is_beyond { :beyond_log } else { none }
 }
 
-// `earlier` has the charges that were entered before this one, on any of the call's bills.
-fn verdict(charge: Charge, earlier: [Charge], log: CaptainsLog?) -> Verdict {
+// `earlier` and `later` have the charges entered before and after this one, on any of the call's
+// bills.
+fn verdict(charge: Charge, earlier: [Charge], later: [Charge], log: CaptainsLog?) -> Verdict {
   // A review is the last word.
   claim if charge.reviewed_amount is some(allowed) {
     result == if allowed == 0 { Verdict.rejected } else { Verdict.accepted(allowed) }
@@ -82,9 +93,10 @@ fn verdict(charge: Charge, earlier: [Charge], log: CaptainsLog?) -> Verdict {
     result == :accepted(charge.amount) or result is :held(_)
   }
 
-  // The log has to cover it, on top of all that was billed before and not rejected.
+  // The log has to cover it, on top of all that was billed before and not rejected. To be newly
+  // accepted, it also has to leave room for the later charges that already are.
   claim if charge.reviewed_amount is none and charge.category is :pilotage | :towage {
-    (result is :accepted(_)) == is_covered(charge, earlier, log)
+    (result is :accepted(_)) == is_covered(charge, earlier, later, log)
   }
 
   // Any other is held if it's a copy of one on an earlier bill, and only then.
@@ -99,7 +111,7 @@ fn verdict(charge: Charge, earlier: [Charge], log: CaptainsLog?) -> Verdict {
     return if allowed == 0 { :rejected } else { :accepted(allowed) }
   }
 
-  hold = reason_to_hold(charge, earlier, log) else return :accepted(charge.amount)
+  hold = reason_to_hold(charge, earlier, later, log) else return :accepted(charge.amount)
   :held(hold)
 }
 
@@ -110,7 +122,7 @@ pub fn vet(charges: [Charge], log: CaptainsLog?) -> List<Vetted> {
   claim result.size == charges.size
   claim every at in 0..charges.size {
     result[at].charge == charges[at]
-      and result[at].verdict == verdict(charges[at], charges[..at], log)
+      and result[at].verdict == verdict(charges[at], charges[..at], charges[at + 1..], log)
   }
 
   // However an agent spreads them over lines and bills, no more pilots or tugs get through without
@@ -139,7 +151,11 @@ pub fn vet(charges: [Charge], log: CaptainsLog?) -> List<Vetted> {
     invariant was_billed(vetted, charges[..at], :pilotage)
       and was_billed(vetted, charges[..at], :towage)
 
-    vetted.push(Vetted { charge, verdict: verdict(charge, charges[..at], log) })
+    // Once a charge is released, there's room for the rest of those that were accepted.
+    invariant leaves_room(vetted, charges[at..], :pilotage, log)
+    invariant leaves_room(vetted, charges[at..], :towage, log)
+
+    vetted.push(Vetted { charge, verdict: verdict(charge, charges[..at], charges[at + 1..], log) })
   }
 
   vetted
@@ -170,11 +186,25 @@ spec fn standing_hours(charges: [Charge], category: Category) -> Int {
   charges.sum(charge => if stands(charge, category) { charge.hours.units } else { 0 })
 }
 
-spec fn is_covered(charge: Charge, earlier: [Charge], log: CaptainsLog?) -> Bool {
+spec fn is_granted(charge: Charge, category: Category) -> Bool {
+  stands(charge, category) and (charge.was_accepted or charge.reviewed_amount is not none)
+}
+
+spec fn granted_jobs(charges: [Charge], category: Category) -> Int {
+  charges.sum(charge => if is_granted(charge, category) { charge.jobs } else { 0 })
+}
+
+spec fn granted_hours(charges: [Charge], category: Category) -> Int {
+  charges.sum(charge => if is_granted(charge, category) { charge.hours.units } else { 0 })
+}
+
+spec fn is_covered(charge: Charge, earlier: [Charge], later: [Charge], log: CaptainsLog?) -> Bool {
   category = charge.category
-  charge.jobs > 0
-    and standing_jobs(earlier, category) + charge.jobs <= logged_jobs(log, category)
-    and standing_hours(earlier, category) + charge.hours.units <= logged_hours(log, category)
+  jobs_left = logged_jobs(log, category) - standing_jobs(earlier, category) - charge.jobs
+  hours_left = logged_hours(log, category) - standing_hours(earlier, category) - charge.hours.units
+  if charge.jobs == 0 { return false }
+  if charge.was_accepted { return jobs_left >= 0 and hours_left >= 0 }
+  jobs_left >= granted_jobs(later, category) and hours_left >= granted_hours(later, category)
 }
 
 spec fn is_copy(charge: Charge, other: Charge) -> Bool {
@@ -230,6 +260,22 @@ spec fn covers_all_accepted(vetted: [Vetted], category: Category, log: CaptainsL
 }
 
 spec fn was_billed(vetted: [Vetted], charges: [Charge], category: Category) -> Bool {
-  jobs_through(vetted, category) <= standing_jobs(charges, category)
-    and hours_through(vetted, category) <= standing_hours(charges, category)
+  jobs_through(vetted, category)
+      <= jobs_paid_for(vetted, category)
+      <= standing_jobs(charges, category)
+    and hours_through(vetted, category)
+      <= hours_paid_for(vetted, category)
+      <= standing_hours(charges, category)
+}
+
+spec fn leaves_room(
+  vetted: [Vetted],
+  rest: [Charge],
+  category: Category,
+  log: CaptainsLog?,
+) -> Bool {
+  if not releases_any(vetted, category) { return true }
+  jobs_paid_for(vetted, category) + granted_jobs(rest, category) <= logged_jobs(log, category)
+    and hours_paid_for(vetted, category) + granted_hours(rest, category)
+      <= logged_hours(log, category)
 }

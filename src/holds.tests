@@ -52,3 +52,11 @@ test "another bill's copy of a charge is held, even if the first was rejected" {
   expect holds_of([first, Charge { ..later, amount: 99 }]) == [none, none]
   expect holds_of([first, Charge { ..later, category: :crew }]) == [none, none]
 }
+
+test "a held charge waits behind a later one that was reviewed, and an accepted one doesn't" {
+  first = billed(:towage, 2, 4)
+  reviewed = Charge { ..each(billed(:towage, 3), billed(:towage, 1, 3)), reviewed_amount: 100 }
+  expect holds_of([first, reviewed]) == [:beyond_log, none]
+  expect holds_of([first, Charge { ..reviewed, reviewed_amount: 0 }]) == [none, none]
+  expect holds_of([Charge { ..first, was_accepted: true }, reviewed]) == [none, none]
+}

@@ -22,7 +22,16 @@ pub data Call {
 }
 
 pub data Bill { call: Int, rate: Int, is_void: Bool = false }
-pub data Charge { bill: Int, service: Service, amount: Int, work: Work, allowed: Int? = none }
+
+pub data Charge {
+  bill: Int,
+  service: Service,
+  amount: Int,
+  work: Work,
+  allowed: Int? = none,
+  was_accepted: Bool = false,
+}
+
 pub data Payment { call: Int, kind: PaymentKind, amount: Int, cents: Int, is_void: Bool = false }
 pub data InvoiceLine { charge: Int, cents: Int }
 pub data Invoice { voyage: Int, lines: List<InvoiceLine> }
@@ -55,6 +64,14 @@ pub fn Books.charges_of(self, call: Int) -> List<Int> {
   positions(@charges.size, at => @call_of(at) == call)
 }
 
+// Those of `charges` that are for the same service at the same call, and aren't void.
+fn Books.like(self, at: Int, charges: [Charge]) -> List<Charge> {
+  charges.filter(other => {
+    bill = @bills[other.bill]
+    other.service == @charges[at].service and bill.call == @call_of(at) and not bill.is_void
+  })
+}
+
 // Its status, and for one that's held, why.
 pub fn Books.standing(self, at: Int) -> Str {
   charge = @charges[at]
@@ -63,11 +80,7 @@ pub fn Books.standing(self, at: Int) -> Str {
     return if amount == 0 { "rejected" } else { "accepted" }
   }
 
-  alike = @charges[..=at].filter(other => {
-    bill = @bills[other.bill]
-    other.service == charge.service and bill.call == @call_of(at) and not bill.is_void
-  })
-
+  var alike = @like(at, @charges[..=at])
   if charge.service is :waste | :crew {
     is_repeat = alike.any(other => other.bill < charge.bill and other.amount == charge.amount)
     return if is_repeat { "held repeats_a_charge" } else { "accepted" }
@@ -76,6 +89,10 @@ pub fn Books.standing(self, at: Int) -> Str {
   log = @calls[@call_of(at)].log else return "held no_log"
   if charge.work.jobs == 0 { return "held no_job_named" }
   var left = if charge.service == :towage { log.tugs } else { log.pilots }
+  if not charge.was_accepted {
+    alike += @like(at, @charges[at + 1..]).filter(one => one.allowed is not none)
+  }
+
   for other in alike.filter(one => one.allowed != some(0)) {
     left.jobs -= other.work.jobs
     left.hours -= other.work.hours
@@ -85,6 +102,11 @@ pub fn Books.standing(self, at: Int) -> Str {
 }
 
 pub fn Books.is_held(self, at: Int) -> Bool { @standing(at).starts_with("held") }
+
+// Call this after each change.
+pub fn Books.note_accepted(edit self) {
+  for at in 0..@charges.size { @charges[at].was_accepted = @standing(at) == "accepted" }
+}
 
 pub data Cost { accepted: Int = 0, cents: Int = 0, owner: Int = 0, charterer: Int = 0 }
 

@@ -1,4 +1,4 @@
-// Works out where each of a call's charges stands, and who bears it. That follows from the bills,
+// Works out where each of a call's charges stands, and who bears it. That changes with the bills,
 // the log, the reviews and the terms, so whatever changes one of those calls `settle`.
 import json { Json }
 import sql { Row }
