@@ -100,3 +100,28 @@ test "accepting a tug beyond the log doesn't hold those that were within it" {
     expect standings() == ["accepted 0.00 5000.00", "accepted 0.00 1000.00"]
   })
 }
+
+test "a credit note doesn't put a tug charge out of the log's reach" {
+  with_server(() => {
+    call = start_call("Thalia")
+    _ = admin().put("{call}/log", log_of(4))
+    _ = bill(call, "final", "F1", [line("towage", 4000, 4)])
+    for amount in [3900, 3600] { _ = allow("correction", 1, amount) }
+    _ = admin().put("{call}/log", log_of(1))
+    expect standings() == ["held beyond_log"]
+
+    // The credit is kept while the charge is held, and when it's released.
+    account = admin().get("{call}/account")
+    expect account.json_at("totals.held") == "3600.000"
+    expect helpers.numbers(account, "categories.1", "held rejected") == "3600.000 400.000"
+    expect admin().get("/charges/1").json_at("reviewed_amount") == "3600.000"
+    _ = admin().put("{call}/log", log_of(4))
+    expect standings() == ["accepted 0.00 4500.00"]
+
+    // A review does settle it, and a correction after that doesn't undo the review.
+    _ = admin().put("{call}/log", log_of(1))
+    _ = allow("review", 1, 900)
+    _ = allow("correction", 1, 800)
+    expect standings() == ["accepted 0.00 1000.00"]
+  })
+}
