@@ -150,6 +150,7 @@ fn act(edit books: Books, step: Step) {
       body = "\{\"accepted_amount\":{local(amount)},\"reason\":\"Checked\"}"
       reply = admin().post("/charges/{at + 1}/{route}", body)
       expect outcome(reply) == if books.standing(at) == "void" { "409 void" } else { "200" }
+      if books.standing(at) != "accepted" { books.charges[at].is_overruled = true }
       books.charges[at].allowed = amount
     }
     :void_bill(back) => if count_back(bills, back) is some(at) {
@@ -354,5 +355,24 @@ test "a busy office agrees with the model after every step" {
   set_time_limit(5m)
   var rng = random.new(each(0..8)), steps = List<Step>()
   for _ in 0..80 { steps.push(draw_step(edit rng)) }
+  run(steps)
+}
+
+// The histories above seldom have a decision and then a different log on the same charge.
+test "one call's tugs agree with the model, as logs and decisions come in any order" {
+  set_time_limit(5m)
+  var rng = random.new(each(0..12)), steps = List<Step>()
+  for _ in 0..30 {
+    effort = Effort { jobs: 1, hours: rng.below(2) }
+    action: Action = match rng.below(10) {
+      0..=1 => :bill(Item { service: :towage, effort, is_dear: true }, none, 0)
+      2..=5 => :log(effort, Effort { jobs: rng.below(4), hours: 1 + rng.below(3) })
+      6..=8 => :decide(rng.below(4), rng.below(4))
+      else => :void_bill(rng.below(4))
+    }
+
+    steps.push(Step { call: 0, action })
+  }
+
   run(steps)
 }

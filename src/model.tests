@@ -29,6 +29,7 @@ pub data Charge {
   amount: Int,
   work: Work,
   allowed: Int? = none,
+  is_overruled: Bool = false,  // An accountant decided it while it wasn't accepted.
   was_accepted: Bool = false,
 }
 
@@ -76,9 +77,8 @@ fn Books.like(self, at: Int, charges: [Charge]) -> List<Charge> {
 pub fn Books.standing(self, at: Int) -> Str {
   charge = @charges[at]
   if @bills[charge.bill].is_void { return "void" }
-  if charge.allowed is some(amount) {
-    return if amount == 0 { "rejected" } else { "accepted" }
-  }
+  if charge.allowed == some(0) { return "rejected" }
+  if charge.is_overruled { return "accepted" }
 
   var alike = @like(at, @charges[..=at])
   if charge.service is :waste | :crew {
@@ -90,7 +90,7 @@ pub fn Books.standing(self, at: Int) -> Str {
   if charge.work.jobs == 0 { return "held no_job_named" }
   var left = if charge.service == :towage { log.tugs } else { log.pilots }
   if not charge.was_accepted {
-    alike += @like(at, @charges[at + 1..]).filter(one => one.allowed is not none)
+    alike += @like(at, @charges[at + 1..]).filter(one => one.is_overruled)
   }
 
   for other in alike.filter(one => one.allowed != some(0)) {
@@ -160,7 +160,7 @@ pub fn Books.figures(self, call: Int) -> Map<Text, Int> {
   (expected, at_old_rate) = (in_cents(estimated, estimate_rate), in_cents(accepted, estimate_rate))
   Map.of_pairs([
     ("estimated", estimated),
-    ("held", charges.filter(at => @is_held(at)).sum(at => @charges[at].amount)),
+    ("held", charges.filter(at => @is_held(at)).sum(at => @charges[at].allowed else @charges[at].amount)),
     ("accepted", accepted),
     ("overrun", if accepted > estimated { accepted - estimated } else { 0 }),
     ("advanced", advanced),
