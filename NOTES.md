@@ -25,7 +25,7 @@ SPEC.md is silent on each of these. This is what the service does until the owne
 - A charge's `hold` says why it's held: `no_log` has been filed, it has `no_job_named` (as with a surcharge), its jobs or hours are `beyond_log`, or it `repeats_a_charge`.
 - A repeat is a charge, other than for a tug or a pilot, with the same category and amount as one on an earlier bill for the call. A rejected one counts, and a void one doesn't.
 - The log only checks lines that are entered as `towage` or `pilotage`, and it doesn't check their prices.
-- A change to the log, a review or a voided bill can release a charge, or hold one that was accepted. A charge that has been reviewed is never held again.
+- A change to the log, a review or a voided bill can release a charge, or hold one that was accepted. A charge that an accountant decided while it was held or rejected is never held again. One that was only corrected while accepted, as for a credit note, can be, and keeps its corrected amount. Corrections from before the migration `add_charge_is_only_corrected` count as reviews.
 - The office may file a log for the captain. Each version records who filed it.
 - Nobody can accept more of a charge than was billed, and a bill has no negative lines.
 - An invoice never changes. If a billed cost does, the difference is unbilled, and may be a credit.

@@ -29,6 +29,7 @@ pub data Charge is Json, Row {
   hours: Hours,
   status: Status,
   hold: Hold?,
+  reviewed_amount: Amount?,
   accepted_amount: Amount,
   cost_usd: Usd,
   owner_usd: Usd,

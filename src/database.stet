@@ -374,5 +374,47 @@ pub Migrations is db.Schema {
       "charge",
       "new.invoiced_usd in (old.invoiced_usd, new.charterer_usd)",
     ),
+
+    // ## A correction overrules no hold
+    // Earlier decisions don't say which route made them, so they all count as reviews.
+    db.step(
+      "add_charge_is_only_corrected",
+      "alter table charge add is_only_corrected boolean not null default false",
+    ),
+    db_rules.always(
+      "charges_are_vetted_2",
+      "port_call",
+      """
+        not exists (
+          select 1
+          from (
+            select bill_id, category, status, amount, accepted_amount, reviewed_amount, jobs,
+              is_only_corrected,
+              sum(jobs) filter (where status <> 'rejected')
+                over (partition by category order by id) as jobs_so_far,
+              sum(hours) filter (where status <> 'rejected')
+                over (partition by category order by id) as hours_so_far,
+              first_value(bill_id) over (partition by category, amount order by id) as first_bill_id
+            from charge where port_call_id = port_call.id and status <> 'void') line
+          left join (
+            select tug_jobs, tug_hours, pilot_jobs, pilot_hours from captains_log
+            where port_call_id = port_call.id order by id desc limit 1) log on true
+          where case
+            when line.reviewed_amount = 0 then line.status = 'rejected'
+            when line.reviewed_amount > 0 and not line.is_only_corrected
+              then line.accepted_amount = line.reviewed_amount
+            when line.status = 'held' then true
+            when line.accepted_amount <> coalesce(line.reviewed_amount, line.amount) then false
+            else case line.category
+              when 'towage' then line.jobs > 0
+                and line.jobs_so_far <= log.tug_jobs and line.hours_so_far <= log.tug_hours
+              when 'pilotage' then line.jobs > 0
+                and line.jobs_so_far <= log.pilot_jobs and line.hours_so_far <= log.pilot_hours
+              else line.bill_id = line.first_bill_id
+            end
+          end is not true)
+        """,
+    ),
+    db_rules.drop("charges_are_vetted"),
   ]
 }

@@ -60,7 +60,7 @@ fn record_review(charge_id: Int, amount: Int) -> sql.Statement {
     """
 }
 
-const unvetted: Str = "charges_are_vetted"
+const unvetted: Str = "charges_are_vetted_2"
 
 test "a log can't be changed without settling the charges that it no longer covers" {
   with_server(() => {
@@ -101,6 +101,17 @@ test "a held tug can't be accepted until the log covers it, or it's reviewed" {
     reviewed: sql.Statement = "update charge set reviewed_amount = 800 where id = 3"
     expect attempt([reviewed, accept_for_charterer(3)]) == "reviewed_as_recorded"
     expect attempt([record_review(3, 800), reviewed, accept_for_charterer(3)]) == "saved"
+  })
+}
+
+test "a corrected tug can't be left accepted beyond the log" {
+  with_server(() => {
+    call = helpers.start_call("Thalia")
+    _ = admin().put("{call}/log", log_of(4))
+    _ = bill(call, "final", "F1", [line("towage", 4000, 4)])
+    _ = allow("correction", 1, 3600)
+    expect attempt([file_log(1, 0, 0, 3, 0)]) == unvetted
+    expect attempt([file_log(1, 0, 0, 4, 0)]) == "saved"
   })
 }
 

@@ -28,7 +28,9 @@ fn CaptainsLog.work(self, category: Category) -> Work {
 }
 
 // `reviewed_amount` is what an accountant has allowed, which is 0 if they rejected the charge.
-// `was_accepted` is how it stood before the change that's being settled.
+// `is_only_corrected` means that they only ever changed its amount while it was accepted, as for a
+// credit note, which overrules no hold. `was_accepted` is how it stood before the change that's
+// being settled.
 pub data Charge is Row {
   bill_id: Int,
   category: Category,
@@ -36,6 +38,7 @@ pub data Charge is Row {
   jobs: Jobs,
   hours: Hours,
   reviewed_amount: Amount?,
+  is_only_corrected: Bool,
   was_accepted: Bool,
 }
 
@@ -45,6 +48,8 @@ pub Hold is Row
 
 pub type Verdict = accepted(Amount) | held(Hold) | rejected
 
+fn Charge.is_reviewed(self) -> Bool { @reviewed_amount is not none and not @is_only_corrected }
+
 // A held charge uses up the log too, since it may yet be accepted.
 fn Charge.uses_log(self, category: Category) -> Bool {
   @category == category and @reviewed_amount != some(0)
@@ -53,9 +58,7 @@ fn Charge.uses_log(self, category: Category) -> Bool {
 // A later charge counts against this one only if it was accepted first. So no job is released a
 // second time, and yet accepting an extra job doesn't hold those that were within the log.
 fn Charge.yields_to(self, later: Charge) -> Bool {
-  not @was_accepted
-    and later.uses_log(@category)
-    and (later.was_accepted or later.reviewed_amount is not none)
+  not @was_accepted and later.uses_log(@category) and (later.was_accepted or later.is_reviewed())
 }
 
 // A rejected charge counts here, or sending it again would get it past its review.
@@ -83,35 +86,34 @@ fn reason_to_hold(charge: Charge, earlier: [Charge], later: [Charge], log: Capta
 // `earlier` and `later` have the charges entered before and after this one, on any of the call's
 // bills.
 fn verdict(charge: Charge, earlier: [Charge], later: [Charge], log: CaptainsLog?) -> Verdict {
-  // A review is the last word.
-  claim if charge.reviewed_amount is some(allowed) {
+  // A review or a rejection is the last word.
+  claim if is_decided(charge) and charge.reviewed_amount is some(allowed) {
     result == if allowed == 0 { Verdict.rejected } else { Verdict.accepted(allowed) }
   }
 
-  // Without one, a charge is accepted in full or else held.
-  claim if charge.reviewed_amount is none {
-    result == :accepted(charge.amount) or result is :held(_)
+  // Without one, a charge is accepted as it was billed or corrected, or else held.
+  claim if not is_decided(charge) {
+    result == :accepted(charge.reviewed_amount else charge.amount) or result is :held(_)
   }
 
   // The log has to cover it, on top of all that was billed before and not rejected. To be newly
   // accepted, it also has to leave room for the later charges that already are.
-  claim if charge.reviewed_amount is none and charge.category is :pilotage | :towage {
+  claim if not is_decided(charge) and charge.category is :pilotage | :towage {
     (result is :accepted(_)) == is_covered(charge, earlier, later, log)
   }
 
   // Any other is held if it's a copy of one on an earlier bill, and only then.
-  claim if charge.reviewed_amount is none and charge.category is not :pilotage | :towage {
+  claim if not is_decided(charge) and charge.category is not :pilotage | :towage {
     (result is :held(_)) == any other in earlier { is_copy(charge, other) }
   }
 
   // The reviewer is told the true reason.
   claim if result is :held(hold) { hold == true_reason(charge, log) }
 
-  if charge.reviewed_amount is some(allowed) {
-    return if allowed == 0 { :rejected } else { :accepted(allowed) }
-  }
-
-  hold = reason_to_hold(charge, earlier, later, log) else return :accepted(charge.amount)
+  if charge.reviewed_amount == some(0) { return :rejected }
+  amount = charge.reviewed_amount else charge.amount
+  if charge.is_reviewed() { return :accepted(amount) }
+  hold = reason_to_hold(charge, earlier, later, log) else return :accepted(amount)
   :held(hold)
 }
 
@@ -138,7 +140,7 @@ pub fn vet(charges: [Charge], log: CaptainsLog?) -> List<Vetted> {
   claim every later in 0..charges.size {
     every first in 0..later {
       if is_copy(charges[later], charges[first]) and result[later].verdict is :accepted(_) {
-        charges[later].reviewed_amount is not none or charges[later].category is :pilotage | :towage
+        is_decided(charges[later]) or charges[later].category is :pilotage | :towage
       }
     }
   }
@@ -174,6 +176,10 @@ spec fn logged_hours(log: CaptainsLog?, category: Category) -> Int {
   if category == :towage { logged.tug_hours.units } else { logged.pilot_hours.units }
 }
 
+spec fn is_decided(charge: Charge) -> Bool {
+  charge.reviewed_amount is some(allowed) and (allowed == 0 or not charge.is_only_corrected)
+}
+
 spec fn stands(charge: Charge, category: Category) -> Bool {
   charge.category == category and not (charge.reviewed_amount is some(allowed) and allowed == 0)
 }
@@ -187,7 +193,7 @@ spec fn standing_hours(charges: [Charge], category: Category) -> Int {
 }
 
 spec fn is_granted(charge: Charge, category: Category) -> Bool {
-  stands(charge, category) and (charge.was_accepted or charge.reviewed_amount is not none)
+  stands(charge, category) and (charge.was_accepted or is_decided(charge))
 }
 
 spec fn granted_jobs(charges: [Charge], category: Category) -> Int {
@@ -220,9 +226,7 @@ spec fn true_reason(charge: Charge, log: CaptainsLog?) -> Hold {
 }
 
 spec fn got_through(one: Vetted, category: Category) -> Bool {
-  one.charge.category == category
-    and one.charge.reviewed_amount is none
-    and one.verdict is :accepted(_)
+  one.charge.category == category and not is_decided(one.charge) and one.verdict is :accepted(_)
 }
 
 spec fn jobs_through(vetted: [Vetted], category: Category) -> Int {

@@ -13,6 +13,7 @@ fn billed(category: Category, jobs: Jobs = 0, hours: Hours = 0) -> Charge {
     jobs,
     hours,
     reviewed_amount: none,
+    is_only_corrected: false,
     was_accepted: false,
   }
 }

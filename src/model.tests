@@ -160,7 +160,10 @@ pub fn Books.figures(self, call: Int) -> Map<Text, Int> {
   (expected, at_old_rate) = (in_cents(estimated, estimate_rate), in_cents(accepted, estimate_rate))
   Map.of_pairs([
     ("estimated", estimated),
-    ("held", charges.filter(at => @is_held(at)).sum(at => @charges[at].allowed else @charges[at].amount)),
+    (
+      "held",
+      charges.filter(at => @is_held(at)).sum(at => @charges[at].allowed else @charges[at].amount),
+    ),
     ("accepted", accepted),
     ("overrun", if accepted > estimated { accepted - estimated } else { 0 }),
     ("advanced", advanced),

@@ -39,7 +39,9 @@ fn call_totals(office: Office) -> sql.Rows<CallTotals> {
         select coalesce(sum(amount), 0) as estimated
         from {access.estimate_lines(office)} where port_call_id = port_call.id) estimate,
       lateral (
-        select coalesce(sum(amount) filter (where status = 'held'), 0) as held,
+        select
+          coalesce(sum(coalesce(reviewed_amount, amount)) filter (where status = 'held'), 0)
+            as held,
           coalesce(sum(accepted_amount), 0) as accepted,
           coalesce(sum(cost_usd), 0) as cost_usd,
           coalesce(sum(owner_usd), 0) as owner_usd,
@@ -93,7 +95,7 @@ fn match_by_category(office: Office, edit tx: Tx, id: Int) -> List<Match> {
 
   bills = tx.all<Billed>("""
     select category, sum(amount) as billed, sum(accepted_amount) as accepted,
-      coalesce(sum(amount) filter (where status = 'held'), 0) as held
+      coalesce(sum(coalesce(reviewed_amount, amount)) filter (where status = 'held'), 0) as held
     from {access.charges(office)} where port_call_id = {id} and status <> 'void' group by category
     """)
 

@@ -65,7 +65,14 @@ fn decide(office: Office, edit tx: Tx, charge: Charge, decision: Decision) -> Ch
     values ({id}, {amount}, {decision.reason}, {access.account_id(office.id)})
     """)
 
-  tx.must_change("update {access.charges(office)} set reviewed_amount = {amount} where id = {id}")
+  // Only a decision on a held or a rejected charge takes it out of the log's reach.
+  tx.must_change("""
+    update {access.charges(office)}
+    set reviewed_amount = {amount},
+      is_only_corrected = (status = 'accepted' and (reviewed_amount is null or is_only_corrected))
+    where id = {id}
+    """)
+
   settlement.settle(edit tx, charge.port_call_id)
   charges.find(office, edit tx, id)
 }
