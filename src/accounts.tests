@@ -39,3 +39,10 @@ test "a captain belongs to one vessel, and can't use the office's routes" {
     }
   })
 }
+
+test "the service doesn't claim to have revoked or replaced ADMIN_TOKEN" {
+  with_server(() => {
+    expect helpers.outcome(admin().delete("/accounts/1/token")) == "409 token_is_a_setting"
+    expect helpers.outcome(admin().post("/accounts/1/token", "")) == "409 token_is_a_setting"
+  })
+}
