@@ -46,3 +46,21 @@ test "the service doesn't claim to have revoked or replaced ADMIN_TOKEN" {
     expect helpers.outcome(admin().post("/accounts/1/token", "")) == "409 token_is_a_setting"
   })
 }
+
+test "whoever's it is, a token stops working just when the reply says that it has" {
+  with_server(() => {
+    holders = [
+      admin(),
+      helpers.add_account("deputy", `{"name":"deputy","role":"admin"}`),
+      add_accountant("eleni"),
+      helpers.add_captain("maria", helpers.enter("/vessels", "Thalia")),
+    ]
+
+    expect admin().get("/accounts").int_at("items.size") == holders.size
+    (by, chosen) = (holders[each(0, 1)], each(0..4))
+    ended = by.call(each("POST", "DELETE"), "/accounts/{chosen + 1}/token", "").status() < 300
+    for at, holder in holders {
+      expect holder.get("/port-calls").status() == if ended and at == chosen { 401 } else { 200 }
+    }
+  })
+}

@@ -33,7 +33,7 @@ fn with_token(name: Str, token: Str) -> TestClient {
 
 pub fn admin() -> TestClient { with_token("admin", admin_token) }
 
-fn add_account(name: Str, body: Str) -> TestClient {
+pub fn add_account(name: Str, body: Str) -> TestClient {
   id = created_id(admin().post("/accounts", body))
   with_token(name, admin().post("/accounts/{id}/token", "").text_at("token"))
 }
