@@ -1,4 +1,5 @@
 // Admins add accounts, and hand out and revoke their tokens.
+import error
 import json { Json }
 import sql { Row }
 import server/auth
@@ -44,11 +45,22 @@ fn add_account(admin: Admin, edit tx: Tx, new: NewAccount) -> Created<Added> {
 
 // The account's last token stops working.
 fn replace_token(admin: Admin, edit tx: Tx, id: Int) -> http.Response {
+  check_token_is_stored(id)
   token = auth.new_token()
   tx.must_change("update {access.accounts(admin)} set token_hash = {token.hash} where id = {id}")
   http.json_with_token(201, "token", token)
 }
 
 fn revoke_token(admin: Admin, edit tx: Tx, id: Int) {
+  check_token_is_stored(id)
   tx.must_change("update {access.accounts(admin)} set token_hash = null where id = {id}")
+}
+
+fn check_token_is_stored(account_id: Int) {
+  if account_id == access.admin_id {
+    fail error.conflict(
+      "To end this account's token, change ADMIN_TOKEN and restart every copy of the server.",
+      code: "token_is_a_setting",
+    )
+  }
 }

@@ -416,5 +416,15 @@ pub Migrations is db.Schema {
         """,
     ),
     db_rules.drop("charges_are_vetted"),
+
+    // ## ADMIN_TOKEN is the only way into the first account
+    db.step(
+      "first_admin_has_no_stored_token",
+      """
+        update account set token_hash = null where id = 1;
+        alter table account
+          add constraint first_admin_has_no_stored_token check (id <> 1 or token_hash is null)
+        """,
+    ),
   ]
 }
