@@ -47,3 +47,13 @@ test "a payment's amounts have to make sense" {
     expect pay(houston, "advance", "A", "100", "100").status() == 201
   })
 }
+
+test "a payment isn't counted again because its reference was pasted, or typed in Greek" {
+  with_server(() => {
+    call = start_call("Thalia")
+    expect pay(call, "advance", "TT 1", "80", "100").status() == 201
+    again = each("TT\u{a0}1", "TT 1\u{200b}", "\u{3a4}\u{3a4} 1")
+    expect outcome(pay(call, "advance", again, "80", "100")) == "409 duplicate_payment"
+    expect admin().get("{call}/account").json_at("totals.advanced") == "80.000"
+  })
+}
