@@ -1,0 +1,63 @@
+import json
+import keys
+import server/scenarios { Reply }
+import ./helpers { admin, bill, line, pay, receipt, test_keys, with_server }
+
+with scenarios, Keys, keys.KeyChecks = test_keys()
+
+// Each name that may only be entered once.
+type Place = agent | vessel | charterer | voyage | bill | payment | receipt | supplier
+
+fn enter_at(place: Place, name: Str) -> Reply {
+  (call, named) = ("/port-calls/1", json.object().put("name", name).finish())
+  match place {
+    :agent | :vessel | :charterer => admin().post("/{place.name}s", named)
+    :voyage => {
+      body = json.object().put("vessel_id", 1).put("charterer_id", 1).put("reference", name)
+      agreed = json.object().put("unless_listed", 0)
+      admin().post("/voyages", body.object("charterer_percent", agreed).finish())
+    }
+    :bill => bill(call, "late", name, [line("towage", 800, 1)])
+    :payment => pay(call, "advance", name, "80", "100")
+    :receipt => receipt(call, "towage", name, 800)
+    :supplier => {
+      body = json.object().put("category", "towage").put("reference", "R1").put("amount", 800)
+      admin().post("{call}/receipts", body.put("supplier", name).finish())
+    }
+  }
+}
+
+const original: Str = "ABEZHIKMNOPTYX café οδος-1"
+
+// Each is a part of that name, and another way to write it.
+const respellings: List<(Text, Text)> = [
+  ("café", "CAFÉ"),
+  ("οδος", "ΟΔΟΣ"),
+  ("é", "e\u{301}"),
+  (" ", "\u{a0}"),
+  (" ", "\u{202f}"),
+  (" ", "  "),
+  (" ", " \u{200b} "),
+  ("A", "\u{feff}A"),
+  ("-", "\u{ad}-"),
+  ("-", "\u{2011}"),
+  ("-", "\u{2013}"),
+  ("1", "\u{202a}1\u{202c}"),
+  ("1", "\u{ff11}"),
+  ("ABEZHIK", "\u{391}\u{392}\u{395}\u{396}\u{397}\u{399}\u{39a}"),
+  ("MNOPTYX", "\u{39c}\u{39d}\u{39f}\u{3a1}\u{3a4}\u{3a5}\u{3a7}"),
+]
+
+test "wherever a name is entered once, one that reads the same is refused, and no other is" {
+  with_server(() => {
+    (_, place) = (helpers.start_call("Thalia"), each(Place.all))
+    expect enter_at(place, original).status() == 201
+    for (part, written) in respellings {
+      expect enter_at(place, original.replace(part, written)).status() == 409
+    }
+
+    for (part, other) in [("1", "2"), ("é", "e"), ("δ", "λ"), ("-", "/"), ("-1", "-01")] {
+      expect enter_at(place, original.replace(part, other)).status() == 201
+    }
+  })
+}
