@@ -33,7 +33,7 @@ SPEC.md is silent on each of these. This is what the service does until the owne
 - A call's overrun is measured on its total, so a saving in one category offsets another. A saving on one call doesn't offset another call.
 - A call has one agent and one currency, and all of its bills are settled through that agent. A call in USD has a rate of 1.
 - A call has one final account. A late bill may come before it, or at any time after.
-- A bill's reference is used once for each agent, and a payment's once for each call, unless it's voided. A receipt's is used once for each call, category and supplier. These and names are compared without regard to case, though beyond A to Z that depends on the database's locale.
+- A bill's reference is used once for each agent, and a payment's once for each call, unless it's voided. A receipt's is used once for each call, category and supplier. These and names are compared without regard to case, invisible characters, the kind of dash or space, a doubled space or Unicode form, and a Greek letter whose capital looks like a Latin one counts as that letter. Accents count. Any that were already entered twice stay, until someone voids one.
 - A payment is recorded whatever the balance is, since it has already been made.
 - An amount has up to 3 decimal places, a percentage 2, and a rate 8. One with more is refused, and not rounded. A rate is from 0.1 to 10,000,000.
 - An estimate or a bill has up to 200 lines, and a call up to 2,000 charges. A call's estimate, bills, payments and receipts each total less than a trillion.

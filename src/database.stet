@@ -426,5 +426,66 @@ pub Migrations is db.Schema {
           add constraint first_admin_has_no_stored_token check (id <> 1 or token_hash is null)
         """,
     ),
+
+    // ## Names that read the same are the same
+    // A name's key leaves out invisible characters, and has one form for each letter, for dashes
+    // and for a run of spaces. A Greek capital that looks like a Latin one is that letter. The
+    // collation keeps the database's locale out of it, and `left` keeps the key small enough for an
+    // index.
+    db.step(
+      "create_name_key",
+      """
+        create function name_key(name text) returns text language plpgsql immutable as $$
+        declare
+          key text collate "und-x-icu" := regexp_replace(
+            name, '[\\u00ad\\u061c\\u200b-\\u200f\\u202a-\\u202e\\u2060-\\u206f\\ufe00-\\ufe0f\\ufeff]', '', 'g');
+        begin
+          key := normalize(upper(normalize(key, nfkc)), nfkc);
+          key := regexp_replace(key, '[\\u2010-\\u2015\\u2212]', '-', 'g');
+          key := trim(regexp_replace(key, '\\s+', ' ', 'g'));
+          return left(translate(key, 'ΑΒΕΖΗΙΚΜΝΟΡΤΥΧ', 'ABEZHIKMNOPTYX'), 300);
+        end $$
+        """,
+    ),
+
+    // Stored rows may already share a key, and only an accountant can say which to void. So each
+    // index has the first of them, and leaves out the rest.
+    db.step(
+      "create_keep_unique",
+      """
+        create procedure keep_unique(rows_of text, key text, counts text = 'true')
+        language plpgsql as $$
+        declare
+          repeats bigint[];
+        begin
+          execute format('lock table %I in share mode', rows_of);
+          execute format(
+            'select array(select id from (
+               select id, min(id) over (partition by %s) as first_id from %I where %s) keyed
+             where id <> first_id)',
+            key, rows_of, counts) into repeats;
+          execute format(
+            'create unique index %I on %I (%s) where %s and id <> all(%L)',
+            rows_of || '_name_key', rows_of, key, counts, repeats);
+        end $$
+        """,
+    ),
+    db.step("agent_name_key", "call keep_unique('agent', 'name_key(name)')"),
+    db.step("vessel_name_key", "call keep_unique('vessel', 'name_key(name)')"),
+    db.step("charterer_name_key", "call keep_unique('charterer', 'name_key(name)')"),
+    db.step("voyage_name_key", "call keep_unique('voyage', 'vessel_id, name_key(reference)')"),
+    db.step(
+      "bill_name_key",
+      "call keep_unique('bill', 'agent_id, name_key(reference)', 'voided_by is null')",
+    ),
+    db.step(
+      "payment_name_key",
+      "call keep_unique('payment', 'port_call_id, name_key(reference)', 'voided_by is null')",
+    ),
+    db.step(
+      "receipt_name_key",
+      "call keep_unique('receipt', 'port_call_id, category, name_key(supplier), name_key(reference)')",
+    ),
+    db.step("drop_keep_unique", "drop procedure keep_unique"),
   ]
 }

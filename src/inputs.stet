@@ -10,8 +10,7 @@ import ./money { Rate }
 // Reads a list's `after` and `limit` from the query string.
 pub type Paging = owned.Wanted<100>
 
-// A name, or the number on a document. Duplicates are found by comparing these, so a stray space
-// mustn't make one look new.
+// A name, or the number on a document. The database finds duplicates by its `name_key`.
 pub type Name = Text where is_name(it), "must have 1 to 100 characters, and no space at either end"
 
 fn is_name(text: Str) -> Bool { 1 <= text.char_count() <= 100 and unicode.trim(text) == text }

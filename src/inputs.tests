@@ -1,7 +1,11 @@
 import json
 import keys
+import server/db { Schema }
 import server/scenarios { Reply }
+import server/test_db
+import ./database
 import ./helpers { admin, bill, line, pay, receipt, test_keys, with_server }
+import ./main
 
 with scenarios, Keys, keys.KeyChecks = test_keys()
 
@@ -59,5 +63,15 @@ test "wherever a name is entered once, one that reads the same is refused, and n
     for (part, other) in [("1", "2"), ("é", "e"), ("δ", "λ"), ("-", "/"), ("-1", "-01")] {
       expect enter_at(place, original.replace(part, other)).status() == 201
     }
+  })
+}
+
+test "a database that already has names that read the same is upgraded, and keeps both" {
+  // These steps end before `create_name_key`, or the insert would be refused.
+  earlier = database.Migrations.steps[..32]
+  twins: Sql = "insert into agent (name) values ('Maas Agencies'), ('Maas  Agencies')"
+  test_db.run(main.main, earlier, inserts: [twins], () => {
+    expect enter_at(:agent, "Maas\u{a0}Agencies").status() == 409
+    expect admin().get("/agents").int_at("items.size") == 2
   })
 }
