@@ -1,5 +1,7 @@
 import keys
+import server/db { Db }
 import server/scenarios
+import server/test_db
 import ./helpers {
   admin, allow, bill, line, log_of, numbers, pay, receipt, start_call, test_keys, with_server,
 }
@@ -129,5 +131,46 @@ test "an agent's balances add up their calls, in each currency" {
     rest = admin().get("/agents/1/statement?after={first.text_at("next")}")
     expect first.json_at("items.1.totals.balance") == "-900.000"
     expect rest.int_at("items.size") == 1 and rest.int_at("items.0.port_call_id") == 4
+  })
+}
+
+// Gives the first agent and voyage 9,300 calls in rials, each with the dearest charge that a bill
+// can have. Requests could do it, but would take too long.
+fn add_huge_calls() {
+  with Db = test_db.of_scene() {
+    db.transaction(tx => {
+      tx.execute("""
+        insert into port_call (voyage_id, agent_id, port, arrives_on, currency, estimate_rate)
+        select 1, 1, 'Port', '2027-03-05', 'IRR', 1 from generate_series(1, 9300)
+        """)
+
+      tx.execute("""
+        insert into bill (port_call_id, agent_id, kind, reference, issued_on, rate, entered_by)
+        select id, 1, 'final', id::text, '2027-03-20', 0.1, 1 from port_call where currency = 'IRR'
+        """)
+
+      tx.execute("""
+        insert into charge (port_call_id, bill_id, category, description, amount, jobs, hours,
+          status, accepted_amount, cost_usd, charterer_usd)
+        select port_call_id, id, 'crew', '', 1e12 - 1, 0, 0, 'accepted', 1e12 - 1, 1e13 - 10, 1e13 - 10
+        from bill where rate = 0.1
+        """)
+    })
+  }
+}
+
+test "a total that's too large to add up doesn't hide the others" {
+  set_time_limit(5m)
+  with_server(() => {
+    _ = pay(start_call("Thalia"), "advance", "TT-1", "80", "100")
+    _ = bill(start_call("Clio"), "final", "F1", [line("agency_fee", 800)])
+    _ = admin().put("/voyages/1/terms", `{"charterer_percent":{"unless_listed":100}}`)
+    add_huge_calls()
+
+    (balances, unbilled) = (admin().get("/balances"), admin().get("/unbilled"))
+    expect (balances.status(), unbilled.status()) == (200, 200)
+    expect numbers(balances, "items.0.currencies", "EUR.balance IRR") == "-80.000 null"
+    expect balances.json_at("items.1.currencies.EUR.balance") == "800.000"
+    expect numbers(unbilled, "items", "0.lines 0.total_usd 1.total_usd") == "9300 null 500.00"
   })
 }
