@@ -45,6 +45,7 @@ pub fn Figures.plus(self, other: Figures) -> Figures {
   claim result.overrun == @overrun + other.overrun
     and result.overrun_usd == @overrun_usd + other.overrun_usd
   claim if adds_up(self) and adds_up(other) { adds_up(result) }
+  claim never panics
 
   Figures {
     estimated: @estimated + other.estimated,
