@@ -37,3 +37,4 @@ SPEC.md is silent on each of these. This is what the service does until the owne
 - A payment is recorded whatever the balance is, since it has already been made.
 - An amount has up to 3 decimal places, a percentage 2, and a rate 8. One with more is refused, and not rounded. A rate is from 0.1 to 10,000,000.
 - An estimate or a bill has up to 200 lines, and a call up to 2,000 charges. A call's estimate, bills, payments and receipts each total less than a trillion.
+- If an agent's totals in one currency pass about 9 quadrillion, /balances shows null for that currency. /unbilled does the same for a voyage's total of $90 quadrillion or more.

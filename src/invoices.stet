@@ -45,12 +45,16 @@ fn unbilled(office: Office) -> sql.Rows<Line> {
     """
 }
 
-data UnbilledVoyage is Json, Row { voyage_id: Int, charterer_id: Int, lines: Int, total_usd: Usd }
+// A total that's too large for a Usd is null, so that it can't fail the whole page.
+data UnbilledVoyage is Row { voyage_id: Int, charterer_id: Int, lines: Int, total_usd: Usd? }
+UnbilledVoyage is Json { writes_null = true }
+
 data Filter is http.Query { charterer_id: Int? = none }
 
 fn list_unbilled_voyages(office: Office, filter: Filter, paging: Paging) -> Page<UnbilledVoyage> {
   var rows: sql.Rows<UnbilledVoyage> = """
-    select line.voyage_id, voyage.charterer_id, count(*) as lines, sum(line.amount_usd) as total_usd
+    select line.voyage_id, voyage.charterer_id, count(*) as lines,
+      case when abs(sum(line.amount_usd)) < 9e16 then sum(line.amount_usd) end as total_usd
     from {unbilled(office)} line join {access.voyages(office)} on voyage.id = line.voyage_id
     group by line.voyage_id, voyage.charterer_id
     """

@@ -166,8 +166,9 @@ fn show_statement(office: Office, edit tx: Tx, id: Int, paging: Paging) -> Page<
   Page { items, next: calls.next }
 }
 
-// An agent may work in several countries, and their currencies are never added together.
-data Balances is Json { agent: Agent, currencies: Map<Text, Figures> }
+// An agent may work in several countries, and their currencies are never added together. A
+// currency whose totals are too large to add up is null, so that it can't fail the whole page.
+data Balances is Json { agent: Agent, currencies: Map<Text, Figures?> }
 data Filter is http.Query { agent_id: Int? = none }
 
 fn list_balances(office: Office, edit tx: Tx, filter: Filter, paging: Paging) -> Page<Balances> {
@@ -182,10 +183,10 @@ fn balances_of(office: Office, edit tx: Tx, agent: Agent) -> Balances {
     "select * from {call_totals(office)} calls where agent_id = {agent.id.value} order by currency"
   )
 
-  var currencies = Map<Text, Figures>()
+  var currencies = Map<Text, Figures?>()
   for call in calls {
     edit sum = currencies.get_or_insert(call.currency, Figures {})
-    sum = sum.plus(variance.figures(call.totals))
+    sum = sum?.plus(variance.figures(call.totals))
   }
 
   Balances { agent, currencies }

@@ -40,29 +40,62 @@ pub data Figures is Json {
 }
 
 // Adds another call in the same currency. What one call saved doesn't offset another's overrun.
-pub fn Figures.plus(self, other: Figures) -> Figures {
+// Returns none if a sum is too large for its type.
+pub fn Figures.plus(self, other: Figures) -> Figures? {
   // An agent's overrun is that of their calls, and no exchange difference gets into it.
-  claim result.overrun == @overrun + other.overrun
-    and result.overrun_usd == @overrun_usd + other.overrun_usd
-  claim if adds_up(self) and adds_up(other) { adds_up(result) }
+  claim if result is some(sum) {
+    sum.overrun == @overrun + other.overrun and sum.overrun_usd == @overrun_usd + other.overrun_usd
+  }
+
+  claim if result is some(sum) and adds_up(self) and adds_up(other) { adds_up(sum) }
+  claim if has_room(self) and has_room(other) { result is not none }
   claim never panics
 
   Figures {
-    estimated: @estimated + other.estimated,
-    held: @held + other.held,
-    accepted: @accepted + other.accepted,
-    overrun: @overrun + other.overrun,
-    advanced: @advanced + other.advanced,
-    settled: @settled + other.settled,
-    refunded: @refunded + other.refunded,
-    balance: @balance + other.balance,
-    estimated_usd: @estimated_usd + other.estimated_usd,
-    overrun_usd: @overrun_usd + other.overrun_usd,
-    unspent_usd: @unspent_usd + other.unspent_usd,
-    exchange_on_bills_usd: @exchange_on_bills_usd + other.exchange_on_bills_usd,
-    cost_usd: @cost_usd + other.cost_usd,
-    exchange_on_payments_usd: @exchange_on_payments_usd + other.exchange_on_payments_usd,
+    estimated: try @estimated.checked_add(other.estimated),
+    held: try @held.checked_add(other.held),
+    accepted: try @accepted.checked_add(other.accepted),
+    overrun: try @overrun.checked_add(other.overrun),
+    advanced: try @advanced.checked_add(other.advanced),
+    settled: try @settled.checked_add(other.settled),
+    refunded: try @refunded.checked_add(other.refunded),
+    balance: try @balance.checked_add(other.balance),
+    estimated_usd: try @estimated_usd.checked_add(other.estimated_usd),
+    overrun_usd: try @overrun_usd.checked_add(other.overrun_usd),
+    unspent_usd: try @unspent_usd.checked_add(other.unspent_usd),
+    exchange_on_bills_usd: try @exchange_on_bills_usd.checked_add(other.exchange_on_bills_usd),
+    cost_usd: try @cost_usd.checked_add(other.cost_usd),
+    exchange_on_payments_usd: try @exchange_on_payments_usd.checked_add(
+      other.exchange_on_payments_usd
+    ),
   }
+}
+
+// No figure is over four quadrillion.
+spec fn has_room(shown: Figures) -> Bool {
+  locals: [Local] = [
+    shown.estimated,
+    shown.held,
+    shown.accepted,
+    shown.overrun,
+    shown.advanced,
+    shown.settled,
+    shown.refunded,
+    shown.balance,
+  ]
+
+  dollars: [Usd] = [
+    shown.estimated_usd,
+    shown.overrun_usd,
+    shown.unspent_usd,
+    shown.exchange_on_bills_usd,
+    shown.cost_usd,
+    shown.exchange_on_payments_usd,
+  ]
+
+  most = 4_000_000_000_000_000
+  locals.all(sum => -most * 1000 <= sum.units <= most * 1000)
+    and dollars.all(sum => -most * 100 <= sum.units <= most * 100)
 }
 
 // The balance and the cost can both be worked out from the figures that are shown beside them.
