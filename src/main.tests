@@ -18,9 +18,11 @@ fn set_up_vessel(name: Str) -> Customer {
   captain = helpers.add_captain(name, admin().get("/voyages/{voyage_id}").int_at("vessel_id"))
   for tugs in [3, 4] { _ = captain.put("{call}/log", log_of(tugs)) }
   _ = captain.get("{call}/log?after={captain.get("{call}/log?limit=1").text_at("next")}")
+  _ = admin().put("{call}/estimate", `{"rate":0.8,"lines":[{"category":"towage","amount":4000}]}`)
   _ = helpers.pay(call, "advance", name, "8000", "10000")
   _ = helpers.receipt(call, "towage", name, 4000)
-  _ = bill(call, "final", name, [line("towage", 4000, 4), line("pilotage", 3000, 3)])
+  billed = bill(call, "final", name, [line("towage", 4000, 4), line("pilotage", 3000, 3)])
+  _ = helpers.allow("correction", billed.int_at("charges.0.id"), 3600)
   _ = admin().post("/voyages/{voyage_id}/invoices", "")
   _ = created_id(admin().post("/accounts", "\{\"name\":\"{name}'s admin\",\"role\":\"admin\"}"))
   accountant = helpers.add_accountant("{name}'s accountant")
