@@ -9,9 +9,17 @@ SPEC.md is silent on each of these. This is what the service does until the owne
 - **Is all of an excessive charge held, or only the excess?** All of it. The reviewer may then accept a part.
 - **Should a stray bill that repeats a charge be held too?** Yes, though SPEC.md only asks to hold tugs and pilots. Otherwise a copy of a bill would be paid and passed on.
 - **Does a missing receipt hold a charge?** No. The call's account shows what has no receipt yet.
+- **Should a lower log reopen a review?** No. Four tugs that were accepted by a review stay accepted, even if there was no log then and the captain later logs one. Holding them again would mean a second review.
+- **Should more kinds of copy be held?** No. A copied bill for two tugs is accepted if the log has four, since it could be the other movement. So is a bill that's sent again for its amount after a credit note. Holding those would also hold some honest bills.
+- **Should the log check more than the jobs and hours that a line names?** No. A tug that's entered as `other` is accepted, and so is one at any price, or with its hours left out. The service could refuse `jobs` on other categories, require `hours`, or hold a price far over the estimate.
+- **May an estimate be revised once its bills are void?** Yes, and the old one isn't kept. So voiding a bill, raising the estimate and entering the bill again hides an overrun. The estimate could be frozen at the first bill, or its versions kept.
+- **Should a payment's dollars be checked against a rate?** No. 5,200 euros entered as $0 shows as an exchange gain. Refusing it needs a tolerance.
+- **Should rounding be shown apart from exchange differences?** No. It's up to half a cent a charge, and arises even in a USD call if amounts have three places.
+- **Must revoking a token stop a write that has begun?** No. One that began up to about 3 seconds before can still be saved, even an admin's request for a new token of their own. Stopping it needs a check of the token in every transaction.
+- **Will another program write to the database?** It's assumed not. One that changes a voyage's terms without a serializable transaction can race a bill, and leave it divided by the old terms. Ruling that out would have a voyage's writers take turns.
 
 ## What must always hold
-1. No tug or pilot charge beyond the captain's log is accepted, unless an accountant has reviewed it.
+1. No tug or pilot charge beyond the captain's log is accepted, unless an accountant has reviewed it. Nor does the service release one whose jobs a review has already accepted on another bill.
 2. The owner's part and the charterer's part of a cost add up to it exactly, and follow the voyage's terms.
 3. An agent is never shown as over their estimate because an exchange rate moved.
 4. A charge that's held or rejected is neither owed to the agent nor passed to the charterer.
