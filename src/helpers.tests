@@ -85,6 +85,19 @@ pub fn start_call(name: Str) -> Text {
   "/port-calls/{created_id(admin().post("/port-calls", body))}"
 }
 
+// The first call, with an estimate of 4,000 for towage at 0.8. Its charterer bears every cost.
+pub fn start_tug_call() -> Text {
+  call = start_call("Thalia")
+  expect admin().put("{call}/estimate", tug_estimate(4000)).status() == 204
+  expect admin().put("/voyages/1/terms", `{"charterer_percent":{"unless_listed":100}}`).status()
+    == 204
+  call
+}
+
+pub fn tug_estimate(amount: Int) -> Text {
+  "\{\"rate\":0.8,\"lines\":[\{\"category\":\"towage\",\"amount\":{amount}}]}"
+}
+
 pub fn pay(call: Str, kind: Str, reference: Str, amount: Str, usd: Str) -> Reply {
   admin().post(
     "{call}/payments",

@@ -125,3 +125,71 @@ test "a credit note doesn't put a tug charge out of the log's reach" {
     expect standings() == ["accepted 0.00 1000.00"]
   })
 }
+
+// Its hours are always the same.
+fn file_log(call: Str, tugs: Int, pilots: Int = 2) {
+  log = "\{\"pilot_jobs\":{pilots},\"pilot_hours\":3,\"tug_jobs\":{tugs},\"tug_hours\":6}"
+  expect admin().put("{call}/log", log).status() == 204
+}
+
+fn held_and_accepted(call: Str) -> Text {
+  helpers.numbers(admin().get("{call}/account"), "totals", "held accepted")
+}
+
+test "a review lapses when the first log contradicts it, and keeps its amount" {
+  with_server(() => {
+    call = helpers.start_tug_call()
+    _ = bill(call, "final", "F1", [line("towage", 4000, 4)])
+    _ = allow("review", 1, 3600)
+    expect admin().post("/voyages/1/invoices", "").json_at("total_usd") == "4500.00"
+
+    file_log(call, tugs: 1)
+    expect standings() == ["held beyond_log"] and held_and_accepted(call) == "3600.000 0.000"
+    expect admin().get("/unbilled").json_at("items.0.total_usd") == "-4500.00"
+    expect admin().get("/charges/1/reviews").int_at("items.size") == 1
+
+    file_log(call, tugs: 4)
+    expect held_and_accepted(call) == "0.000 3600.000"
+    expect admin().get("/unbilled").json_at("items") == "[]"
+  })
+}
+
+test "a review lapses only with a lower log of its own kind of job, and can be made again" {
+  with_server(() => {
+    call = helpers.start_tug_call()
+    file_log(call, tugs: 4)
+    _ = bill(call, "final", "F1", [line("towage", 5000, 5), line("towage", 300)])
+    for (charge_id, amount) in [(1, 5000), (2, 300)] { _ = allow("review", charge_id, amount) }
+    for pilots in [2, 1] {
+      file_log(call, tugs: 4, pilots: pilots)
+      expect held_and_accepted(call) == "0.000 5300.000"
+    }
+
+    file_log(call, tugs: 3, pilots: 1)
+    expect standings() == ["held beyond_log", "accepted 0.00 375.00"]
+    _ = allow("review", 1, 3000)
+    file_log(call, tugs: 3, pilots: 1)
+    expect held_and_accepted(call) == "0.000 3300.000"
+  })
+}
+
+test "a held charge doesn't make a later one's review lapse" {
+  with_server(() => {
+    call = helpers.start_tug_call()
+    for reference in ["L1", "L2"] { _ = bill(call, "late", reference, [line("towage", 4000, 4)]) }
+    _ = allow("review", 2, 4000)
+    file_log(call, tugs: 4)
+    expect standings() == ["held beyond_log", "accepted 0.00 5000.00"]
+  })
+}
+
+test "a review lapses for its hours, and then leaves the log to an earlier charge" {
+  with_server(() => {
+    call = helpers.start_tug_call()
+    _ = bill(call, "late", "L1", [helpers.timed_line("pilotage", 1000, 2, "2")])
+    _ = bill(call, "late", "L2", [helpers.timed_line("pilotage", 900, 1, "4")])
+    _ = allow("review", 2, 900)
+    file_log(call, tugs: 0, pilots: 3)
+    expect standings() == ["accepted 0.00 1250.00", "held beyond_log"]
+  })
+}
