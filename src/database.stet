@@ -487,5 +487,27 @@ pub Migrations is db.Schema {
       "call keep_unique('receipt', 'port_call_id, category, name_key(supplier), name_key(reference)')",
     ),
     db.step("drop_keep_unique", "drop procedure keep_unique"),
+
+    // ## A first or a lower log leaves no jobs accepted beyond it, even by a review
+    db_rules.on_insert(
+      "lower_log_covers_accepted_jobs",
+      "captains_log",
+      """
+        exists (select 1 from captains_log where port_call_id = new.port_call_id and id > new.id)
+        or not exists (
+          select 1
+          from (
+            select sum(jobs) filter (where category = 'towage') as tugs,
+              sum(jobs) filter (where category = 'pilotage') as pilots
+            from charge where port_call_id = new.port_call_id and status = 'accepted') accepted
+          left join (
+            select tug_jobs, tug_hours, pilot_jobs, pilot_hours from captains_log
+            where port_call_id = new.port_call_id and id < new.id order by id desc limit 1) prior on true
+          where (accepted.tugs > new.tug_jobs
+              and (new.tug_jobs >= prior.tug_jobs and new.tug_hours >= prior.tug_hours) is not true)
+            or (accepted.pilots > new.pilot_jobs
+              and (new.pilot_jobs >= prior.pilot_jobs and new.pilot_hours >= prior.pilot_hours) is not true))
+        """,
+    ),
   ]
 }

@@ -115,6 +115,32 @@ test "a corrected tug can't be left accepted beyond the log" {
   })
 }
 
+test "a first or a lower log can't leave reviewed jobs accepted beyond it" {
+  with_server(() => {
+    call = helpers.start_call("Thalia")
+    _ = bill(call, "final", "F1", [line("towage", 4000, 4), line("pilotage", 800, 2)])
+    for charge_id in [1, 2] { _ = allow("review", charge_id, 800) }
+    rule = "lower_log_covers_accepted_jobs"
+    expect attempt([file_log(1, 1, 3, 4, 8)]) == rule and attempt([file_log(1, 2, 3, 3, 8)]) == rule
+    expect attempt([file_log(1, 2, 3, 4, 8)]) == "saved"
+
+    // These are reviewed against that log, so only a lower one has to cover them.
+    _ = bill(call, "late", "L1", [line("towage", 800, 2), line("pilotage", 800, 2)])
+    for charge_id in [3, 4] { _ = allow("review", charge_id, 800) }
+    for lower in [
+      file_log(1, 1, 3, 4, 8),
+      file_log(1, 2, 2, 4, 8),
+      file_log(1, 2, 3, 3, 8),
+      file_log(1, 2, 3, 4, 7),
+    ] {
+      expect attempt([lower]) == rule
+    }
+
+    expect attempt([file_log(1, 2, 3, 4, 8)]) == "saved"
+    expect attempt([file_log(1, 3, 4, 5, 9)]) == "saved"
+  })
+}
+
 test "a repeat can't be accepted without a review, even if the first was rejected" {
   with_server(() => {
     call = helpers.start_call("Thalia")

@@ -142,7 +142,7 @@ fn act(edit books: Books, step: Step) {
          "tug_jobs":{log.tugs.jobs},"tug_hours":{decimal(log.tugs.hours, 2)}}
         """
       expect admin().put("{call_path(call)}/log", body).status() == 204
-      books.calls[call].log = log
+      books.file_log(call, log)
     }
     :decide(back, thirds) => if count_back(books.charges_of(call), back) is some(at) {
       amount = books.charges[at].amount * thirds / 3
@@ -375,4 +375,32 @@ test "one call's tugs agree with the model, as logs and decisions come in any or
   }
 
   run(steps)
+}
+
+// Here bills and reviews often come before the first log, and tugs and pilots rise and fall apart.
+test "reviews lapse as in the model, however the log changes" {
+  set_time_limit(5m)
+  var rng = random.new(each(0..12)), steps = List<Step>()
+  for at in 0..30 {
+    action: Action = match rng.below(if at < 6 { 5 } else { 10 }) {
+      0..=1 => {
+        item = Item {
+          ..draw_item(edit rng),
+          service: if rng.below(2) == 0 { :towage } else { :pilotage },
+        }
+
+        :bill(item, none, 0)
+      }
+      2..=4 => :decide(rng.below(4), rng.below(4))
+      else => :log(draw_logged(edit rng), draw_logged(edit rng))
+    }
+
+    steps.push(Step { call: 0, action })
+  }
+
+  run(steps)
+}
+
+fn draw_logged(edit rng: random.Rng) -> Effort {
+  Effort { jobs: rng.below(4), hours: rng.below(4) }
 }

@@ -29,7 +29,7 @@ pub data Charge {
   amount: Int,
   work: Work,
   allowed: Int? = none,
-  is_overruled: Bool = false,  // An accountant decided it while it wasn't accepted.
+  is_overruled: Bool = false,  // It was decided while it wasn't accepted, and that hasn't lapsed.
   was_accepted: Bool = false,
 }
 
@@ -88,7 +88,7 @@ pub fn Books.standing(self, at: Int) -> Str {
 
   log = @calls[@call_of(at)].log else return "held no_log"
   if charge.work.jobs == 0 { return "held no_job_named" }
-  var left = if charge.service == :towage { log.tugs } else { log.pilots }
+  var left = log.of(charge.service)
   if not charge.was_accepted {
     alike += @like(at, @charges[at + 1..]).filter(one => one.is_overruled)
   }
@@ -102,6 +102,30 @@ pub fn Books.standing(self, at: Int) -> Str {
 }
 
 pub fn Books.is_held(self, at: Int) -> Bool { @standing(at).starts_with("held") }
+
+fn Log.of(self, service: Service) -> Work {
+  if service == :towage { @tugs } else { @pilots }
+}
+
+// A first or a lower log ends the reviews that it contradicts.
+pub fn Books.file_log(edit self, call: Int, log: Log) {
+  lapsing = @charges_of(call).filter(at => {
+    charge = @charges[at]
+    if charge.service is :waste | :crew or charge.work.jobs == 0 { return false }
+    if not charge.is_overruled or not charge.was_accepted { return false }
+    (now, before) = (log.of(charge.service), @calls[call].log?.of(charge.service))
+    if before is some(was) and now.jobs >= was.jobs and now.hours >= was.hours { return false }
+    accepted = @like(at, @charges[..=at]).filter(one => one.was_accepted)
+    accepted.sum(one => one.work.jobs) > now.jobs or accepted.sum(one => one.work.hours) > now.hours
+  })
+
+  for at in lapsing {
+    @charges[at].is_overruled = false
+    @charges[at].was_accepted = false
+  }
+
+  @calls[call].log = log
+}
 
 // Call this after each change.
 pub fn Books.note_accepted(edit self) {
