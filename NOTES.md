@@ -9,7 +9,6 @@ SPEC.md is silent on each of these. This is what the service does until the owne
 - **Is all of an excessive charge held, or only the excess?** All of it. The reviewer may then accept a part.
 - **Should a stray bill that repeats a charge be held too?** Yes, though SPEC.md only asks to hold tugs and pilots. Otherwise a copy of a bill would be paid and passed on.
 - **Does a missing receipt hold a charge?** No. The call's account shows what has no receipt yet.
-- **Should a lower log reopen a review?** No. Four tugs that were accepted by a review stay accepted, even if there was no log then and the captain later logs one. Holding them again would mean a second review.
 - **Should more kinds of copy be held?** No. A copied bill for two tugs is accepted if the log has four, since it could be the other movement. So is a bill that's sent again for its amount after a credit note. Holding those would also hold some honest bills.
 - **Should the log check more than the jobs and hours that a line names?** No. A tug that's entered as `other` is accepted, and so is one at any price, or with its hours left out. The service could refuse `jobs` on other categories, require `hours`, or hold a price far over the estimate.
 - **May an estimate be revised once its bills are void?** Yes, and the old one isn't kept. So voiding a bill, raising the estimate and entering the bill again hides an overrun. The estimate could be frozen at the first bill, or its versions kept.
@@ -19,7 +18,7 @@ SPEC.md is silent on each of these. This is what the service does until the owne
 - **Will another program write to the database?** It's assumed not. One that changes a voyage's terms without a serializable transaction can race a bill, and leave it divided by the old terms. Ruling that out would have a voyage's writers take turns.
 
 ## What must always hold
-1. No tug or pilot charge beyond the captain's log is accepted, unless an accountant has reviewed it. Nor does the service release one whose jobs a review has already accepted on another bill.
+1. No tug or pilot charge beyond the captain's log is accepted, unless an accountant has reviewed it. Nor does the service release one whose jobs a review has already accepted on another bill. After a first or lower log, no tug or pilot jobs beyond it stay accepted until someone reviews them against it.
 2. The owner's part and the charterer's part of a cost add up to it exactly, and follow the voyage's terms.
 3. An agent is never shown as over their estimate because an exchange rate moved.
 4. A charge that's held or rejected is neither owed to the agent nor passed to the charterer.
@@ -33,7 +32,9 @@ SPEC.md is silent on each of these. This is what the service does until the owne
 - A charge's `hold` says why it's held: `no_log` has been filed, it has `no_job_named` (as with a surcharge), its jobs or hours are `beyond_log`, or it `repeats_a_charge`.
 - A repeat is a charge, other than for a tug or a pilot, with the same category and amount as one on an earlier bill for the call. A rejected one counts, and a void one doesn't.
 - The log only checks lines that are entered as `towage` or `pilotage`, and it doesn't check their prices.
-- A change to the log, a review or a voided bill can release a charge, or hold one that was accepted. A charge that an accountant decided while it was held or rejected is never held again. One that was only corrected while accepted, as for a credit note, can be, and keeps its corrected amount. Corrections from before the migration `add_charge_is_only_corrected` count as reviews.
+- A change to the log, a review or a voided bill can release a charge, or hold one that was accepted. A charge that an accountant decided while it was held or rejected is held again only if that review lapses. One that was only corrected while accepted, as for a credit note, is vetted like any other, and keeps its corrected amount. Corrections from before the migration `add_charge_is_only_corrected` count as reviews.
+- A tug charge's review can lapse only when a log is filed that's the call's first, or has fewer tug jobs or tug hours than the one before. It lapses if the charge is accepted and names a job, and its jobs or hours, with those of the earlier tug charges that were accepted until then, exceed the new log. The same goes for pilots. A rejected charge stays rejected.
+- A charge whose review lapses is held as `beyond_log`, and counts as held when the others are vetted. It keeps its reviewed amount and its list of reviews, and is from then on like one that was only corrected.
 - The office may file a log for the captain. Each version records who filed it.
 - Nobody can accept more of a charge than was billed, and a bill has no negative lines.
 - An invoice never changes. If a billed cost does, the difference is unbilled, and may be a credit.

@@ -28,9 +28,9 @@ fn CaptainsLog.work(self, category: Category) -> Work {
 }
 
 // `reviewed_amount` is what an accountant has allowed, which is 0 if they rejected the charge.
-// `is_only_corrected` means that they only ever changed its amount while it was accepted, as for a
-// credit note, which overrules no hold. `was_accepted` is how it stood before the change that's
-// being settled.
+// `is_only_corrected` means that this overrules no hold, because they only changed its amount while
+// it was accepted, as for a credit note, or because their review has lapsed. `was_accepted` is how
+// it stood before the change that's being settled.
 pub data Charge is Row {
   bill_id: Int,
   category: Category,
@@ -55,10 +55,14 @@ fn Charge.uses_log(self, category: Category) -> Bool {
   @category == category and @reviewed_amount != some(0)
 }
 
+fn Charge.is_already_accepted(self, category: Category) -> Bool {
+  @uses_log(category) and (@was_accepted or @is_reviewed())
+}
+
 // A later charge counts against this one only if it was accepted first. So no job is released a
 // second time, and yet accepting an extra job doesn't hold those that were within the log.
 fn Charge.yields_to(self, later: Charge) -> Bool {
-  not @was_accepted and later.uses_log(@category) and (later.was_accepted or later.is_reviewed())
+  not @was_accepted and later.is_already_accepted(@category)
 }
 
 // A rejected charge counts here, or sending it again would get it past its review.
@@ -136,6 +140,10 @@ pub fn vet(charges: [Charge], log: CaptainsLog?) -> List<Vetted> {
   claim if releases_any(result, :pilotage) { covers_all_accepted(result, :pilotage, log) }
   claim if releases_any(result, :towage) { covers_all_accepted(result, :towage, log) }
 
+  // Only a review can take the accepted jobs beyond the log.
+  claim covers_jobs_if_reviews_fit(result, charges, :pilotage, log)
+    and covers_jobs_if_reviews_fit(result, charges, :towage, log)
+
   // A copy of a bill doesn't get any other cost paid a second time.
   claim every later in 0..charges.size {
     every first in 0..later {
@@ -157,10 +165,83 @@ pub fn vet(charges: [Charge], log: CaptainsLog?) -> List<Vetted> {
     invariant leaves_room(vetted, charges[at..], :pilotage, log)
     invariant leaves_room(vetted, charges[at..], :towage, log)
 
+    // Until then, all that's paid for was already accepted.
+    invariant was_granted(vetted, charges[..at], :pilotage)
+      and was_granted(vetted, charges[..at], :towage)
+    invariant covers_jobs_if_reviews_fit(vetted, charges, :pilotage, log)
+    invariant covers_jobs_if_reviews_fit(vetted, charges, :towage, log)
+
     vetted.push(Vetted { charge, verdict: verdict(charge, charges[..at], charges[at + 1..], log) })
   }
 
   vetted
+}
+
+// ## When a review lapses
+
+fn lapses(charge: Charge, earlier: [Charge], log: CaptainsLog, previous: CaptainsLog?) -> Bool {
+  claim result == is_contradicted(charge, earlier, log, previous)
+
+  category = charge.category
+  if not is_logged(category) or charge.jobs == 0 { return false }
+  if not charge.is_reviewed() or charge.reviewed_amount == some(0) { return false }
+  logged = log.work(category)
+  if previous?.work(category) is some(was)
+      and logged.jobs >= was.jobs
+      and logged.hours >= was.hours {
+    return false
+  }
+
+  jobs = earlier.sum(other => if other.is_already_accepted(category) { other.jobs } else { 0 })
+  hours = earlier.sum(other => if other.is_already_accepted(category) { other.hours } else { 0 })
+  jobs + charge.jobs > logged.jobs or hours + charge.hours > logged.hours
+}
+
+// Takes all of a call's charges when `log` has just been filed, and returns them as they're to be
+// vetted. One whose review lapses counts as held, and as only corrected.
+pub fn lapse_reviews(charges: [Charge], log: CaptainsLog, previous: CaptainsLog?) -> List<Charge> {
+  claim result.size == charges.size
+  claim every at, charge in charges {
+    result[at]
+      == if is_contradicted(charge, charges[..at], log, previous) {
+        Charge { ..charge, is_only_corrected: true, was_accepted: false }
+      } else {
+        charge
+      }
+  }
+
+  // The reviews that are left fit a first or a lower log.
+  claim if is_first_or_lower(log, previous, :pilotage) { reviews_fit(result, :pilotage, log) }
+  claim if is_first_or_lower(log, previous, :towage) { reviews_fit(result, :towage, log) }
+
+  var after = List<Charge>()
+  for at, charge in charges {
+    invariant after.size == at
+    invariant granted_jobs(after, :pilotage) <= granted_jobs(charges[..at], :pilotage)
+    invariant granted_jobs(after, :towage) <= granted_jobs(charges[..at], :towage)
+
+    after.push(
+      if lapses(charge, charges[..at], log, previous) {
+        Charge { ..charge, is_only_corrected: true, was_accepted: false }
+      } else {
+        charge
+      }
+    )
+  }
+
+  after
+}
+
+// After a first or a lower log, the owner pays for no more jobs than it has, whoever accepted them.
+pub proof fn lower_log_covers_accepted_jobs(
+  charges: [Charge],
+  log: CaptainsLog,
+  previous: CaptainsLog?,
+  category: Category,
+) {
+  require category is :pilotage | :towage, is_first_or_lower(log, previous, category)
+  claim jobs_paid_for(vet(lapse_reviews(charges, log, previous), log), category)
+    <= logged_jobs(log, category)
 }
 
 // ## What the claims mean
@@ -211,6 +292,28 @@ spec fn is_covered(charge: Charge, earlier: [Charge], later: [Charge], log: Capt
   if charge.jobs == 0 { return false }
   if charge.was_accepted { return jobs_left >= 0 and hours_left >= 0 }
   jobs_left >= granted_jobs(later, category) and hours_left >= granted_hours(later, category)
+}
+
+spec fn is_first_or_lower(log: CaptainsLog, previous: CaptainsLog?, category: Category) -> Bool {
+  previous is none
+    or logged_jobs(log, category) < logged_jobs(previous, category)
+    or logged_hours(log, category) < logged_hours(previous, category)
+}
+
+spec fn is_contradicted(
+  charge: Charge,
+  earlier: [Charge],
+  log: CaptainsLog,
+  previous: CaptainsLog?,
+) -> Bool {
+  category = charge.category
+  category is :pilotage | :towage
+    and is_first_or_lower(log, previous, category)
+    and is_decided(charge)
+    and stands(charge, category)
+    and charge.jobs > 0
+    and (granted_jobs(earlier, category) + charge.jobs > logged_jobs(log, category)
+      or granted_hours(earlier, category) + charge.hours.units > logged_hours(log, category))
 }
 
 spec fn is_copy(charge: Charge, other: Charge) -> Bool {
@@ -282,4 +385,27 @@ spec fn leaves_room(
   jobs_paid_for(vetted, category) + granted_jobs(rest, category) <= logged_jobs(log, category)
     and hours_paid_for(vetted, category) + granted_hours(rest, category)
       <= logged_hours(log, category)
+}
+
+spec fn was_granted(vetted: [Vetted], charges: [Charge], category: Category) -> Bool {
+  releases_any(vetted, category)
+    or jobs_paid_for(vetted, category) <= granted_jobs(charges, category)
+}
+
+spec fn reviews_fit(charges: [Charge], category: Category, log: CaptainsLog?) -> Bool {
+  every at, charge in charges {
+    if is_decided(charge) and stands(charge, category) and charge.jobs > 0 {
+      granted_jobs(charges[..at], category) + charge.jobs <= logged_jobs(log, category)
+    }
+  }
+}
+
+spec fn covers_jobs_if_reviews_fit(
+  vetted: [Vetted],
+  charges: [Charge],
+  category: Category,
+  log: CaptainsLog?,
+) -> Bool {
+  not reviews_fit(charges, category, log)
+    or jobs_paid_for(vetted, category) <= logged_jobs(log, category)
 }

@@ -30,5 +30,5 @@ fn file_log(user: MaybeStaff<Text>, edit tx: Tx, id: Int, work: CaptainsLog) {
   _ = port_calls.find(user, edit tx, id)
   filed_by = access.account_id(user.caller.id)
   tx.insert(access.logs_of(user, id), NewVersion { port_call_id: id, work, filed_by })
-  settlement.settle(edit tx, id)
+  settlement.settle(edit tx, id, has_new_log: true)
 }

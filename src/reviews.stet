@@ -65,7 +65,7 @@ fn decide(office: Office, edit tx: Tx, charge: Charge, decision: Decision) -> Ch
     values ({id}, {amount}, {decision.reason}, {access.account_id(office.id)})
     """)
 
-  // Only a decision on a held or a rejected charge takes it out of the log's reach.
+  // Only a decision on a held or a rejected charge overrules the log.
   tx.must_change("""
     update {access.charges(office)}
     set reviewed_amount = {amount},

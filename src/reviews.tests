@@ -15,14 +15,16 @@ fn start_overbilled_call() -> Text {
   call
 }
 
-test "a review accepts part of a held charge, and outlasts a change to the log" {
+test "a review accepts part of a held charge, and outlasts a log that's no lower" {
   with_server(() => {
     call = start_overbilled_call()
     expect allow("review", 1, 5001).status() == 400
     expect outcome(allow("correction", 1, 4000)) == "409 held"
     expect allow("review", 1, 4000).json_at("accepted_amount") == "4000.000"
-    _ = admin().put("{call}/log", log_of(each(0, 5)))
+    _ = admin().put("{call}/log", log_of(each(4, 5)))
     expect standings() == ["accepted 0.00 5000.00"]
+    _ = admin().put("{call}/log", log_of(0))
+    expect standings() == ["held beyond_log"]
   })
 }
 
@@ -191,5 +193,21 @@ test "a review lapses for its hours, and then leaves the log to an earlier charg
     _ = allow("review", 2, 900)
     file_log(call, tugs: 0, pilots: 3)
     expect standings() == ["accepted 0.00 1250.00", "held beyond_log"]
+  })
+}
+
+test "a credit note that races a lower log doesn't keep the review from lapsing" {
+  set_time_limit(5m)
+  with_server(() => {
+    call = start_overbilled_call()
+    _ = allow("review", 1, 5000)
+    outcomes = simulate(only: [], () => tasks.map_index(2, i => {
+      if i == 0 { return outcome(admin().put("{call}/log", log_of(3))) }
+      outcome(allow("correction", 1, 4000))
+    }))
+
+    expect outcomes[0] == "204" and outcomes[1] is "200" | "409 held"
+    expect held_and_accepted(call)
+      == if outcomes[1] == "200" { "4000.000 0.000" } else { "5000.000 0.000" }
   })
 }

@@ -82,7 +82,8 @@ fn outcomes(lines: [Line], log: CaptainsLog?, agreed: Terms) -> List<Outcome> {
 }
 
 // Brings the call's charges up to date. It returns nothing, since its caller may be a captain.
-pub fn settle(edit tx: Tx, port_call_id: Int) {
+// Only the change that files a log says `has_new_log`, since nothing else makes a review lapse.
+pub fn settle(edit tx: Tx, port_call_id: Int, has_new_log: Bool = false) {
   books = access.books_to_settle()
   agreed = row.required(tx.one<json.AsText<Terms>>("""
     select voyage.charterer_percent
@@ -90,11 +91,11 @@ pub fn settle(edit tx: Tx, port_call_id: Int) {
     where port_call.id = {port_call_id}
     """))
 
-  log = tx.one<CaptainsLog>(
-    "select * from {books.logs} where port_call_id = {port_call_id} order by id desc limit 1"
+  logs = tx.all<CaptainsLog>(
+    "select * from {books.logs} where port_call_id = {port_call_id} order by id desc limit 2"
   )
 
-  lines = tx.all<Line>("""
+  var lines = tx.all<Line>("""
     select charge.*, charge.status = 'accepted' as was_accepted, bill.rate
     from {books.charges} join {books.bills} on bill.id = charge.bill_id
     where charge.port_call_id = {port_call_id} and bill.port_call_id = {port_call_id}
@@ -102,7 +103,18 @@ pub fn settle(edit tx: Tx, port_call_id: Int) {
     order by charge.id
     """)
 
-  for at, outcome in outcomes(lines, log, agreed.value) {
+  if has_new_log {
+    charges = holds.lapse_reviews(lines.map(line => line.charge), logs[0], previous: logs.get(1))
+    var lapsed = List<Int>()
+    for at, charge in charges {
+      if charge != lines[at].charge { lapsed.push(lines[at].saved.id) }
+      lines[at].charge = charge
+    }
+
+    tx.execute("update {books.charges} set is_only_corrected = true where id = any({lapsed})")
+  }
+
+  for at, outcome in outcomes(lines, logs.first(), agreed.value) {
     saved = lines[at].saved
     tx.save(books.charges, saved, Saved { ..saved, outcome })
   }
