@@ -1,5 +1,7 @@
 import keys
-import server/scenarios { anonymous }
+import tasks
+import server/scenarios { Reply, TestClient, anonymous }
+import server/test_db
 import ./helpers { add_accountant, admin, test_keys, with_server }
 
 with scenarios, Keys, keys.KeyChecks = test_keys()
@@ -61,6 +63,33 @@ test "whoever's it is, a token stops working just when the reply says that it ha
     ended = by.call(each("POST", "DELETE"), "/accounts/{chosen + 1}/token", "").status() < 300
     for at, holder in holders {
       expect holder.get("/port-calls").status() == if ended and at == chosen { 401 } else { 200 }
+    }
+  })
+}
+
+// The second admin, which is account 2.
+fn add_deputy() -> TestClient {
+  helpers.add_account("deputy", `{"name":"deputy","role":"admin"}`)
+}
+
+test "an admin whose token ends while their request's body is on its way doesn't get back in" {
+  with_server(() => {
+    (slow, ending) = (add_deputy().with_slow_body(2s), each("DELETE", "POST"))
+    (path, body) = each(("/accounts/2/token", "\{}"), ("/accounts", `{"name":"x","role":"admin"}`))
+    replies = tasks.map_index(2, i => {
+      if i == 0 { return slow.post(path, body) }
+      scenarios.wait(500ms)
+      admin().call(ending, "/accounts/2/token", "")
+    })
+
+    expect replies[0].status() == 401
+    expect admin().get("/accounts").int_at("items.size") == 2
+    if ending == "DELETE" {
+      expect replies[1].status() == 204
+      expect test_db.rows("select id from account where token_hash is not null").is_empty()
+    } else {
+      replacement = helpers.with_token("deputy", replies[1].text_at("token"))
+      expect replacement.get("/accounts").status() == 200
     }
   })
 }
