@@ -93,3 +93,58 @@ test "an admin whose token ends while their request's body is on its way doesn't
     }
   })
 }
+
+// Method, path and body. The last three would be refused anyway, but not with 401.
+const account_writes: List<(Text, Text, Text)> = [
+  ("POST", "/accounts", `{"name":"friend","role":"admin"}`),
+  ("POST", "/accounts/2/token", `{}`),
+  ("POST", "/accounts/3/token", `{}`),
+  ("DELETE", "/accounts/2/token", `{}`),
+  ("DELETE", "/accounts/3/token", `{}`),
+  ("POST", "/accounts", `{}`),
+  ("POST", "/accounts/1/token", `{}`),
+  ("POST", "/accounts/9/token", `{}`),
+]
+
+fn saved_accounts() -> List<List<Text?>> {
+  test_db.rows("select account::text from account order by id")
+}
+
+// Revokes or replaces the deputy's token beside their write, and returns the write's status. Once
+// that has been answered, no account may change.
+fn end_token_during(ending: Str, delay: Duration, write: fn() -> Reply) -> Int {
+  ends = tasks.map_index(2, i => {
+    if i == 0 { return (write().status(), saved_accounts()) }
+    scenarios.wait(delay)
+    (admin().call(ending, "/accounts/2/token", "").status(), saved_accounts())
+  })
+
+  expect ends[1].0 == if ending == "DELETE" { 204 } else { 201 }
+  expect saved_accounts() == ends[1].1
+  ends[0].0
+}
+
+test "no write to the accounts is made with a token that ended before its body came" {
+  set_time_limit(5m)
+  with_server(() => {
+    (deputy, _) = (add_deputy(), add_accountant("eleni"))
+    (method, path, body) = account_writes[each(0..account_writes.size)]
+    slow = deputy.with_slow_body(each(1s, 40s))
+    expect end_token_during(each("DELETE", "POST"), 500ms, () => slow.call(method, path, body))
+      == 401
+  })
+}
+
+// A slow database lets the token end between a write's first statement and its commit.
+test "a write to the accounts that races the end of its token is saved before that, or never" {
+  set_time_limit(5m)
+  with_server(() => {
+    (deputy, _) = (add_deputy(), add_accountant("eleni"))
+    (method, path, body) = account_writes[each(0..3)]
+    status = simulate(
+      only: [:slow],
+      () => end_token_during("DELETE", 5ms, () => deputy.call(method, path, body)),
+    )
+    expect status is 201 | 401
+  })
+}
