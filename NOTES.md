@@ -14,7 +14,6 @@ SPEC.md is silent on each of these. This is what the service does until the owne
 - **May an estimate be revised once its bills are void?** Yes, and the old one isn't kept. So voiding a bill, raising the estimate and entering the bill again hides an overrun. The estimate could be frozen at the first bill, or its versions kept.
 - **Should a payment's dollars be checked against a rate?** No. 5,200 euros entered as $0 shows as an exchange gain. Refusing it needs a tolerance.
 - **Should rounding be shown apart from exchange differences?** No. It's up to half a cent a charge, and arises even in a USD call if amounts have three places.
-- **Must revoking a token stop a write that has begun?** No. One that began up to about 3 seconds before can still be saved, even an admin's request for a new token of their own. Stopping it needs a check of the token in every transaction.
 - **Will another program write to the database?** It's assumed not. One that changes a voyage's terms without a serializable transaction can race a bill, and leave it divided by the old terms. Ruling that out would have a voyage's writers take turns.
 
 ## What must always hold
@@ -25,6 +24,7 @@ SPEC.md is silent on each of these. This is what the service does until the owne
 5. No bill or payment is counted twice.
 6. A charterer is billed their part of each cost once: nothing is missed, and nothing is repeated.
 7. A captain sees no money, and writes only their own ship's log.
+8. A revoked token can't be used to get another.
 
 ## Other rules
 - Tug and pilot charges use up the log in the order that they were entered. One that's held, or accepted in part, uses all that it billed. One that's rejected or void uses nothing.
@@ -35,6 +35,7 @@ SPEC.md is silent on each of these. This is what the service does until the owne
 - A change to the log, a review or a voided bill can release a charge, or hold one that was accepted. A charge that an accountant decided while it was held or rejected is held again only if that review lapses. One that was only corrected while accepted, as for a credit note, is vetted like any other, and keeps its corrected amount. Corrections from before the migration `add_charge_is_only_corrected` count as reviews.
 - A tug charge's review can lapse only when a log is filed that's the call's first, or has fewer tug jobs or tug hours than the one before. It lapses if the charge is accepted and names a job, and its jobs or hours, with those of the earlier tug charges that were accepted until then, exceed the new log. The same goes for pilots. A rejected charge stays rejected.
 - A charge whose review lapses is held as `beyond_log`, and counts as held when the others are vetted. It keeps its reviewed amount and its list of reviews, and is from then on like one that was only corrected.
+- Revoking an admin's token doesn't undo what they had already done, so accounts and tokens that they gave out stay.
 - The office may file a log for the captain. Each version records who filed it.
 - Nobody can accept more of a charge than was billed, and a bill has no negative lines.
 - An invoice never changes. If a billed cost does, the difference is unbilled, and may be a credit.

@@ -1,10 +1,12 @@
 // Who is calling, and which rows they may reach. A statement takes each table from one of these
 // functions, and each of them asks for a caller who may use it.
 
+import error
 import json { Json }
 import keys
 import sql { Row }
 import server/auth
+import server/db { Tx }
 import server/http { MaybeStaff, SignedIn, Staff }
 import server/row_ids { Id }
 import server/tables
@@ -17,15 +19,44 @@ pub type Role = captain | accountant | admin
 pub Role is Json
 pub Role is Row
 
-// An accountant or an admin.
-pub type Office = Staff<Text>
+// Who signed in, and with which stored token. ADMIN_TOKEN isn't stored, so it has no hash.
+pub type Identity { pub readonly account_id: Int, token_hash: [u8; 32]? }
 
+// An accountant or an admin.
+pub type Office = Staff<Identity>
+
+// An admin whose token is good until their write commits.
 pub check Admin { pub staff: Office }
 
-pub Admin is verbs.Caller<Text> {
+pub Admin is verbs.Caller<Identity> {
   checks = ["admin"]
   role = Int(Role.admin)
-  fn admit(take by: Office, _given: (), edit _tx: verbs.NoDatabase) -> Admin { Admin { staff: by } }
+
+  // The token may have ended since `sign_in`. The lock makes a revocation wait for this write,
+  // which could otherwise be saved after that was answered.
+  fn admit(take by: Office, _given: (), edit tx: Tx) -> Admin {
+    if by.id.token_hash is some(hash) {
+      holder = tx.one<Int>(
+        "select id from {Accounts.whole().for_staff(by)} where token_hash = {hash} for no key update"
+      )
+
+      if holder is none { fail error.new(401, code: "token_ended") }
+    }
+
+    Admin { staff: by }
+  }
+}
+
+// A read can't take that lock, and doesn't need it.
+pub check ReadingAdmin { staff: Office }
+
+pub ReadingAdmin is verbs.Caller<Identity> {
+  checks = ["admin"]
+  role = Int(Role.admin)
+  may_write = false
+  fn admit(take by: Office, _given: (), edit _tx: verbs.NoDatabase) -> ReadingAdmin {
+    ReadingAdmin { staff: by }
+  }
 }
 
 // The first migration adds this account, which is an admin.
@@ -34,25 +65,35 @@ pub const admin_id = 1
 data TokenOwner is Row { id: Int, role: Role }
 
 // The admin's token is a setting. Every other is stored, as its hash.
-pub fn sign_in(request: http.SignInRequest, admin_token: keys.Key) -> auth.SignIn<Text> {
+pub fn sign_in(request: http.SignInRequest, admin_token: keys.Key) -> auth.SignIn<Identity> {
   proof = auth.verify_key("ADMIN_TOKEN", request.bearer(), admin_token) catch e {
     return auth.key_unavailable(e)
   }
 
   if proof is not none {
-    return auth.by_proof_lookup(proof, _ => :found("{admin_id}", Int(Role.admin)))
+    first_admin = Identity { account_id: admin_id, token_hash: none }
+    return auth.by_proof_lookup_with_id(
+      proof,
+      _ => :found(first_admin, Int(Role.admin)),
+      account_key,
+    )
   }
 
-  auth.by_hash(request.bearer(), hash => {
+  auth.by_hash_with_id(request.bearer(), hash => {
     owner = Accounts.whole().find_by_token<TokenOwner>("token_hash", hash) else return :unknown
-    :found("{owner.id}", Int(owner.role))
-  })
+    if awaits_body(request) { return :down }
+    :found(Identity { account_id: owner.id, token_hash: hash }, Int(owner.role))
+  }, account_key)
 }
 
-// For recording who did something.
-pub fn account_id(caller_id: Str) -> Int {
-  caller_id.to_int() else panic("sign_in only returns an account's number")
+// Answering :down has the server read the body and call `sign_in` again. Without that, a token that
+// ends during a body of over 3 s would get the library's 503, and not 401.
+fn awaits_body(request: http.SignInRequest) -> Bool {
+  request.without_body().path.starts_with("/accounts") and request.with_body() is none
 }
+
+// An account keeps its rows and its idempotency keys when its token is replaced.
+fn account_key(identity: Identity) -> Text { "{identity.account_id}" }
 
 // ## Tables
 // The office shares all of its books, so no row has an owner.
@@ -66,6 +107,10 @@ Accounts is tables.OfMember {
 
 pub fn accounts(admin: Admin) -> sql.Writable<Accounts, sql.Everyone> {
   Accounts.whole().for_staff(admin.staff)
+}
+
+pub fn accounts_to_read(admin: ReadingAdmin) -> sql.Rows<Accounts> {
+  Accounts.whole().for_staff(admin.staff).read_only()
 }
 
 pub type Agents {}
@@ -119,7 +164,7 @@ pub PortCalls is row_ids.Table {
 pub fn port_calls(_: Office) -> sql.Writable<PortCalls, sql.Everyone> { PortCalls.rows() }
 
 // The office sees every call, and a captain only those of their own vessel.
-pub fn visible_port_calls(user: MaybeStaff<Text>) -> sql.Rows<PortCalls> {
+pub fn visible_port_calls(user: MaybeStaff<Identity>) -> sql.Rows<PortCalls> {
   if user.staff is not none { return PortCalls.rows().read_only() }
   PortCalls.rows().read_only().where("""
     voyage_id in (
@@ -149,7 +194,7 @@ pub type Logs {}
 Logs is tables.Shared { name = "captains_log" }
 
 // Nothing can be read or added here unless the user can see the call.
-pub fn logs_of(user: MaybeStaff<Text>, port_call_id: Int) -> sql.Writable<Logs, sql.Everyone> {
+pub fn logs_of(user: MaybeStaff<Identity>, port_call_id: Int) -> sql.Writable<Logs, sql.Everyone> {
   Logs.rows().restrict_to("""
     port_call_id = {port_call_id}
     and exists (select 1 from {visible_port_calls(user)} where port_call.id = {port_call_id})

@@ -7,10 +7,10 @@ import server/db { Page, Tx }
 import server/http { Created }
 import server/row
 import server/verbs { Verbs }
-import ./access { Admin, Role }
+import ./access { Admin, Identity, ReadingAdmin, Role }
 import ./inputs { Name, Paging }
 
-pub fn add_routes(edit router: http.Router<Text>) {
+pub fn add_routes(edit router: http.Router<Identity>) {
   router.read("GET /accounts", list_accounts)
   router.change("POST /accounts", add_account)
 
@@ -21,8 +21,8 @@ pub fn add_routes(edit router: http.Router<Text>) {
 
 data Account is Json, Row { id: Int, name: Text, role: Role, vessel_id: Int? }
 
-fn list_accounts(admin: Admin, paging: Paging) -> Page<Account> {
-  db.page<Account>(access.accounts(admin), "id", paging.page())
+fn list_accounts(admin: ReadingAdmin, paging: Paging) -> Page<Account> {
+  db.page<Account>(access.accounts_to_read(admin), "id", paging.page())
 }
 
 data NewAccount is Json { name: Name, role: Role, vessel_id: Int? = none }

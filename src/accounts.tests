@@ -1,5 +1,6 @@
 import keys
 import tasks
+import server/db { Db }
 import server/scenarios { Reply, TestClient, anonymous }
 import server/test_db
 import ./helpers { add_accountant, admin, test_keys, with_server }
@@ -129,10 +130,22 @@ test "no write to the accounts is made with a token that ended before its body c
   with_server(() => {
     (deputy, _) = (add_deputy(), add_accountant("eleni"))
     (method, path, body) = account_writes[each(0..account_writes.size)]
-    slow = deputy.with_slow_body(each(1s, 40s))
+    slow = deputy.with_slow_body(each(1s, 5s, 40s))
     expect end_token_during(each("DELETE", "POST"), 500ms, () => slow.call(method, path, body))
       == 401
   })
+}
+
+// In a small table most pairs of writes conflict, which can hide a race.
+fn add_many_accounts() {
+  with Db = test_db.of_scene() {
+    db.transaction(tx => {
+      tx.execute(
+        "insert into account (name, role) select 'x', 'accountant' from generate_series(1, 1000)"
+      )
+      tx.execute("analyze account")
+    })
+  }
 }
 
 // A slow database lets the token end between a write's first statement and its commit.
@@ -140,11 +153,37 @@ test "a write to the accounts that races the end of its token is saved before th
   set_time_limit(5m)
   with_server(() => {
     (deputy, _) = (add_deputy(), add_accountant("eleni"))
+    add_many_accounts()
     (method, path, body) = account_writes[each(0..3)]
-    status = simulate(
-      only: [:slow],
-      () => end_token_during("DELETE", 5ms, () => deputy.call(method, path, body)),
-    )
+    status = simulate(only: [:slow], () => end_token_during("DELETE", 100ms, () => {
+      // Postgres gives up on a transaction that stalls for 3 s, and the client then tries again.
+      first = deputy.call(method, path, body)
+      if first.status() == 503 { deputy.call(method, path, body) } else { first }
+    }))
+
     expect status is 201 | 401
+  })
+}
+
+test "when two admins revoke each other at once, just one of them is left" {
+  with_server(() => {
+    admins = [add_deputy(), helpers.add_account("other", `{"name":"other","role":"admin"}`)]
+    statuses = tasks.map_index(2, i => admins[i].delete("/accounts/{3 - i}/token").status())
+    expect statuses.sorted() == [204, 401]
+    for at, one in admins {
+      expect one.get("/accounts").status() == if statuses[at] == 204 { 200 } else { 401 }
+    }
+  })
+}
+
+test "a slow write with a good token is saved once, even if it's retried with the next token" {
+  with_server(() => {
+    (body, keyed) =
+      (`{"name":"friend","role":"admin"}`, add_deputy().with_header("idempotency-key", "k"))
+    expect helpers.created_id(keyed.with_slow_body(each(1s, 40s)).post("/accounts", body)) == 3
+    renewed = helpers.with_token("deputy", keyed.post("/accounts/2/token", "").text_at("token"))
+    expect keyed.post("/accounts", body).status() == 401
+    expect helpers.created_id(renewed.with_header("idempotency-key", "k").post("/accounts", body))
+      == 3
   })
 }

@@ -8,7 +8,7 @@ import server/http { Created }
 import server/row
 import server/row_ids { Id }
 import server/verbs { Verbs }
-import ./access { Bills, Office }
+import ./access { Bills, Identity, Office }
 import ./charges { Charge }
 import ./holds { Hours, Jobs }
 import ./inputs { Name, Note, Paging, Voiding }
@@ -17,7 +17,7 @@ import ./port_calls
 import ./settlement
 import ./terms { Category }
 
-pub fn add_routes(edit router: http.Router<Text>) {
+pub fn add_routes(edit router: http.Router<Identity>) {
   router.query("GET /port-calls/:id/bills", list_bills)
   router.change("POST /port-calls/:id/bills", add_bill)
   router.query("GET /bills/:id", show_bill)
@@ -86,7 +86,7 @@ fn add_bill(office: Office, edit tx: Tx, id: Int, new: NewBill) -> Created<Itemi
     insert into {access.bills(office)}
       (port_call_id, agent_id, kind, reference, issued_on, rate, entered_by)
     values ({id}, {call.agent_id}, {new.kind}, {new.reference}, {new.issued_on}, {new.rate},
-      {access.account_id(office.id)})
+      {office.id.account_id})
     on conflict do nothing returning id
     """)
     else fail error.conflict(
@@ -127,7 +127,7 @@ fn void_bill(office: Office, edit tx: Tx, id: Int, voiding: Voiding) {
   if bill.voided_by is not none { fail inputs.already_void() }
   tx.must_change("""
     update {access.bills(office)}
-    set voided_by = {access.account_id(office.id)}, void_reason = {voiding.reason}
+    set voided_by = {office.id.account_id}, void_reason = {voiding.reason}
     where id = {id}
     """)
 

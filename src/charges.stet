@@ -6,14 +6,14 @@ import server/db { Page, Tx }
 import server/http
 import server/row_ids { Id }
 import server/verbs { Verbs }
-import ./access { Charges, Office }
+import ./access { Charges, Identity, Office }
 import ./holds { Hold, Hours, Jobs }
 import ./inputs { Paging }
 import ./money { Amount, Usd }
 import ./settlement { Status }
 import ./terms { Category }
 
-pub fn add_routes(edit router: http.Router<Text>) {
+pub fn add_routes(edit router: http.Router<Identity>) {
   router.read("GET /charges", list_charges)
   router.query("GET /charges/:id", find)
 }

@@ -10,13 +10,13 @@ import server/db { Page, Tx }
 import server/http { Created }
 import server/row
 import server/verbs { Verbs }
-import ./access { Office }
+import ./access { Identity, Office }
 import ./inputs { Paging }
 import ./money { Usd }
 import ./terms { Category }
 import ./voyages
 
-pub fn add_routes(edit router: http.Router<Text>) {
+pub fn add_routes(edit router: http.Router<Identity>) {
   router.read("GET /unbilled", list_unbilled_voyages)
   router.query("GET /voyages/:id/unbilled", list_unbilled_costs)
   router.query("GET /voyages/:id/invoices", list_invoices)
@@ -90,7 +90,7 @@ fn issue_invoice(office: Office, edit tx: Tx, id: Int) -> Created<Invoice> {
 
   invoice = row.required(tx.execute_one<Invoice>("""
     insert into {access.invoices(office)} (voyage_id, total_usd, issued_by)
-    values ({id}, {total}, {access.account_id(office.id)}) returning *
+    values ({id}, {total}, {office.id.account_id}) returning *
     """))
 
   tx.execute("""

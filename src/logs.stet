@@ -5,13 +5,13 @@ import sql { Row }
 import server/db { Page, Tx }
 import server/http { MaybeStaff }
 import server/verbs { Verbs }
-import ./access
+import ./access { Identity }
 import ./holds { CaptainsLog }
 import ./inputs { Paging }
 import ./port_calls
 import ./settlement
 
-pub fn add_routes(edit router: http.Router<Text>) {
+pub fn add_routes(edit router: http.Router<Identity>) {
   router.query("GET /port-calls/:id/log", list_versions)
   router.change("PUT /port-calls/:id/log", file_log)
 }
@@ -19,16 +19,21 @@ pub fn add_routes(edit router: http.Router<Text>) {
 data Version is Json, Row { id: Int, work: CaptainsLog, filed_by: Int, filed_at: Moment }
 
 // The newest comes first, and is the one that counts.
-fn list_versions(user: MaybeStaff<Text>, edit tx: Tx, id: Int, paging: Paging) -> Page<Version> {
+fn list_versions(
+  user: MaybeStaff<Identity>,
+  edit tx: Tx,
+  id: Int,
+  paging: Paging,
+) -> Page<Version> {
   _ = port_calls.find(user, edit tx, id)
   tx.page<Version>(access.logs_of(user, id), "id desc", paging.page())
 }
 
 data NewVersion is Row { port_call_id: Int, work: CaptainsLog, filed_by: Int }
 
-fn file_log(user: MaybeStaff<Text>, edit tx: Tx, id: Int, work: CaptainsLog) {
+fn file_log(user: MaybeStaff<Identity>, edit tx: Tx, id: Int, work: CaptainsLog) {
   _ = port_calls.find(user, edit tx, id)
-  filed_by = access.account_id(user.caller.id)
+  filed_by = user.caller.id.account_id
   tx.insert(access.logs_of(user, id), NewVersion { port_call_id: id, work, filed_by })
   settlement.settle(edit tx, id, has_new_log: true)
 }

@@ -10,7 +10,7 @@ import system
 import server/config
 import server/db { Db, Tx }
 import server/http
-import ./access { Role }
+import ./access { Identity, Role }
 import ./accounts
 import ./bills
 import ./charges
@@ -25,7 +25,7 @@ import ./reports
 import ./reviews
 import ./voyages
 
-fn add_routes(edit router: http.Router<Text>) {
+fn add_routes(edit router: http.Router<Identity>) {
   accounts.add_routes(edit router)
   register.add_routes(edit router)
   voyages.add_routes(edit router)

@@ -8,12 +8,12 @@ import server/db { Page, Tx }
 import server/http { Created }
 import server/row_ids { Id }
 import server/verbs { Verbs }
-import ./access { Office, Payments }
+import ./access { Identity, Office, Payments }
 import ./inputs { Name, Paging, Voiding }
 import ./money { Cost, Local, PositiveAmount, Usd }
 import ./port_calls
 
-pub fn add_routes(edit router: http.Router<Text>) {
+pub fn add_routes(edit router: http.Router<Identity>) {
   router.query("GET /port-calls/:id/payments", list_payments)
   router.change("POST /port-calls/:id/payments", add_payment)
   router.change("POST /payments/:id/void", void_payment)
@@ -60,7 +60,7 @@ fn add_payment(office: Office, edit tx: Tx, id: Int, new: NewPayment) -> Created
     insert into {access.payments(office)}
       (port_call_id, kind, reference, paid_on, amount, amount_usd, entered_by)
     values ({id}, {new.kind}, {new.reference}, {new.paid_on}, {new.amount}, {new.amount_usd},
-      {access.account_id(office.id)})
+      {office.id.account_id})
     on conflict do nothing returning *
     """)
   Created(added else fail error.conflict("The call has that payment.", code: "duplicate_payment"))
@@ -72,7 +72,7 @@ fn void_payment(office: Office, edit tx: Tx, id: Int, voiding: Voiding) {
   if payment.voided_by is not none { fail inputs.already_void() }
   tx.must_change("""
     update {access.payments(office)}
-    set voided_by = {access.account_id(office.id)}, void_reason = {voiding.reason}
+    set voided_by = {office.id.account_id}, void_reason = {voiding.reason}
     where id = {id}
     """)
 }

@@ -8,12 +8,12 @@ import server/http { Created, MaybeStaff }
 import server/row
 import server/row_ids { Id }
 import server/verbs { Verbs }
-import ./access { Office, PortCalls }
+import ./access { Identity, Office, PortCalls }
 import ./inputs { Name, Note, Paging }
 import ./money { Amount, Currency, Rate }
 import ./terms { Category }
 
-pub fn add_routes(edit router: http.Router<Text>) {
+pub fn add_routes(edit router: http.Router<Identity>) {
   router.read("GET /port-calls", list_calls)
   router.query("GET /port-calls/:id", find)
   router.change("POST /port-calls", open_call)
@@ -32,7 +32,7 @@ pub data PortCall is Json, Row {
 }
 
 // Fails with 404 if there's no such call, or it's another captain's.
-pub fn find(user: MaybeStaff<Text>, edit tx: Tx, id: Int) -> PortCall {
+pub fn find(user: MaybeStaff<Identity>, edit tx: Tx, id: Int) -> PortCall {
   error.found(tx.find<PortCall>(access.visible_port_calls(user), id))
 }
 
@@ -42,7 +42,7 @@ pub fn find_for_office(office: Office, edit tx: Tx, id: Int) -> PortCall {
 
 data Filter is http.Query { voyage_id: Int? = none, agent_id: Int? = none }
 
-fn list_calls(user: MaybeStaff<Text>, filter: Filter, paging: Paging) -> Page<PortCall> {
+fn list_calls(user: MaybeStaff<Identity>, filter: Filter, paging: Paging) -> Page<PortCall> {
   var rows = access.visible_port_calls(user)
   if filter.voyage_id is some(id) { rows = rows.where("voyage_id = {id}") }
   if filter.agent_id is some(id) { rows = rows.where("agent_id = {id}") }

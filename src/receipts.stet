@@ -7,13 +7,13 @@ import server/db { Page, Tx }
 import server/http { Created }
 import server/row_ids { Id }
 import server/verbs { Verbs }
-import ./access { Office, Receipts }
+import ./access { Identity, Office, Receipts }
 import ./inputs { Name, Paging }
 import ./money { Local, PositiveAmount }
 import ./port_calls
 import ./terms { Category }
 
-pub fn add_routes(edit router: http.Router<Text>) {
+pub fn add_routes(edit router: http.Router<Identity>) {
   router.query("GET /port-calls/:id/receipts", list_receipts)
   router.change("POST /port-calls/:id/receipts", add_receipt)
   router.change("DELETE /receipts/:id", remove_receipt)

@@ -6,10 +6,10 @@ import server/db { Page, Tx }
 import server/http { Created }
 import server/row_ids { Id }
 import server/verbs { Verbs }
-import ./access { Agents, Charterers, Office, Vessels }
+import ./access { Agents, Charterers, Identity, Office, Vessels }
 import ./inputs { Name, Paging }
 
-pub fn add_routes(edit router: http.Router<Text>) {
+pub fn add_routes(edit router: http.Router<Identity>) {
   router.read("GET /agents", list_agents)
   router.change("POST /agents", add_agent)
   router.read("GET /vessels", list_vessels)

@@ -6,7 +6,7 @@ import server/db { Page, Tx }
 import server/http
 import server/row
 import server/verbs { Verbs }
-import ./access { Office }
+import ./access { Identity, Office }
 import ./inputs { Paging }
 import ./money { Amount, Local, Usd }
 import ./port_calls { PortCall }
@@ -14,7 +14,7 @@ import ./register { Agent }
 import ./terms { Category }
 import ./variance { Figures, Totals }
 
-pub fn add_routes(edit router: http.Router<Text>) {
+pub fn add_routes(edit router: http.Router<Identity>) {
   router.query("GET /port-calls/:id/account", show_account)
   router.query("GET /agents/:id/statement", show_statement)
   router.query("GET /balances", list_balances)

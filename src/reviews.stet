@@ -5,7 +5,7 @@ import sql { Row }
 import server/db { Page, Tx }
 import server/http
 import server/verbs { Verbs }
-import ./access { Office }
+import ./access { Identity, Office }
 import ./charges { Charge }
 import ./inputs { Paging, Reason }
 import ./money { Amount }
@@ -13,7 +13,7 @@ import ./settlement
 
 // A review and a correction have separate routes, so that someone who's working from a stale list
 // of held charges can't overrule a colleague without knowing it.
-pub fn add_routes(edit router: http.Router<Text>) {
+pub fn add_routes(edit router: http.Router<Identity>) {
   router.query("GET /charges/:id/reviews", list_reviews)
   router.change("POST /charges/:id/review", review)
   router.change("POST /charges/:id/correction", correct)
@@ -62,7 +62,7 @@ fn decide(office: Office, edit tx: Tx, charge: Charge, decision: Decision) -> Ch
 
   tx.execute("""
     insert into {access.reviews(office)} (charge_id, accepted_amount, reason, decided_by)
-    values ({id}, {amount}, {decision.reason}, {access.account_id(office.id)})
+    values ({id}, {amount}, {decision.reason}, {office.id.account_id})
     """)
 
   // Only a decision on a held or a rejected charge overrules the log.

@@ -6,12 +6,12 @@ import server/db { Page, Tx }
 import server/http { Created }
 import server/row_ids { Id }
 import server/verbs { Verbs }
-import ./access { Office, Voyages }
+import ./access { Identity, Office, Voyages }
 import ./inputs { Name, Paging }
 import ./settlement
 import ./terms { Terms }
 
-pub fn add_routes(edit router: http.Router<Text>) {
+pub fn add_routes(edit router: http.Router<Identity>) {
   router.read("GET /voyages", list_voyages)
   router.query("GET /voyages/:id", find)
   router.change("POST /voyages", add_voyage)
