@@ -58,3 +58,21 @@ test "an estimate can't change while the call has a bill" {
     expect admin().put("{call}/estimate", revised).status() == 204
   })
 }
+
+test "an accountant can't erase an overrun by voiding the bill and raising the estimate" {
+  with_server(() => {
+    (call, eleni) = (helpers.start_tug_call(), helpers.add_accountant("eleni"))
+    (tugs, raised) = ([helpers.line("towage", 5000, 4)], helpers.tug_estimate(5000))
+    _ = admin().put("{call}/log", helpers.log_of(4))
+    _ = helpers.bill(call, "final", "F1", tugs)
+    _ = eleni.post("/bills/1/void", helpers.entered_wrongly)
+    expect helpers.outcome(eleni.put("{call}/estimate", raised)) == "409 billed"
+    _ = helpers.bill(call, "final", "F1", tugs)
+    expect helpers.numbers(admin().get("{call}/account"), "totals", "overrun overrun_usd")
+      == "1000.000 1250.00"
+
+    expect helpers.outcome(admin().put("{call}/estimate", raised)) == "409 billed"
+    _ = eleni.post("/bills/2/void", helpers.entered_wrongly)
+    expect admin().put("{call}/estimate", raised).status() == 204
+  })
+}
