@@ -15,6 +15,8 @@ type Few = Int where 0 <= it <= 3
 data Effort { jobs: Few, hours: Few }
 data Item { service: Service, effort: Effort, is_dear: Bool }
 
+type Reviser = admin | accountant
+
 // An action that names a charge, a bill or a payment counts back from the call's newest.
 type Action =
   | bill(Item, Item?, Few)
@@ -22,7 +24,7 @@ type Action =
   | decide(Few, Few)
   | void_bill(Few)
   | amend(Few)
-  | revise(Few)
+  | revise(Few, Reviser)
   | pay(PaymentKind, Few)
   | void_payment(Few)
   | invoice
@@ -161,15 +163,16 @@ fn act(edit books: Books, step: Step) {
       expect admin().put("/voyages/{voyage + 1}/terms", body).status() == 204
       books.voyages[voyage].terms = choices_of_terms[choice]
     }
-    :revise(choice) => {
+    :revise(choice, reviser) => {
       revised = Call {
         ..books.calls[call],
         estimated: 777_125 + choice * 4_000_000,
         estimate_rate: rates[choice],
       }
 
-      is_billed = bills.any(at => not books.bills[at].is_void)
-      reply = admin().put("{call_path(call)}/estimate", estimate_json(revised))
+      is_billed = bills.any(at => reviser == :accountant or not books.bills[at].is_void)
+      client = if reviser == :admin { admin() } else { helpers.add_accountant("eleni") }
+      reply = client.put("{call_path(call)}/estimate", estimate_json(revised))
       expect outcome(reply) == if is_billed { "409 billed" } else { "204" }
       if not is_billed { books.calls[call] = revised }
     }
@@ -337,7 +340,7 @@ fn draw_step(edit rng: random.Rng) -> Step {
     9..=10 => :decide(a, b)
     11 => :void_bill(a)
     12 => :amend(a)
-    13 => :revise(a)
+    13 => :revise(a, Reviser.all[b % 2])
     14..=16 => :pay(PaymentKind.all[rng.below(3)], a)
     17 => if b == 0 { :crash } else { :void_payment(a) }
     else => :invoice

@@ -76,3 +76,36 @@ test "an accountant can't erase an overrun by voiding the bill and raising the e
     expect admin().put("{call}/estimate", raised).status() == 204
   })
 }
+
+test "whatever bills a call has had, only those who may revise its estimate can change it" {
+  set_time_limit(5m)
+  with_server(() => {
+    // Another call's bill doesn't count.
+    (call, other) = (start_call("Thalia"), start_call("Clio"))
+    _ = helpers.bill(other, "final", "F1", [helpers.line("waste", 900)])
+    var has_had_bill = false, has_standing_bill = false
+    for kind in ["late", "final"] {
+      if each(false, true) { continue }
+      id = helpers.bill(call, kind, kind, [helpers.line("towage", 9000, 4)]).int_at("bill.id")
+      has_had_bill = true
+      if each(false, true) {
+        has_standing_bill = true
+      } else {
+        _ = admin().post("/bills/{id}/void", helpers.entered_wrongly)
+      }
+    }
+
+    for (who, may) in [
+      (helpers.add_accountant("eleni"), not has_had_bill),
+      (helpers.add_account("deputy", `{"name":"deputy","role":"admin"}`), not has_standing_bill),
+      (admin(), not has_standing_bill),
+    ] {
+      for revised in [helpers.tug_estimate(9000), `{"rate":0.9,"lines":[]}`] {
+        before = admin().get("{call}/estimate").body
+        expect helpers.outcome(who.put("{call}/estimate", revised))
+          == if may { "204" } else { "409 billed" }
+        expect (admin().get("{call}/estimate").body != before) == may
+      }
+    }
+  })
+}
