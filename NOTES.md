@@ -11,7 +11,6 @@ SPEC.md is silent on each of these. This is what the service does until the owne
 - **Does a missing receipt hold a charge?** No. The call's account shows what has no receipt yet.
 - **Should more kinds of copy be held?** No. A copied bill for two tugs is accepted if the log has four, since it could be the other movement. So is a bill that's sent again for its amount after a credit note. Holding those would also hold some honest bills.
 - **Should the log check more than the jobs and hours that a line names?** No. A tug that's entered as `other` is accepted, and so is one at any price, or with its hours left out. The service could refuse `jobs` on other categories, require `hours`, or hold a price far over the estimate.
-- **May an estimate be revised once its bills are void?** Yes, and the old one isn't kept. So voiding a bill, raising the estimate and entering the bill again hides an overrun. The estimate could be frozen at the first bill, or its versions kept.
 - **Should a payment's dollars be checked against a rate?** No. 5,200 euros entered as $0 shows as an exchange gain. Refusing it needs a tolerance.
 - **Should rounding be shown apart from exchange differences?** No. It's up to half a cent a charge, and arises even in a USD call if amounts have three places.
 - **Will another program write to the database?** It's assumed not. One that changes a voyage's terms without a serializable transaction can race a bill, and leave it divided by the old terms. Ruling that out would have a voyage's writers take turns.
@@ -42,6 +41,7 @@ SPEC.md is silent on each of these. This is what the service does until the owne
 - Half a cent is rounded up in a conversion, and goes to the owner in a division. Each charge is rounded by itself, so `exchange_on_bills_usd` can be a few cents when the rate hasn't moved.
 - A call's overrun is measured on its total, so a saving in one category offsets another. A saving on one call doesn't offset another call.
 - A call has one agent and one currency, and all of its bills are settled through that agent. A call in USD has a rate of 1.
+- Once a call has had a bill, even a void one, an accountant can't revise its estimate. An admin can while all of its bills are void. The old estimate isn't kept.
 - A call has one final account. A late bill may come before it, or at any time after.
 - A bill's reference is used once for each agent, and a payment's once for each call, unless it's voided. A receipt's is used once for each call, category and supplier. These and names are compared without regard to case, invisible characters, the kind of dash or space, a doubled space or Unicode form, and a Greek letter whose capital looks like a Latin one counts as that letter. Accents count. Any that were already entered twice stay, until someone voids one.
 - A payment is recorded whatever the balance is, since it has already been made.

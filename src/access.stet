@@ -25,6 +25,8 @@ pub type Identity { pub readonly account_id: Int, token_hash: [u8; 32]? }
 // An accountant or an admin.
 pub type Office = Staff<Identity>
 
+pub fn is_admin(office: Office) -> Bool { office.role >= Int(Role.admin) }
+
 // An admin whose token is good until their write commits.
 pub check Admin { pub staff: Office }
 

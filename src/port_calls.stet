@@ -99,16 +99,19 @@ fn show_estimate(office: Office, edit tx: Tx, id: Int) -> Estimate {
   Estimate { rate, lines }
 }
 
-// Once the agent has billed, raising the estimate would hide an overrun.
+// Once the agent has billed, raising the estimate would hide an overrun, even if the bill is void,
+// since it can be entered again. An admin may overlook void bills, as one can land on the wrong
+// call.
 fn revise_estimate(office: Office, edit tx: Tx, id: Int, estimate: Estimate) {
   call = find_for_office(office, edit tx, id)
   inputs.check_rate(call.currency, estimate.rate, "rate")
-  standing_bill = tx.one<Int>(
-    "select id from {access.bills(office)} where port_call_id = {id} and voided_by is null limit 1"
-  )
-
-  if standing_bill is not none {
-    fail error.conflict("An estimate can't change once the call has a bill.", code: "billed")
+  var bills = access.bills(office).where("port_call_id = {id}")
+  if access.is_admin(office) { bills = bills.where("voided_by is null") }
+  if tx.one<Int>("select id from {bills} limit 1") is not none {
+    fail error.conflict(
+      "Once a call has had a bill, only an admin can change its estimate, and only if all its bills are void.",
+      code: "billed",
+    )
   }
 
   tx.must_change(
