@@ -174,3 +174,24 @@ test "a voided bill frees its reference and its share of the log" {
     expect standings() == ["void", "void", "accepted 0.00 1000.00", "accepted 1000.00 0.00"]
   })
 }
+
+test "a bill's rate has to be confirmed if it's over a tenth from the estimate's" {
+  with_server(() => {
+    (call, tugs) = (helpers.start_tug_call(), [line("towage", 4000, 4)])
+    _ = admin().put("{call}/log", log_of(4))
+    for rate in ["1.25", "0.88000001", "0.71999999"] {
+      expect outcome(bill(call, "final", "F1", tugs, rate)) == "409 unusual_rate"
+    }
+
+    expect standings().is_empty()
+    for rate in ["0.88", "0.72"] {
+      id = bill(call, "final", "F1", tugs, rate).int_at("bill.id")
+      expect admin().post("/bills/{id}/void", helpers.entered_wrongly).status() == 204
+    }
+
+    expect bill(call, "final", "F1", tugs, "1.25", is_confirmed: true).status() == 201
+    columns = "cost_usd overrun overrun_usd exchange_on_bills_usd"
+    expect helpers.numbers(admin().get("{call}/account"), "totals", columns)
+      == "3200.00 0.000 0.00 -1800.00"
+  })
+}

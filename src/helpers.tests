@@ -98,14 +98,22 @@ pub fn tug_estimate(amount: Int) -> Text {
   "\{\"rate\":0.8,\"lines\":[\{\"category\":\"towage\",\"amount\":{amount}}]}"
 }
 
-pub fn pay(call: Str, kind: Str, reference: Str, amount: Str, usd: Str) -> Reply {
-  admin().post(
-    "{call}/payments",
+// Adds `rate_confirmed` to the body of a bill or a payment.
+pub fn confirmed(body: Str) -> Text { "\{\"rate_confirmed\":true,{body[1..]}" }
+
+pub fn pay(
+  call: Str,
+  kind: Str,
+  reference: Str,
+  amount: Str,
+  usd: Str,
+  is_confirmed: Bool = false,
+) -> Reply {
+  body = """
+    \{"kind":"{kind}","reference":"{reference}","paid_on":"2027-03-01",
+     "amount":{amount},"amount_usd":{usd}}
     """
-      \{"kind":"{kind}","reference":"{reference}","paid_on":"2027-03-01",
-       "amount":{amount},"amount_usd":{usd}}
-      """,
-  )
+  admin().post("{call}/payments", if is_confirmed { confirmed(body) } else { body })
 }
 
 pub const entered_wrongly: Str = `{"reason":"Entered wrongly"}`
@@ -122,8 +130,16 @@ pub fn bill_body(kind: Str, reference: Str, lines: [Str], rate: Str = "0.8") -> 
     """
 }
 
-pub fn bill(call: Str, kind: Str, reference: Str, lines: [Str], rate: Str = "0.8") -> Reply {
-  admin().post("{call}/bills", bill_body(kind, reference, lines, rate))
+pub fn bill(
+  call: Str,
+  kind: Str,
+  reference: Str,
+  lines: [Str],
+  rate: Str = "0.8",
+  is_confirmed: Bool = false,
+) -> Reply {
+  body = bill_body(kind, reference, lines, rate)
+  admin().post("{call}/bills", if is_confirmed { confirmed(body) } else { body })
 }
 
 pub fn line(category: Str, amount: Int, jobs: Int = 0) -> Text {

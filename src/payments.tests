@@ -57,3 +57,19 @@ test "a payment isn't counted again because its reference was pasted, or typed i
     expect admin().get("{call}/account").json_at("totals.advanced") == "80.000"
   })
 }
+
+test "a payment's dollars have to be confirmed if they're over a tenth from its estimated worth" {
+  with_server(() => {
+    call = helpers.start_tug_call()
+    for usd in ["0", "4499.99", "5500.01"] {
+      expect outcome(pay(call, "advance", "TT-1", "4000", usd)) == "409 unusual_rate"
+    }
+
+    expect admin().get("{call}/payments").int_at("items.size") == 0
+    for usd in ["4500", "5500"] {
+      expect pay(call, "advance", usd, "4000", usd).status() == 201
+    }
+
+    expect pay(call, "advance", "TT-1", "4000", "3200", is_confirmed: true).status() == 201
+  })
+}
