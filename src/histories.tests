@@ -180,8 +180,11 @@ fn act(edit books: Books, step: Step) {
       amount = [500_000, 777_125, 9_001_000, 20_000_001][choice]
       cents = model.in_cents(amount, 8181 + 700 * Int(kind))
       reference = "TT-{books.payments.size}"
-      expect helpers.pay(call_path(call), kind.name, reference, local(amount), usd(cents)).status()
-        == 201
+      enter_at_a_rate(
+        model.is_unusual(cents, model.in_cents(amount, books.calls[call].estimate_rate)),
+        is_confirmed => helpers.pay(call_path(call), kind.name, reference, local(amount), usd(cents), is_confirmed),
+      )
+
       books.payments.push(Payment { call, kind, amount, cents })
     }
     :void_payment(back) => {
@@ -221,9 +224,18 @@ fn add_bill(edit books: Books, call: Int, items: [Item], rate: Int) {
 
   body = helpers.bill_body("late", "L{bill}", lines.map(line => line[..]), decimal(rate, 4))
   in_currency = body.replace("EUR", books.calls[call].currency)
-  expect admin().post("{call_path(call)}/bills", in_currency).status() == 201
+  enter_at_a_rate(model.is_unusual(rate, books.calls[call].estimate_rate), is_confirmed => {
+    admin().post("{call_path(call)}/bills", if is_confirmed { helpers.confirmed(in_currency) } else { in_currency })
+  })
+
   books.bills.push(Bill { call, rate })
   books.charges.append(charges)
+}
+
+// An unusual one is refused, and is then sent again with its rate confirmed.
+fn enter_at_a_rate(is_unusual: Bool, send: fn(Bool) -> Reply) {
+  if is_unusual { expect outcome(send(false)) == "409 unusual_rate" }
+  expect send(is_unusual).status() == 201
 }
 
 fn void(path: Str, edit is_void: Bool) {

@@ -6,6 +6,7 @@ import server/test_db
 import ./database
 import ./helpers { admin, bill, line, pay, receipt, test_keys, with_server }
 import ./main
+import ./money { Amount, Cost, Rate, Usd }
 
 with scenarios, Keys, keys.KeyChecks = test_keys()
 
@@ -73,5 +74,71 @@ test "a database that already has names that read the same is upgraded, and keep
   test_db.run(main.main, earlier, inserts: [twins], () => {
     expect enter_at(:agent, "Maas\u{a0}Agencies").status() == 409
     expect admin().get("/agents").int_at("items.size") == 2
+  })
+}
+
+fn start_call_at(rate: Rate) -> Text {
+  call = helpers.start_call("Thalia")
+  expect admin().put("{call}/estimate", "\{\"rate\":{rate},\"lines\":[]}").status() == 204
+  call
+}
+
+// The last usual value and the first unusual one on each side, and whether each is usual.
+fn edges(expected: Int) -> List<(Int, Bool)> {
+  tenth = expected / 10
+  [
+    (expected - tenth - 1, false),
+    (expected - tenth, true),
+    (expected + tenth, true),
+    (expected + tenth + 1, false),
+  ]
+}
+
+test "whatever the estimate's rate, a bill's may be just a tenth from it" (estimated: Rate) {
+  with_server(() => {
+    call = start_call_at(estimated)
+    for at, (units, is_usual) in edges(estimated.units) {
+      rate =
+        json.try_decode<Rate>("{units / 10.pow(8)}.{(units % 10.pow(8)).zero_pad(8)}") else continue
+      reply = bill(call, "late", "L{at}", [line("waste", 800)], "{rate}")
+      expect helpers.outcome(reply) == if is_usual { "201" } else { "409 unusual_rate" }
+    }
+  })
+}
+
+// A call's payments have to total less than a trillion dollars, even at the lowest rate.
+type Paid = Amount where 0 < it <= 10_000_000_000
+
+test "whatever is paid, its dollars may be just a tenth from its worth" (
+  estimated: Rate,
+  amount: Paid,
+) {
+  with_server(() => {
+    call = start_call_at(estimated)
+    for kind in ["advance", "settlement", "refund"] {
+      for at, (cents, is_usual) in edges(money.to_usd(amount, estimated).units) {
+        usd = Cost.of(Usd.units(cents)) else continue
+        reply = pay(call, kind, "{kind} {at}", "{amount}", "{usd}")
+        expect helpers.outcome(reply) == if is_usual { "201" } else { "409 unusual_rate" }
+      }
+    }
+  })
+}
+
+test "confirming a rate skips no other check" {
+  with_server(() => {
+    call = helpers.start_call("Thalia")
+    lines = [line("waste", 800)]
+    for outcome in ["201", "409 duplicate_bill"] {
+      expect helpers.outcome(bill(call, "late", "L1", lines, "1.25", is_confirmed: true)) == outcome
+    }
+
+    expect bill(call, "late", "L2", lines, "0.09", is_confirmed: true).status() == 400
+    in_dollars = helpers.call_body(1, 1).replace("EUR", "USD").replace("0.8", "1")
+    houston = "/port-calls/{helpers.created_id(admin().post("/port-calls", in_dollars))}"
+    expect pay(houston, "advance", "A", "100", "200", is_confirmed: true).text_at("field")
+      == "amount_usd"
+    body = helpers.confirmed(helpers.bill_body("late", "L2", lines, "2")).replace("EUR", "USD")
+    expect admin().post("{houston}/bills", body).text_at("field") == "rate"
   })
 }

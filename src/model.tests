@@ -52,6 +52,10 @@ fn nearest(numerator: Int, denominator: Int) -> Int {
 
 pub fn in_cents(amount: Int, rate: Int) -> Int { nearest(amount * 1000, rate) }
 
+pub fn is_unusual(given: Int, expected: Int) -> Bool {
+  10 * given < 9 * expected or 10 * given > 11 * expected
+}
+
 // The positions below `size` that pass the test.
 pub fn positions(size: Int, test: fn(Int) -> Bool) -> List<Int> {
   List.filled_by(size, at => at).filter(at => test(at))
