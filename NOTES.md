@@ -11,14 +11,13 @@ SPEC.md is silent on each of these. This is what the service does until the owne
 - **Does a missing receipt hold a charge?** No. The call's account shows what has no receipt yet.
 - **Should more kinds of copy be held?** No. A copied bill for two tugs is accepted if the log has four, since it could be the other movement. So is a bill that's sent again for its amount after a credit note. Holding those would also hold some honest bills.
 - **Should the log check more than the jobs and hours that a line names?** No. A tug that's entered as `other` is accepted, and so is one at any price, or with its hours left out. The service could refuse `jobs` on other categories, require `hours`, or hold a price far over the estimate.
-- **Should a payment's dollars be checked against a rate?** No. 5,200 euros entered as $0 shows as an exchange gain. Refusing it needs a tolerance.
 - **Should rounding be shown apart from exchange differences?** No. It's up to half a cent a charge, and arises even in a USD call if amounts have three places.
 - **Will another program write to the database?** It's assumed not. One that changes a voyage's terms without a serializable transaction can race a bill, and leave it divided by the old terms. Ruling that out would have a voyage's writers take turns.
 
 ## What must always hold
 1. No tug or pilot charge beyond the captain's log is accepted, unless an accountant has reviewed it. Nor does the service release one whose jobs a review has already accepted on another bill. After a first or lower log, no tug or pilot jobs beyond it stay accepted until someone reviews them against it.
 2. The owner's part and the charterer's part of a cost add up to it exactly, and follow the voyage's terms.
-3. An agent is never shown as over their estimate because an exchange rate moved.
+3. An agent is never shown as over their estimate because an exchange rate moved, whether or not that rate was confirmed.
 4. A charge that's held or rejected is neither owed to the agent nor passed to the charterer.
 5. No bill or payment is counted twice.
 6. A charterer is billed their part of each cost once: nothing is missed, and nothing is repeated.
@@ -44,6 +43,7 @@ SPEC.md is silent on each of these. This is what the service does until the owne
 - Once a call has had a bill, even a void one, an accountant can't revise its estimate. An admin can while all of its bills are void. The old estimate isn't kept.
 - A call has one final account. A late bill may come before it, or at any time after.
 - A bill's reference is used once for each agent, and a payment's once for each call, unless it's voided. A receipt's is used once for each call, category and supplier. These and names are compared without regard to case, invisible characters, the kind of dash or space, a doubled space or Unicode form, and a Greek letter whose capital looks like a Latin one counts as that letter. Accents count. Any that were already entered twice stay, until someone voids one.
+- A bill gets 409 `unusual_rate` if its rate is over a tenth of the estimate's rate away from that. So does a payment of any kind whose `amount_usd` is over a tenth away from its amount's worth at the estimate's rate, rounded to the cent. `"rate_confirmed": true` skips this check alone, and isn't recorded. What's saved isn't checked again if the estimate's rate is revised.
 - A payment is recorded whatever the balance is, since it has already been made.
 - An amount has up to 3 decimal places, a percentage 2, and a rate 8. One with more is refused, and not rounded. A rate is from 0.1 to 10,000,000.
 - An estimate or a bill has up to 200 lines, and a call up to 2,000 charges. A call's estimate, bills, payments and receipts each total less than a trillion.

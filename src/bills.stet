@@ -72,6 +72,7 @@ data NewBill is Json {
   issued_on: Date,
   currency: Currency,
   rate: Rate,
+  rate_confirmed: Bool = false,
   lines: Lines,
 }
 
@@ -81,6 +82,10 @@ fn add_bill(office: Office, edit tx: Tx, id: Int, new: NewBill) -> Created<Itemi
   call = port_calls.find_for_office(office, edit tx, id)
   if new.currency != call.currency { fail inputs.invalid("currency", "isn't the call's currency") }
   inputs.check_rate(call.currency, new.rate, "rate")
+  if not new.rate_confirmed {
+    inputs.check_is_usual(new.rate.units, port_calls.estimate_rate(office, edit tx, id).units)
+  }
+
   check_room(office, edit tx, id, new.lines)
   bill_id = tx.execute_one<Int>("""
     insert into {access.bills(office)}

@@ -23,6 +23,7 @@ test "a final account is converted at its own rate, and divided under the voyage
         line("pilotage", 3000, 3),
       ],
       "0.9",
+      is_confirmed: true,
     )
     expect added.status() == 201 and added.body == admin().get("/bills/1").body
     expect standings() == [

@@ -181,7 +181,7 @@ test "a cost is at its own bill's rate, and is void just when that bill is" {
   with_server(() => {
     (call, _) = (helpers.start_call("Thalia"), helpers.start_call("Clio"))
     _ = bill(call, "final", "F1", [line("waste", 800)])
-    _ = bill(call, "late", "L1", [line("crew", 800)], "0.64")
+    _ = bill(call, "late", "L1", [line("crew", 800)], "0.64", is_confirmed: true)
     rule = "charges_follow_their_bill"
     expect attempt(["update charge set cost_usd = 1000.01, owner_usd = 1000.01 where id = 1"])
       == rule
@@ -215,7 +215,14 @@ test "a cost can't be left divided by any percentage but its voyage's" {
     (call, _) = (helpers.start_call("Thalia"), helpers.start_call("Clio"))
 
     // The fee is $1,111.11 and is halved, and the waste is $1,000 and is the owner's.
-    _ = bill(call, "final", "F1", [line("agency_fee", 1000), line("waste", 900)], "0.9")
+    _ = bill(
+      call,
+      "final",
+      "F1",
+      [line("agency_fee", 1000), line("waste", 900)],
+      "0.9",
+      is_confirmed: true,
+    )
     rule = "divided_by_the_terms"
     expect attempt([give_owner(1, 55_555)]) == rule
     expect attempt([give_owner(1, 55_557)]) == rule
@@ -239,7 +246,9 @@ test "the database and the server round alike, whatever the amount, rate and per
 ) {
   with_server(() => {
     waste = "\{\"category\":\"waste\",\"amount\":{amount}}"
-    expect bill(helpers.start_call("Thalia"), "final", "F1", [waste], "{rate}").status() == 201
+    expect bill(helpers.start_call("Thalia"), "final", "F1", [waste], "{rate}", is_confirmed: true)
+        .status()
+      == 201
     amendment = "\{\"charterer_percent\":\{\"unless_listed\":{percent}}}"
     expect admin().put("/voyages/1/terms", amendment).status() == 204
   })

@@ -182,7 +182,14 @@ fn act(edit books: Books, step: Step) {
       reference = "TT-{books.payments.size}"
       enter_at_a_rate(
         model.is_unusual(cents, model.in_cents(amount, books.calls[call].estimate_rate)),
-        is_confirmed => helpers.pay(call_path(call), kind.name, reference, local(amount), usd(cents), is_confirmed),
+        is_confirmed => helpers.pay(
+          call_path(call),
+          kind.name,
+          reference,
+          local(amount),
+          usd(cents),
+          is_confirmed,
+        ),
       )
 
       books.payments.push(Payment { call, kind, amount, cents })
@@ -225,7 +232,10 @@ fn add_bill(edit books: Books, call: Int, items: [Item], rate: Int) {
   body = helpers.bill_body("late", "L{bill}", lines.map(line => line[..]), decimal(rate, 4))
   in_currency = body.replace("EUR", books.calls[call].currency)
   enter_at_a_rate(model.is_unusual(rate, books.calls[call].estimate_rate), is_confirmed => {
-    admin().post("{call_path(call)}/bills", if is_confirmed { helpers.confirmed(in_currency) } else { in_currency })
+    admin().post(
+      "{call_path(call)}/bills",
+      if is_confirmed { helpers.confirmed(in_currency) } else { in_currency },
+    )
   })
 
   books.bills.push(Bill { call, rate })

@@ -42,3 +42,14 @@ data Found is sql.Row { id: Int }
 pub fn check_rate(currency: Str, rate: Rate, field: Str) {
   if currency == "USD" and rate != 1 { fail invalid(field, "must be 1 for a call in USD") }
 }
+
+// A slip in typing a rate, or a payment's dollars, would pass as an exchange difference. Takes what
+// was given and what the estimate's rate makes it, in the same units.
+pub fn check_is_usual(given: Int, expected: Int) {
+  if 10 * (given - expected).abs() > expected {
+    fail error.conflict(
+      "That's over a tenth away from the estimate's rate. If it's right, send it with rate_confirmed.",
+      code: "unusual_rate",
+    )
+  }
+}

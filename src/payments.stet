@@ -48,12 +48,18 @@ data NewPayment is Json {
   paid_on: Date,
   amount: PositiveAmount,
   amount_usd: Cost,
+  rate_confirmed: Bool = false,
 }
 
 fn add_payment(office: Office, edit tx: Tx, id: Int, new: NewPayment) -> Created<Payment> {
   call = port_calls.find_for_office(office, edit tx, id)
   if call.currency == "USD" and new.amount_usd != money.to_usd(new.amount, 1) {
     fail inputs.invalid("amount_usd", "must equal the amount for a call in USD")
+  }
+
+  if not new.rate_confirmed {
+    worth = money.to_usd(new.amount, port_calls.estimate_rate(office, edit tx, id))
+    inputs.check_is_usual(new.amount_usd.units, worth.units)
   }
 
   added = tx.execute_one<Payment>("""

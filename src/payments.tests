@@ -25,7 +25,8 @@ test "when two accountants enter one payment at once, it's recorded once" {
 test "a voided payment stays on the list, and can be entered again" {
   with_server(() => {
     call = start_call("Thalia")
-    void = "/payments/{created_id(pay(call, "advance", "TT-1", "800", "100"))}/void"
+    void =
+      "/payments/{created_id(pay(call, "advance", "TT-1", "800", "100", is_confirmed: true))}/void"
     expect admin().post(void, `{"reason":" "}`).status() == 400
     expect admin().post(void, entered_wrongly).status() == 204
     expect outcome(admin().post(void, entered_wrongly)) == "409 void"
@@ -38,8 +39,8 @@ test "a payment's amounts have to make sense" {
   with_server(() => {
     call = start_call("Thalia")
     expect pay(call, "advance", "A", "0", "0").status() == 400
-    expect pay(call, "advance", "A", "999999999999", "1").status() == 201
-    expect pay(call, "advance", "B", "1", "1").status() == 409
+    expect pay(call, "advance", "A", "999999999999", "1", is_confirmed: true).status() == 201
+    expect pay(call, "advance", "B", "1", "1", is_confirmed: true).status() == 409
 
     in_dollars = helpers.call_body(1, 1).replace("EUR", "USD").replace("0.8", "1")
     houston = "/port-calls/{created_id(admin().post("/port-calls", in_dollars))}"

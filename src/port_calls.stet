@@ -87,11 +87,12 @@ fn add_lines(office: Office, edit tx: Tx, port_call_id: Int, lines: [EstimateLin
   _ = tx.insert_all(access.estimate_lines(office), stored)
 }
 
-fn show_estimate(office: Office, edit tx: Tx, id: Int) -> Estimate {
-  rate = error.found(
-    tx.one<Rate>("select estimate_rate from {access.port_calls(office)} where id = {id}")
-  )
+pub fn estimate_rate(office: Office, edit tx: Tx, id: Int) -> Rate {
+  error.found(tx.one<Rate>("select estimate_rate from {access.port_calls(office)} where id = {id}"))
+}
 
+fn show_estimate(office: Office, edit tx: Tx, id: Int) -> Estimate {
+  rate = estimate_rate(office, edit tx, id)
   lines = tx.all<EstimateLine>(
     "select * from {access.estimate_lines(office)} where port_call_id = {id} order by id"
   )

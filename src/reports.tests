@@ -24,8 +24,9 @@ fn start_billed_call() -> Text {
       line("crew", 800),
     ],
     "0.625",
+    is_confirmed: true,
   )
-  _ = bill(call, "late", "L1", [line("towage", 1100, 1)], "0.625")
+  _ = bill(call, "late", "L1", [line("towage", 1100, 1)], "0.625", is_confirmed: true)
   call
 }
 
@@ -63,7 +64,7 @@ test "a call's account shows the overrun apart from the exchange differences" {
       and account.json_at("charterer_usd") == "11200.00"
 
     // The advance was bought before the rise, so $10,640 pays for costs of $13,440.
-    _ = pay(call, "settlement", "TT-2", "400", "640")
+    _ = pay(call, "settlement", "TT-2", "400", "640", is_confirmed: true)
     expect numbers(admin().get("{call}/account"), "totals", "balance exchange_on_payments_usd")
       == "0.000 -2800.00"
   })
@@ -82,7 +83,7 @@ test "a refund's dollars are an exchange difference, and never a cost or an over
       == "1000.000 -1000.000 0.00 7500.00 50.00"
 
     // The rest come back as $1,400, so $7,400 has paid for costs of $7,500.
-    _ = pay(call, "refund", "TT-3", "1000", "1400")
+    _ = pay(call, "refund", "TT-3", "1000", "1400", is_confirmed: true)
     square = "2000.000 0.000 0.00 7500.00 -100.00"
     expect numbers(admin().get("{call}/account"), "totals", columns) == square
     expect numbers(admin().get("/agents/1/statement"), "items.0.totals", columns) == square
@@ -112,7 +113,7 @@ test "what has been voided isn't in the account" {
 test "an agent's balances add up their calls, in each currency" {
   with_server(() => {
     _ = start_billed_call()
-    _ = pay(start_call("Clio"), "advance", "TT-1", "1", "1")
+    _ = pay(start_call("Clio"), "advance", "TT-1", "1", "1", is_confirmed: true)
     for currency in ["EUR", "GBP"] {
       _ = admin().post("/port-calls", helpers.call_body(1, 1).replace("EUR", currency))
     }

@@ -70,8 +70,8 @@ def largest_call():
     for n in range(10):
         category = ["towage", "pilotage"][n % 2]
         lines = [{**line, "category": category, "jobs": 1}] * 200
-        send("POST", f"{call}/bills", bill(f"L{n}", 0.1, lines))
-    one_more = bill("L10", 0.1, [{"category": "crew", "amount": 1}])
+        send("POST", f"{call}/bills", {**bill(f"L{n}", 0.1, lines), "rate_confirmed": True})
+    one_more = bill("L10", 10_000_000, [{"category": "crew", "amount": 1}])
     assert send("POST", f"{call}/bills", one_more, expect=[409])["code"] == "call_full"
 
     send("PUT", f"{call}/log", log(1000))
