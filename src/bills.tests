@@ -196,3 +196,13 @@ test "a bill's rate has to be confirmed if it's over a tenth from the estimate's
       == "3200.00 0.000 0.00 -1800.00"
   })
 }
+
+test "tugs can't get past the log under another category" {
+  with_server(() => {
+    (call, waste) = (helpers.start_tug_call(), line("waste", 800))
+    expect bill(call, "final", "F1", [waste, line("other", 4000, 4)]).status() == 400
+    expect standings().is_empty()
+    expect bill(call, "final", "F1", [waste, timed_line("other", 4000, 0, "6")]).status() == 201
+    expect standings() == ["accepted 0.00 1000.00", "accepted 0.00 5000.00"]
+  })
+}
