@@ -1,10 +1,13 @@
 import keys
 import tasks
+import server/db { Db }
 import server/scenarios
+import server/test_db
 import ./helpers {
   admin, bill, bill_body, created_id, line, log_of, outcome, standings, start_call, test_keys,
   timed_line, with_server,
 }
+import ./terms { Category }
 
 with scenarios, Keys, keys.KeyChecks = test_keys()
 
@@ -204,5 +207,37 @@ test "tugs can't get past the log under another category" {
     expect standings().is_empty()
     expect bill(call, "final", "F1", [waste, timed_line("other", 4000, 0, "6")]).status() == 201
     expect standings() == ["accepted 0.00 1000.00", "accepted 0.00 5000.00"]
+  })
+}
+
+test "in no category is a job accepted that the log doesn't have, and any may have hours" {
+  with_server(() => {
+    (call, category) = (start_call("Thalia"), each(Category.all))
+    _ = admin().put("{call}/log", `{"pilot_jobs":0,"pilot_hours":9,"tug_jobs":0,"tug_hours":9}`)
+    is_checked = category is :towage | :pilotage
+    for jobs in [1, 1000] {
+      reply = bill(call, "late", "L{jobs}", [timed_line(category.name, jobs, jobs, "1")])
+      expect reply.status() == if is_checked { 201 } else { 400 }
+    }
+
+    expect admin().get("/charges?status=accepted").json_at("items") == "[]"
+    timed = bill(call, "final", "F1", [timed_line(category.name, 800, 0, "6")])
+    expect timed.json_at("charges.0.hours") == "6.00"
+    expect timed.text_at("charges.0.status") == if is_checked { "held" } else { "accepted" }
+  })
+}
+
+test "a line that was saved with jobs in another category stays, and can be corrected and voided" {
+  with_server(() => {
+    call = start_call("Thalia")
+    _ = bill(call, "final", "F1", [line("other", 4000)])
+    with Db = test_db.of_scene() {
+      db.transaction(tx => tx.execute("update charge set jobs = 4"))
+    }
+
+    expect admin().put("{call}/log", log_of(0)).status() == 204
+    expect helpers.allow("correction", 1, 800).int_at("jobs") == 4
+    expect standings() == ["accepted 1000.00 0.00"]
+    expect admin().post("/bills/1/void", helpers.entered_wrongly).status() == 204
   })
 }

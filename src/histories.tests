@@ -71,6 +71,16 @@ fn estimate_json(call: Call) -> Text {
     """
 }
 
+fn bill_json(charges: [Charge], currency: Str, rate: Int) -> Text {
+  lines = charges.map(charge => """
+    \{"category":"{charge.service.name}","amount":{local(charge.amount)},
+     "jobs":{charge.work.jobs},"hours":{decimal(charge.work.hours, 2)}}
+    """)
+
+  helpers.bill_body("late", "L{charges[0].bill}", lines.map(line => line[..]), decimal(rate, 4))
+    .replace("EUR", currency)
+}
+
 // ## Acting on both
 
 // The calls share voyages, agents and currencies in different ways, and no voyage has its
@@ -217,25 +227,25 @@ fn act(edit books: Books, step: Step) {
 
 fn add_bill(edit books: Books, call: Int, items: [Item], rate: Int) {
   bill = books.bills.size
-  charges = items.map(item => Charge {
+  var charges = items.map(item => Charge {
     bill,
     service: item.service,
     amount: if item.is_dear { 9_001_000 } else { 777_125 },
     work: item.effort.work(),
   })
 
-  lines = charges.map(charge => """
-    \{"category":"{charge.service.name}","amount":{local(charge.amount)},
-     "jobs":{charge.work.jobs},"hours":{decimal(charge.work.hours, 2)}}
-    """)
+  // A bill that names jobs for any other service is refused, and is then entered without them.
+  (path, currency) = ("{call_path(call)}/bills", books.calls[call].currency)
+  if charges.any(charge => charge.service is :waste | :crew and charge.work.jobs > 0) {
+    expect admin().post(path, bill_json(charges, currency, rate)).status() == 400
+    for edit charge in charges {
+      if charge.service is :waste | :crew { charge.work.jobs = 0 }
+    }
+  }
 
-  body = helpers.bill_body("late", "L{bill}", lines.map(line => line[..]), decimal(rate, 4))
-  in_currency = body.replace("EUR", books.calls[call].currency)
+  body = bill_json(charges, currency, rate)
   enter_at_a_rate(model.is_unusual(rate, books.calls[call].estimate_rate), is_confirmed => {
-    admin().post(
-      "{call_path(call)}/bills",
-      if is_confirmed { helpers.confirmed(in_currency) } else { in_currency },
-    )
+    admin().post(path, if is_confirmed { helpers.confirmed(body) } else { body })
   })
 
   books.bills.push(Bill { call, rate })
