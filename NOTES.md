@@ -10,7 +10,6 @@ SPEC.md is silent on each of these. This is what the service does until the owne
 - **Should a stray bill that repeats a charge be held too?** Yes, though SPEC.md only asks to hold tugs and pilots. Otherwise a copy of a bill would be paid and passed on.
 - **Does a missing receipt hold a charge?** No. The call's account shows what has no receipt yet.
 - **Should more kinds of copy be held?** No. A copied bill for two tugs is accepted if the log has four, since it could be the other movement. So is a bill that's sent again for its amount after a credit note. Holding those would also hold some honest bills.
-- **Should the log check more than the jobs and hours that a line names?** No. A tug that's entered as `other` is accepted, and so is one at any price, or with its hours left out. The service could refuse `jobs` on other categories, require `hours`, or hold a price far over the estimate.
 - **Should rounding be shown apart from exchange differences?** No. It's up to half a cent a charge, and arises even in a USD call if amounts have three places.
 - **Will another program write to the database?** It's assumed not. One that changes a voyage's terms without a serializable transaction can race a bill, and leave it divided by the old terms. Ruling that out would have a voyage's writers take turns.
 
@@ -29,7 +28,7 @@ SPEC.md is silent on each of these. This is what the service does until the owne
 - A held tug or pilot charge is released only if the log also covers the later ones that a review has accepted. Accepting a later one never holds a charge that's already accepted.
 - A charge's `hold` says why it's held: `no_log` has been filed, it has `no_job_named` (as with a surcharge), its jobs or hours are `beyond_log`, or it `repeats_a_charge`.
 - A repeat is a charge, other than for a tug or a pilot, with the same category and amount as one on an earlier bill for the call. A rejected one counts, and a void one doesn't.
-- The log only checks lines that are entered as `towage` or `pilotage`, and it doesn't check their prices.
+- The log only checks lines that are entered as `towage` or `pilotage`. A bill gets 400 if any other line has `jobs` above 0, though those that were saved before stay. Any line may have `hours`, and none has to. No price is checked.
 - A change to the log, a review or a voided bill can release a charge, or hold one that was accepted. A charge that an accountant decided while it was held or rejected is held again only if that review lapses. One that was only corrected while accepted, as for a credit note, is vetted like any other, and keeps its corrected amount. Corrections from before the migration `add_charge_is_only_corrected` count as reviews.
 - A tug charge's review can lapse only when a log is filed that's the call's first, or has fewer tug jobs or tug hours than the one before. It lapses if the charge is accepted and names a job, and its jobs or hours, with those of the earlier tug charges that were accepted until then, exceed the new log. The same goes for pilots. A rejected charge stays rejected.
 - A charge whose review lapses is held as `beyond_log`, and counts as held when the others are vetted. It keeps its reviewed amount and its list of reviews, and is from then on like one that was only corrected.

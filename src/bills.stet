@@ -64,7 +64,12 @@ data Line is Json, Row {
   description: Note = "",
 }
 
-type Lines = List<Line> where 1 <= it.size <= inputs.max_lines
+// Jobs in any other category would never be checked against the log. Older lines may have them.
+type NewLine = Line
+  where it.jobs == 0 or holds.is_logged(it.category),
+    "can only have jobs if it's towage or pilotage"
+
+type Lines = List<NewLine> where 1 <= it.size <= inputs.max_lines
 
 data NewBill is Json {
   kind: Kind,
