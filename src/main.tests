@@ -21,8 +21,13 @@ fn set_up_vessel(name: Str) -> Customer {
   _ = admin().put("{call}/estimate", `{"rate":0.8,"lines":[{"category":"towage","amount":4000}]}`)
   _ = helpers.pay(call, "advance", name, "8000", "10000")
   _ = helpers.receipt(call, "towage", name, 4000)
-  billed = bill(call, "final", name, [line("towage", 4000, 4), line("pilotage", 3000, 3)])
+  billed = bill(call, "final", name, [
+    line("towage", 4000, 4),
+    line("pilotage", 3000, 3),
+    line("towage", 800, 1),
+  ])
   _ = helpers.allow("correction", billed.int_at("charges.0.id"), 3600)
+  _ = helpers.allow("review", billed.int_at("charges.2.id"), 800)
   _ = admin().post("/voyages/{voyage_id}/invoices", "")
   _ = created_id(admin().post("/accounts", "\{\"name\":\"{name}'s admin\",\"role\":\"admin\"}"))
   accountant = helpers.add_accountant("{name}'s accountant")
