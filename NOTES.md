@@ -1,17 +1,10 @@
 # Notes
 
 ## Open questions
-SPEC.md is silent on each of these. This is what the service does until the owner says otherwise.
+The service does as each answer says, until the owner says otherwise.
 
-- **Which currency are the owner's books in?** US dollars, as is usual in shipping. Charterers are billed in dollars too.
-- **Who bears an exchange difference?** A cost is divided at its bill's rate, so the charterer shares in the move between the estimate and the bill. What is gained or lost in paying the agent stays with the owner.
-- **What can a voyage's terms say?** The charterer's percentage of each category of cost. There are no caps, lump sums or off-hire periods.
-- **Is all of an excessive charge held, or only the excess?** All of it. The reviewer may then accept a part.
-- **Should a stray bill that repeats a charge be held too?** Yes, though SPEC.md only asks to hold tugs and pilots. Otherwise a copy of a bill would be paid and passed on.
-- **Does a missing receipt hold a charge?** No. The call's account shows what has no receipt yet.
-- **Should more kinds of copy be held?** No. A copied bill for two tugs is accepted if the log has four, since it could be the other movement. So is a bill that's sent again for its amount after a credit note. Holding those would also hold some honest bills.
-- **Should rounding be shown apart from exchange differences?** No. It's up to half a cent a charge, and arises even in a USD call if amounts have three places.
-- **Will another program write to the database?** It's assumed not. One that changes a voyage's terms without a serializable transaction can race a bill, and leave it divided by the old terms. Ruling that out would have a voyage's writers take turns.
+- **Should moving a bill to a new call be able to hide an overrun?** It can. An accountant may void a bill, open a second call with a higher estimate, and enter the bill there. The first call then shows its void bill and its unspent estimate. Stopping that would also stop them mending a bill that landed on the wrong call.
+- **Should reviews that a stored log already contradicts lapse too?** No. Only filing a first or lower log makes one lapse, so those from before that rule stay accepted until their call gets a lower log.
 
 ## What must always hold
 1. No tug or pilot charge beyond the captain's log is accepted, unless an accountant has reviewed it. Nor does the service release one whose jobs a review has already accepted on another bill. After a first or lower log, no tug or pilot jobs beyond it stay accepted until someone reviews them against it.
@@ -24,10 +17,15 @@ SPEC.md is silent on each of these. This is what the service does until the owne
 8. A revoked token can't be used to get another.
 
 ## Other rules
+- The owner's books are in US dollars, and charterers are billed in dollars too.
+- A cost is divided at its bill's rate, so the charterer shares in the move between the estimate and the bill. What is gained or lost in paying the agent stays with the owner.
+- A voyage's terms give the charterer's percentage of each category of cost. There are no caps, lump sums or off-hire periods.
+- All of an excessive charge is held, and not only the excess. The reviewer may then accept a part.
+- A missing receipt doesn't hold a charge. The call's account shows what has no receipt yet.
 - Tug and pilot charges use up the log in the order that they were entered. One that's held, or accepted in part, uses all that it billed. One that's rejected or void uses nothing.
 - A held tug or pilot charge is released only if the log also covers the later ones that a review has accepted. Accepting a later one never holds a charge that's already accepted.
 - A charge's `hold` says why it's held: `no_log` has been filed, it has `no_job_named` (as with a surcharge), its jobs or hours are `beyond_log`, or it `repeats_a_charge`.
-- A repeat is a charge, other than for a tug or a pilot, with the same category and amount as one on an earlier bill for the call. A rejected one counts, and a void one doesn't.
+- A repeat is a charge, other than for a tug or a pilot, with the same category and amount as one on an earlier bill for the call. It's held. A rejected one counts, and a void one doesn't. No other copy is held: a copied bill for two tugs is accepted if the log has four, and so is a bill that's sent again for its amount after a credit note.
 - The log only checks lines that are entered as `towage` or `pilotage`. A bill gets 400 if any other line has `jobs` above 0, though those that were saved before stay. Any line may have `hours`, and none has to. No price is checked.
 - A change to the log, a review or a voided bill can release a charge, or hold one that was accepted. A charge that an accountant decided while it was held or rejected is held again only if that review lapses. One that was only corrected while accepted, as for a credit note, is vetted like any other, and keeps its corrected amount. Corrections from before the migration `add_charge_is_only_corrected` count as reviews.
 - A tug charge's review can lapse only when a log is filed that's the call's first, or has fewer tug jobs or tug hours than the one before. It lapses if the charge is accepted and names a job, and its jobs or hours, with those of the earlier tug charges that were accepted until then, exceed the new log. The same goes for pilots. A rejected charge stays rejected.
@@ -36,7 +34,7 @@ SPEC.md is silent on each of these. This is what the service does until the owne
 - The office may file a log for the captain. Each version records who filed it.
 - Nobody can accept more of a charge than was billed, and a bill has no negative lines.
 - An invoice never changes. If a billed cost does, the difference is unbilled, and may be a credit.
-- Half a cent is rounded up in a conversion, and goes to the owner in a division. Each charge is rounded by itself, so `exchange_on_bills_usd` can be a few cents when the rate hasn't moved.
+- Half a cent is rounded up in a conversion, and goes to the owner in a division. Each charge is rounded by itself, so `exchange_on_bills_usd` can be a few cents when the rate hasn't moved, even in a USD call. Rounding isn't shown apart.
 - A call's overrun is measured on its total, so a saving in one category offsets another. A saving on one call doesn't offset another call.
 - A call has one agent and one currency, and all of its bills are settled through that agent. A call in USD has a rate of 1.
 - Once a call has had a bill, even a void one, an accountant can't revise its estimate. An admin can while all of its bills are void. The old estimate isn't kept.
@@ -47,3 +45,4 @@ SPEC.md is silent on each of these. This is what the service does until the owne
 - An amount has up to 3 decimal places, a percentage 2, and a rate 8. One with more is refused, and not rounded. A rate is from 0.1 to 10,000,000.
 - An estimate or a bill has up to 200 lines, and a call up to 2,000 charges. A call's estimate, bills, payments and receipts each total less than a trillion.
 - If an agent's totals in one currency pass about 9 quadrillion, /balances shows null for that currency. /unbilled does the same for a voyage's total of $90 quadrillion or more.
+- No other program writes to the database.
