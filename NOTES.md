@@ -25,7 +25,7 @@ The service does as each answer says, until the owner says otherwise.
 - Tug and pilot charges use up the log in the order that they were entered. One that's held, or accepted in part, uses all that it billed. One that's rejected or void uses nothing.
 - A held tug or pilot charge is released only if the log also covers the later ones that a review has accepted. Accepting a later one never holds a charge that's already accepted.
 - A charge's `hold` says why it's held: `no_log` has been filed, it has `no_job_named` (as with a surcharge), its jobs or hours are `beyond_log`, or it `repeats_a_charge`.
-- A repeat is a charge, other than for a tug or a pilot, with the same category and amount as one on an earlier bill for the call. It's held. A rejected one counts, and a void one doesn't. No other copy is held: a copied bill for two tugs is accepted if the log has four, and so is a bill that's sent again for its amount after a credit note.
+- A repeat is a charge, other than for a tug or a pilot, with the same category and amount as one on an earlier bill for the call. It's held even if the earlier one was rejected, but not if that's void. No other copy is held: a copied bill for two tugs is accepted if the log has four, and so is a bill that's sent again for its amount after a credit note.
 - The log only checks lines that are entered as `towage` or `pilotage`. A bill gets 400 if any other line has `jobs` above 0, though those that were saved before stay. Any line may have `hours`, and none has to. No price is checked.
 - A change to the log, a review or a voided bill can release a charge, or hold one that was accepted. A charge that an accountant decided while it was held or rejected is held again only if that review lapses. One that was only corrected while accepted, as for a credit note, is vetted like any other, and keeps its corrected amount. Corrections from before the migration `add_charge_is_only_corrected` count as reviews.
 - A tug charge's review can lapse only when a log is filed that's the call's first, or has fewer tug jobs or tug hours than the one before. It lapses if the charge is accepted and names a job, and its jobs or hours, with those of the earlier tug charges that were accepted until then, exceed the new log. The same goes for pilots. A rejected charge stays rejected.

@@ -217,8 +217,10 @@ pub fn lapse_reviews(charges: [Charge], log: CaptainsLog, previous: CaptainsLog?
   var after = List<Charge>()
   for at, charge in charges {
     invariant after.size == at
+
+    // A lapse only takes jobs away, so a review that fitted still does.
     invariant granted_jobs(after, :pilotage) <= granted_jobs(charges[..at], :pilotage)
-    invariant granted_jobs(after, :towage) <= granted_jobs(charges[..at], :towage)
+      and granted_jobs(after, :towage) <= granted_jobs(charges[..at], :towage)
 
     after.push(
       if lapses(charge, charges[..at], log, previous) {
