@@ -3,23 +3,28 @@
 ## Open questions
 The service does as each answer says, until the owner says otherwise.
 
-- **Should moving a bill to a new call be able to hide an overrun?** It can. An accountant may void a bill, open a second call with a higher estimate, and enter the bill there. The first call then shows its void bill and its unspent estimate. Stopping that would also stop them mending a bill that landed on the wrong call.
-- **Should reviews that a stored log already contradicts lapse too?** No. Only filing a first or lower log makes one lapse, so those from before that rule stay accepted until their call gets a lower log.
+- **Should two calls at the same port share a `call` cap?** They don't. A call has one agent, so a visit with two agents is two calls, and each has the whole limit.
 
 ## What must always hold
 1. No tug or pilot charge beyond the captain's log is accepted, unless an accountant has reviewed it. Nor does the service release one whose jobs a review has already accepted on another bill. After a first or lower log, no tug or pilot jobs beyond it stay accepted until someone reviews them against it.
-2. The owner's part and the charterer's part of a cost add up to it exactly, and follow the voyage's terms.
+2. The owner's part and the charterer's part of a cost add up to it exactly, and neither is negative. They follow the charge's assignment if it has one, and otherwise the voyage's percentages and caps.
 3. An agent is never shown as over their estimate because an exchange rate moved, whether or not that rate was confirmed.
 4. A charge that's held or rejected is neither owed to the agent nor passed to the charterer.
 5. No bill or payment is counted twice.
 6. A charterer is billed their part of each cost once: nothing is missed, and nothing is repeated.
 7. A captain sees no money, and writes only their own ship's log.
 8. A revoked token can't be used to get another.
+9. Of the unassigned charges under a cap, the capped party bears exactly the lesser of the limit and what the percentages give them, even when bills for several calls arrive at once.
+10. No cap or assignment changes a charge's status or cost, or an agent's balance, overrun or exchange difference.
 
 ## Other rules
 - The owner's books are in US dollars, and charterers are billed in dollars too.
 - A cost is divided at its bill's rate, so the charterer shares in the move between the estimate and the bill. What is gained or lost in paying the agent stays with the owner.
-- A voyage's terms give the charterer's percentage of each category of cost. There are no caps, lump sums or off-hire periods.
+- A voyage's terms give the charterer's percentage of each category of cost, and may cap what either party bears. There are no lump sums or off-hire periods.
+- An amendment always needs `charterer_percent`, even if only the caps change. `"caps": null` gets 400.
+- Charges use up a cap's room in the order of their ids, whenever they were accepted. A held, rejected, void or assigned charge uses none, and a corrected one only what its corrected cost needs. Any write that changes how the room is used divides again every charge that it affects, on any call.
+- The newest assignment counts. It outlasts amended terms, holds, reviews and corrections, and isn't a review. A held or rejected charge may be assigned, and has no parts until it's accepted. One that repeats the last, even a `null`, is still listed.
+- A void charge can't be assigned, but still shows the assignment that it had. If its bill is entered again, the new charges are unassigned, and come last under a cap.
 - All of an excessive charge is held, and not only the excess. The reviewer may then accept a part.
 - A missing receipt doesn't hold a charge. The call's account shows what has no receipt yet.
 - Tug and pilot charges use up the log in the order that they were entered. One that's held, or accepted in part, uses all that it billed. One that's rejected or void uses nothing.
@@ -30,6 +35,7 @@ The service does as each answer says, until the owner says otherwise.
 - A change to the log, a review or a voided bill can release a charge, or hold one that was accepted. A charge that an accountant decided while it was held or rejected is held again only if that review lapses. One that was only corrected while accepted, as for a credit note, is vetted like any other, and keeps its corrected amount. Corrections from before the migration `add_charge_is_only_corrected` count as reviews.
 - A tug charge's review can lapse only when a log is filed that's the call's first, or has fewer tug jobs or tug hours than the one before. It lapses if the charge is accepted and names a job, and its jobs or hours, with those of the earlier tug charges that were accepted until then, exceed the new log. The same goes for pilots. A rejected charge stays rejected.
 - A charge whose review lapses is held as `beyond_log`, and counts as held when the others are vetted. It keeps its reviewed amount and its list of reviews, and is from then on like one that was only corrected.
+- Only filing a first or lower log makes a review lapse. One that a stored log already contradicted before that rule stays accepted until its call gets a lower log.
 - Revoking an admin's token doesn't undo what they had already done, so accounts and tokens that they gave out stay.
 - The office may file a log for the captain. Each version records who filed it.
 - Nobody can accept more of a charge than was billed, and a bill has no negative lines.
@@ -38,6 +44,7 @@ The service does as each answer says, until the owner says otherwise.
 - A call's overrun is measured on its total, so a saving in one category offsets another. A saving on one call doesn't offset another call.
 - A call has one agent and one currency, and all of its bills are settled through that agent. A call in USD has a rate of 1.
 - Once a call has had a bill, even a void one, an accountant can't revise its estimate. An admin can while all of its bills are void. The old estimate isn't kept.
+- An accountant may void a bill and enter it on another call, even a new one with a higher estimate, which hides its overrun. The first call then shows its void bill and its unspent estimate.
 - A call has one final account. A late bill may come before it, or at any time after.
 - A bill's reference is used once for each agent, and a payment's once for each call, unless it's voided. A receipt's is used once for each call, category and supplier. These and names are compared without regard to case, invisible characters, the kind of dash or space, a doubled space or Unicode form, and a Greek letter whose capital looks like a Latin one counts as that letter. Accents count. Any that were already entered twice stay, until someone voids one.
 - A bill gets 409 `unusual_rate` if its rate is over a tenth of the estimate's rate away from that. So does a payment of any kind whose `amount_usd` is over a tenth away from its amount's worth at the estimate's rate, rounded to the cent. `"rate_confirmed": true` skips this check alone, and isn't recorded. What's saved isn't checked again if the estimate's rate is revised.
