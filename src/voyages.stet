@@ -67,5 +67,5 @@ fn amend_terms(office: Office, edit tx: Tx, id: Int, amendment: Amendment) {
   tx.must_change("update {access.voyages(office)} set charterer_percent = {agreed} where id = {id}")
   calls =
     tx.all<Int>("select id from {access.port_calls(office)} where voyage_id = {id} order by id")
-  for port_call_id in calls { settlement.settle(edit tx, port_call_id) }
+  for port_call_id in calls { settlement.divide_again(edit tx, port_call_id) }
 }
