@@ -228,6 +228,11 @@ Reviews is tables.Shared { name = "review" }
 
 pub fn reviews(_: Office) -> sql.Writable<Reviews, sql.Everyone> { Reviews.rows() }
 
+pub type Assignments {}
+Assignments is tables.Shared { name = "assignment" }
+
+pub fn assignments(_: Office) -> sql.Writable<Assignments, sql.Everyone> { Assignments.rows() }
+
 pub type Receipts {}
 Receipts is tables.Shared { name = "receipt" }
 

@@ -11,7 +11,7 @@ import ./holds { Hold, Hours, Jobs }
 import ./inputs { Paging }
 import ./money { Amount, Usd }
 import ./settlement { Status }
-import ./terms { Category }
+import ./terms { Category, Percent }
 
 pub fn add_routes(edit router: http.Router<Identity>) {
   router.read("GET /charges", list_charges)
@@ -32,6 +32,7 @@ pub data Charge is Json, Row {
   reviewed_amount: Amount?,
   accepted_amount: Amount,
   cost_usd: Usd,
+  assigned_percent: Percent?,
   owner_usd: Usd,
   charterer_usd: Usd,
   invoiced_usd: Usd,

@@ -509,5 +509,43 @@ pub Migrations is db.Schema {
               and (new.pilot_jobs >= prior.pilot_jobs and new.pilot_hours >= prior.pilot_hours) is not true))
         """,
     ),
+
+    // ## A charge may be assigned a percentage of its own
+    db.step(
+      "create_assignment",
+      """
+        create table assignment (
+          id bigserial primary key,
+          charge_id bigint not null references charge,
+          charterer_percent numeric(5, 2) check (charterer_percent between 0 and 100),
+          reason text not null,
+          assigned_by bigint not null references account,
+          assigned_at timestamptz not null default now());
+        create index assignment_by_charge on assignment (charge_id, id);
+        alter table charge add assigned_percent numeric(5, 2);
+        create or replace view misdivided as
+          select charge.id as charge_id, voyage.id as voyage_id
+          from charge
+            join port_call on port_call.id = charge.port_call_id
+            join voyage on voyage.id = port_call.voyage_id
+          where charge.owner_usd is distinct from round(charge.cost_usd * 0.01 * (100 - coalesce(
+            charge.assigned_percent,
+            (voyage.charterer_percent ->> charge.category)::numeric,
+            (voyage.charterer_percent ->> 'unless_listed')::numeric)), 2);
+        drop trigger divided_by_the_terms on charge;
+        create constraint trigger divided_by_the_terms
+          after insert or update of port_call_id, category, cost_usd, owner_usd, assigned_percent
+          on charge
+          initially deferred for each row when (new.cost_usd <> 0) execute function check_division()
+        """,
+    ),
+    db_rules.always(
+      "assigned_as_recorded",
+      "charge",
+      """
+        assigned_percent is not distinct from
+          (select charterer_percent from assignment where charge_id = charge.id order by id desc limit 1)
+        """,
+    ),
   ]
 }

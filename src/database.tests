@@ -239,6 +239,26 @@ test "a cost can't be left divided by any percentage but its voyage's" {
   })
 }
 
+fn record_assignment(percent: Int?) -> sql.Statement {
+  """
+    insert into assignment (charge_id, charterer_percent, reason, assigned_by)
+    values (1, {percent}::bigint, 'Agreed', 1)
+    """
+}
+
+test "an assigned cost is divided as its newest assignment says" {
+  with_server(() => {
+    _ = bill(helpers.start_call("Thalia"), "final", "F1", [line("waste", 800)])
+    (quarter, divided) = (record_assignment(25), give_owner(1, 75_000))
+    noted: sql.Statement = "update charge set assigned_percent = 25"
+    expect attempt([quarter]) == "assigned_as_recorded"
+    expect attempt([noted, divided]) == "assigned_as_recorded"
+    expect attempt([quarter, record_assignment(none), noted, divided]) == "assigned_as_recorded"
+    expect attempt([quarter, noted]) == "divided_by_the_terms"
+    expect attempt([quarter, noted, divided]) == "saved"
+  })
+}
+
 test "the database and the server round alike, whatever the amount, rate and percentage" (
   amount: money.PositiveAmount,
   rate: money.Rate,

@@ -176,3 +176,39 @@ pub fn receipt(call: Str, category: Str, reference: Str, amount: Int) -> Reply {
 pub fn numbers(reply: Reply, path: Str, names: Str) -> Text {
   names.words().map(name => reply.json_at("{path}.{name}")).join(" ")
 }
+
+// ## Who bears what
+
+// The first voyage, with one percentage for every category. Returns the paths of its two calls.
+pub fn start_two_calls(percent: Int) -> (Text, Text) {
+  first = start_call("Thalia")
+  expect amend(percent).status() == 204
+  (first, "/port-calls/{created_id(admin().post("/port-calls", call_body(1, 1)))}")
+}
+
+pub fn amend(percent: Int) -> Reply {
+  admin().put("/voyages/1/terms", "\{\"charterer_percent\":\{\"unless_listed\":{percent}}}")
+}
+
+// `percent` is JSON, so it may be "null".
+pub fn assign(charge_id: Int, percent: Str) -> Reply {
+  body = "\{\"charterer_percent\":{percent},\"reason\":\"Agreed\"}"
+  admin().post("/charges/{charge_id}/assignments", body)
+}
+
+// The same sum in dollars from each item of a list, as in "5000 249.99".
+pub fn dollars(path: Str, name: Str) -> Text {
+  listed = admin().get(path)
+  List
+    .filled_by(listed.int_at("items.size"), at => listed.json_at("items.{at}.{name}"))
+    .join(" ")
+    .replace(".00", "")
+}
+
+// The charterer's part of each charge.
+pub fn parts() -> Text { dollars("/charges", "charterer_usd") }
+
+pub fn unbilled() -> Text { dollars("/voyages/1/unbilled", "amount_usd") }
+
+// Issues an invoice for the first voyage.
+pub fn invoice_total() -> Text { admin().post("/voyages/1/invoices", "").json_at("total_usd") }

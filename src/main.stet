@@ -12,6 +12,7 @@ import server/db { Db, Tx }
 import server/http
 import ./access { Identity, Role }
 import ./accounts
+import ./assignments
 import ./bills
 import ./charges
 import ./database
@@ -35,6 +36,7 @@ fn add_routes(edit router: http.Router<Identity>) {
   bills.add_routes(edit router)
   charges.add_routes(edit router)
   reviews.add_routes(edit router)
+  assignments.add_routes(edit router)
   receipts.add_routes(edit router)
   reports.add_routes(edit router)
   invoices.add_routes(edit router)

@@ -28,6 +28,7 @@ fn set_up_vessel(name: Str) -> Customer {
   ])
   _ = helpers.allow("correction", billed.int_at("charges.0.id"), 3600)
   _ = helpers.allow("review", billed.int_at("charges.2.id"), 800)
+  _ = helpers.assign(billed.int_at("charges.2.id"), "25")
   _ = admin().post("/voyages/{voyage_id}/invoices", "")
   _ = created_id(admin().post("/accounts", "\{\"name\":\"{name}'s admin\",\"role\":\"admin\"}"))
   accountant = helpers.add_accountant("{name}'s accountant")
@@ -85,6 +86,7 @@ fn enter_money(call: Str) -> Reply {
   _ = helpers.receipt(call, "towage", "R1", 4000)
   _ = bill(call, "final", "F1", [line("towage", 4000, 4), line("pilotage", 3000, 3)])
   _ = helpers.allow("review", 2, 2000)
+  _ = helpers.assign(2, "75")
   _ = admin().put("/voyages/1/terms", `{"charterer_percent":{"unless_listed":25}}`)
   invoice = admin().post("/voyages/1/invoices", "")
   expect invoice.status() == 201

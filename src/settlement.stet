@@ -9,7 +9,7 @@ import ./access
 import ./division { Parts }
 import ./holds { CaptainsLog, Hold, Verdict }
 import ./money { Amount, Cost, Rate }
-import ./terms { Category, Terms }
+import ./terms { Category, Percent, Terms }
 
 pub type Status = accepted | held | rejected | void
 pub Status is Json
@@ -51,7 +51,7 @@ spec fn costs_nobody(outcome: Outcome) -> Bool {
   outcome.accepted_amount == 0 and outcome.cost_usd == 0
 }
 
-data Saved is Row { id: Int, outcome: Outcome, parts: Parts }
+data Saved is Row { id: Int, assigned_percent: Percent?, outcome: Outcome, parts: Parts }
 data Line is Row { saved: Saved, charge: holds.Charge, rate: Rate }
 
 // A charge as it was read, and where it now stands.
@@ -78,8 +78,13 @@ fn decide(lines: [Line], log: CaptainsLog?) -> List<Decided> {
 
 fn Decided.to_divide(self) -> division.Charge {
   claim result.category == @category and result.cost_usd == @outcome.cost_usd
+  claim result.assigned_percent == @saved.assigned_percent
 
-  division.Charge { category: @category, cost_usd: @outcome.cost_usd }
+  division.Charge {
+    category: @category,
+    cost_usd: @outcome.cost_usd,
+    assigned_percent: @saved.assigned_percent,
+  }
 }
 
 // Returns the charges as they're to be saved.
