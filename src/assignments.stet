@@ -8,6 +8,7 @@ import server/verbs { Verbs }
 import ./access { Identity, Office }
 import ./charges { Charge }
 import ./inputs { Paging, Reason }
+import ./port_calls
 import ./settlement
 import ./terms { Percent }
 
@@ -45,6 +46,7 @@ fn add_assignment(office: Office, edit tx: Tx, id: Int, new: NewAssignment) -> C
 
   tx.must_change("update {access.charges(office)} set assigned_percent = {percent} where id = {id}")
 
-  settlement.divide_again(edit tx, charge.port_call_id)
+  call = port_calls.find_for_office(office, edit tx, charge.port_call_id)
+  settlement.divide_again(edit tx, call.voyage_id)
   charges.find(office, edit tx, id)
 }

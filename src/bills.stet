@@ -144,7 +144,7 @@ fn void_bill(office: Office, edit tx: Tx, id: Int, voiding: Voiding) {
   tx.must_change("""
     update {access.charges(office)}
     set status = 'void', hold = null, accepted_amount = 0, cost_usd = 0, owner_usd = 0,
-      charterer_usd = 0
+      charterer_usd = 0, moved_by_cap_usd = 0
     where bill_id = {id}
     """)
 

@@ -35,6 +35,7 @@ pub data Charge is Json, Row {
   assigned_percent: Percent?,
   owner_usd: Usd,
   charterer_usd: Usd,
+  moved_by_cap_usd: Usd,
   invoiced_usd: Usd,
 }
 

@@ -547,5 +547,41 @@ pub Migrations is db.Schema {
           (select charterer_percent from assignment where charge_id = charge.id order by id desc limit 1)
         """,
     ),
+
+    // ## A voyage may cap what a party bears
+    // The percentage now has to give a charge's parts as they were before a cap moved any.
+    db.step(
+      "add_caps",
+      """
+        alter table voyage add caps jsonb not null default '[]';
+        alter table charge
+          add moved_by_cap_usd numeric(16, 2) not null default 0,
+          add constraint moves_part_of_the_cost
+            check (charterer_usd - moved_by_cap_usd between 0 and cost_usd);
+        create or replace view misdivided as
+          select charge.id as charge_id, voyage.id as voyage_id
+          from charge
+            join port_call on port_call.id = charge.port_call_id
+            join voyage on voyage.id = port_call.voyage_id
+          where charge.owner_usd + charge.moved_by_cap_usd
+              is distinct from round(charge.cost_usd * 0.01 * (100 - coalesce(
+                charge.assigned_percent,
+                (voyage.charterer_percent ->> charge.category)::numeric,
+                (voyage.charterer_percent ->> 'unless_listed')::numeric)), 2)
+            or (charge.moved_by_cap_usd <> 0 and (charge.assigned_percent is not null
+              or not voyage.caps @> jsonb_build_array(
+                jsonb_build_object('categories', jsonb_build_array(charge.category)))));
+        drop trigger divided_by_the_terms on charge;
+        create constraint trigger divided_by_the_terms
+          after insert or update
+            of port_call_id, category, cost_usd, owner_usd, assigned_percent, moved_by_cap_usd
+          on charge
+          initially deferred for each row when (new.cost_usd <> 0) execute function check_division();
+        drop trigger divided_by_the_terms on voyage;
+        create constraint trigger divided_by_the_terms
+          after update of charterer_percent, caps on voyage
+          initially deferred for each row execute function check_division()
+        """,
+    ),
   ]
 }

@@ -186,8 +186,15 @@ pub fn start_two_calls(percent: Int) -> (Text, Text) {
   (first, "/port-calls/{created_id(admin().post("/port-calls", call_body(1, 1)))}")
 }
 
-pub fn amend(percent: Int) -> Reply {
-  admin().put("/voyages/1/terms", "\{\"charterer_percent\":\{\"unless_listed\":{percent}}}")
+pub fn amend(percent: Int, caps: List<Text>? = none) -> Reply {
+  rest = if caps is some(listed) { ",\"caps\":[{listed.join(",")}]" } else { "" }
+  admin().put("/voyages/1/terms", "\{\"charterer_percent\":\{\"unless_listed\":{percent}}{rest}}")
+}
+
+// `categories` has spaces between them.
+pub fn cap(party: Str, categories: Str, per: Str, limit: Str) -> Text {
+  names = categories.words().map(name => json.quote(name)).join(",")
+  "\{\"party\":\"{party}\",\"categories\":[{names}],\"per\":\"{per}\",\"limit_usd\":{limit}}"
 }
 
 // `percent` is JSON, so it may be "null".

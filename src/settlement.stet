@@ -6,6 +6,7 @@ import sql { Row }
 import server/db { Tx }
 import server/row
 import ./access
+import ./caps { Caps }
 import ./division { Parts }
 import ./holds { CaptainsLog, Hold, Verdict }
 import ./money { Amount, Cost, Rate }
@@ -51,7 +52,14 @@ spec fn costs_nobody(outcome: Outcome) -> Bool {
   outcome.accepted_amount == 0 and outcome.cost_usd == 0
 }
 
-data Saved is Row { id: Int, assigned_percent: Percent?, outcome: Outcome, parts: Parts }
+data Saved is Row {
+  id: Int,
+  port_call_id: Int,
+  assigned_percent: Percent?,
+  outcome: Outcome,
+  parts: Parts,
+}
+
 data Line is Row { saved: Saved, charge: holds.Charge, rate: Rate }
 
 // A charge as it was read, and where it now stands.
@@ -79,20 +87,25 @@ fn decide(lines: [Line], log: CaptainsLog?) -> List<Decided> {
 fn Decided.to_divide(self) -> division.Charge {
   claim result.category == @category and result.cost_usd == @outcome.cost_usd
   claim result.assigned_percent == @saved.assigned_percent
+  claim result.port_call_id == @saved.port_call_id
 
   division.Charge {
+    port_call_id: @saved.port_call_id,
     category: @category,
     cost_usd: @outcome.cost_usd,
     assigned_percent: @saved.assigned_percent,
   }
 }
 
+// A voyage's terms.
+data Charter is Row { id: Int, charterer_percent: json.AsText<Terms>, caps: json.AsText<Caps> }
+
 // Returns the charges as they're to be saved.
-fn divide(charges: [Decided], agreed: Terms) -> List<Saved> {
+fn divide(charges: [Decided], agreed: Terms, all_caps: Caps) -> List<Saved> {
   // Each gets its own parts, and dividing it changes neither its status nor its cost.
   claim result.size == charges.size
   claim every at, charge in charges {
-    parts = division.divide_all(charges.map(each => each.to_divide()), agreed)[at]
+    parts = division.divide_all(charges.map(each => each.to_divide()), agreed, all_caps)[at]
     result[at] == Saved { ..charge.saved, outcome: charge.outcome, parts }
   }
 
@@ -103,7 +116,7 @@ fn divide(charges: [Decided], agreed: Terms) -> List<Saved> {
     }
   }
 
-  parts = division.divide_all(charges.map(charge => charge.to_divide()), agreed)
+  parts = division.divide_all(charges.map(charge => charge.to_divide()), agreed, all_caps)
   List.filled_by(charges.size, at => Saved {
     ..charges[at].saved,
     outcome: charges[at].outcome,
@@ -111,16 +124,22 @@ fn divide(charges: [Decided], agreed: Terms) -> List<Saved> {
   })
 }
 
-fn save_divided(edit tx: Tx, charges: [Decided], agreed: Terms) {
+fn save_divided(edit tx: Tx, charges: [Decided], charter: Charter) {
   books = access.books_to_settle()
-  for at, divided in divide(charges, agreed) { tx.save(books.charges, charges[at].saved, divided) }
+  divided = divide(charges, charter.charterer_percent.value, charter.caps.value)
+  for at, charge in charges { tx.save(books.charges, charge.saved, divided[at]) }
 }
 
-// Brings the call's charges up to date. It returns nothing, since its caller may be a captain.
+// Brings the call's charges up to date, along with those that share a cap with them. It returns
+// nothing, since its caller may be a captain.
 // Only the change that files a log says `has_new_log`, since nothing else makes a review lapse.
 pub fn settle(edit tx: Tx, port_call_id: Int, has_new_log: Bool = false) {
   books = access.books_to_settle()
-  agreed = terms_of(edit tx, port_call_id)
+  charter = row.required(tx.one<Charter>("""
+    select voyage.* from {books.port_calls} join {books.voyages} on voyage.id = port_call.voyage_id
+    where port_call.id = {port_call_id}
+    """))
+
   logs = tx.all<CaptainsLog>(
     "select * from {books.logs} where port_call_id = {port_call_id} order by id desc limit 2"
   )
@@ -144,32 +163,44 @@ pub fn settle(edit tx: Tx, port_call_id: Int, has_new_log: Bool = false) {
     tx.execute("update {books.charges} set is_only_corrected = true where id = any({lapsed})")
   }
 
-  save_divided(edit tx, decide(lines, logs.first()), agreed)
+  var affected = decide(lines, logs.first()) + sharing_room(edit tx, port_call_id, charter)
+  affected.sort_by_int(charge => charge.saved.id)
+  save_divided(edit tx, affected, charter)
+}
+
+// Divides the voyage's costs again. Nothing is vetted, so no status or cost can change.
+pub fn divide_again(edit tx: Tx, voyage_id: Int) {
+  books = access.books_to_settle()
+  charter = row.required(tx.find<Charter>(books.voyages, voyage_id))
+  save_divided(edit tx, accepted(edit tx, voyage_id, books.charges.read_only()), charter)
 }
 
 data Stored is Row { saved: Saved, category: Category }
 
-fn Stored.as_decided(self) -> Decided {
-  Decided { saved: @saved, category: @category, outcome: @saved.outcome }
-}
-
-// Divides the call's costs again. Nothing is vetted, so no status or cost can change.
-pub fn divide_again(edit tx: Tx, port_call_id: Int) {
+// Those of `rows` that are accepted on the voyage, in the order of their ids.
+fn accepted(edit tx: Tx, voyage_id: Int, rows: sql.Rows<access.Charges>) -> List<Decided> {
   books = access.books_to_settle()
-  agreed = terms_of(edit tx, port_call_id)
-  accepted = tx.all<Stored>("""
-    select * from {books.charges} where port_call_id = {port_call_id} and status = 'accepted'
-    order by id
+  stored = tx.all<Stored>("""
+    select charge.* from {rows} join {books.port_calls} on port_call.id = charge.port_call_id
+    where port_call.voyage_id = {voyage_id} and charge.status = 'accepted'
+    order by charge.id
     """)
 
-  save_divided(edit tx, accepted.map(stored => stored.as_decided()), agreed)
+  stored.map(one => Decided {
+    saved: one.saved,
+    category: one.category,
+    outcome: one.saved.outcome,
+  })
 }
 
-fn terms_of(edit tx: Tx, port_call_id: Int) -> Terms {
-  books = access.books_to_settle()
-  row.required(tx.one<json.AsText<Terms>>("""
-    select voyage.charterer_percent
-    from {books.port_calls} join {books.voyages} on voyage.id = port_call.voyage_id
-    where port_call.id = {port_call_id}
-    """)).value
+// The charges on the voyage's other calls that may share a cap's room with this one's. Reading them
+// makes the calls' writers conflict, so it's left out unless there's a cap on the voyage.
+fn sharing_room(edit tx: Tx, port_call_id: Int, charter: Charter) -> List<Decided> {
+  capped = charter.caps.value.filter(cap => cap.per == :voyage).flat_map(cap => cap.categories)
+  if capped.is_empty() { return [] }
+  others = access.books_to_settle().charges
+    .read_only()
+    .where("port_call_id <> {port_call_id} and category = any({capped})")
+
+  accepted(edit tx, charter.id, others)
 }

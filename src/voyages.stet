@@ -7,6 +7,7 @@ import server/http { Created }
 import server/row_ids { Id }
 import server/verbs { Verbs }
 import ./access { Identity, Office, Voyages }
+import ./caps { Caps }
 import ./inputs { Name, Paging }
 import ./settlement
 import ./terms { Terms }
@@ -24,6 +25,7 @@ pub data Voyage is Json, Row {
   charterer_id: Int,
   reference: Text,
   charterer_percent: json.AsText<Terms>,
+  caps: json.AsText<Caps>,
 }
 
 // Fails with 404 if there's no such voyage.
@@ -45,27 +47,34 @@ data NewVoyage is Json {
   charterer_id: Int,
   reference: Name,
   charterer_percent: Terms,
+  caps: Caps = [],
 }
 
 fn add_voyage(office: Office, edit tx: Tx, new: NewVoyage) -> Created<Voyage> {
   inputs.check_exists(edit tx, access.vessels(office), "vessel_id", new.vessel_id)
   inputs.check_exists(edit tx, access.charterers(office), "charterer_id", new.charterer_id)
   added = tx.execute_one<Voyage>("""
-    insert into {access.voyages(office)} (vessel_id, charterer_id, reference, charterer_percent)
+    insert into {access.voyages(office)}
+      (vessel_id, charterer_id, reference, charterer_percent, caps)
     values ({new.vessel_id}, {new.charterer_id}, {new.reference},
-      {json.AsText(new.charterer_percent)})
+      {json.AsText(new.charterer_percent)}, {json.AsText(new.caps)})
     on conflict do nothing returning *
     """)
   Created(added else fail error.conflict("The vessel has that voyage.", code: "duplicate_voyage"))
 }
 
-data Amendment is Json { charterer_percent: Terms }
+// Caps that are left out stay as they are. A null might mean either that or none, so it's refused.
+data Amendment { charterer_percent: Terms, caps: Caps? = none }
+Amendment is Json { null_is_none = false }
 
 // The new terms apply to all of the voyage's costs, including those that are already accepted.
 fn amend_terms(office: Office, edit tx: Tx, id: Int, amendment: Amendment) {
-  agreed = json.AsText(amendment.charterer_percent)
-  tx.must_change("update {access.voyages(office)} set charterer_percent = {agreed} where id = {id}")
-  calls =
-    tx.all<Int>("select id from {access.port_calls(office)} where voyage_id = {id} order by id")
-  for port_call_id in calls { settlement.divide_again(edit tx, port_call_id) }
+  tx.must_change("""
+    update {access.voyages(office)}
+    set charterer_percent = {json.AsText(amendment.charterer_percent)},
+      caps = coalesce({amendment.caps.map(listed => json.AsText(listed))}, caps)
+    where id = {id}
+    """)
+
+  settlement.divide_again(edit tx, id)
 }

@@ -1,0 +1,19 @@
+// A cap limits what one party bears of some categories of cost, at each call or over the voyage.
+import json { Json }
+import ./money { Usd }
+import ./terms { Category }
+
+pub type Party = owner | charterer
+pub type Per = call | voyage
+pub type Limit = Usd where 0 <= it <= 999_999_999_999.99
+pub type Categories = List<Category> where not it.is_empty(), "can't be empty"
+
+pub data Cap { party: Party, categories: Categories, per: Per, limit_usd: Limit }
+pub Cap is Json { is_saved = true }
+
+pub type Caps = List<Cap> where has_no_repeat(it), "can't have a category twice"
+
+fn has_no_repeat(caps: [Cap]) -> Bool {
+  listed = caps.flat_map(cap => cap.categories)
+  Set.of(listed).size == listed.size
+}

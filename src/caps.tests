@@ -1,0 +1,182 @@
+import keys
+import server/scenarios
+import ./helpers {
+  admin, allow, amend, assign, bill, cap, dollars, invoice_total, line, log_of, outcome, parts,
+  standings, start_two_calls, test_keys, unbilled, with_server,
+}
+
+with scenarios, Keys, keys.KeyChecks = test_keys()
+
+fn moved() -> Text { dollars("/charges", "moved_by_cap_usd") }
+
+// The charterer bears everything, but only $6,000 of port dues and mooring.
+fn bill_capped_dues(per: Str) -> (Text, Text) {
+  (a, b) = start_two_calls(100)
+  expect amend(100, [cap("charterer", "port_dues mooring", per, "6000")]).status() == 204
+  _ = bill(a, "final", "A", [line("port_dues", 4000), line("mooring", 1600), line("waste", 800)])
+  _ = bill(b, "final", "B", [line("port_dues", 4000)])
+  (a, b)
+}
+
+test "a cap's categories share its room at each call" {
+  with_server(() => {
+    (a, _) = bill_capped_dues("call")
+    expect parts() == "5000 1000 1000 5000" and moved() == "0 -1000 0 0"
+    expect dollars("/charges", "owner_usd") == "0 1000 0 0"
+    expect dollars("/unbilled", "total_usd") == "12000"
+    expect admin().get("{a}/account").json_at("totals.balance") == "6400.000"
+  })
+}
+
+test "a correction frees a voyage's room for later charges, and the difference is unbilled" {
+  with_server(() => {
+    _ = bill_capped_dues("voyage")
+    expect parts() == "5000 1000 1000 0" and invoice_total() == "7000.00"
+    issued = admin().get("/invoices/1/lines").body
+    _ = allow("correction", 1, 2400)
+    expect parts() == "3000 2000 1000 1000" and unbilled() == "-2000 1000 1000"
+    expect admin().get("/invoices/1/lines").body == issued
+    expect dollars("/voyages/1/invoices", "total_usd") == "7000"
+  })
+}
+
+test "the charterer bears what's over the owner's cap, to the cent" {
+  with_server(() => {
+    (a, b) = start_two_calls(50)
+    _ = amend(50, [cap("owner", "agency_fee", "voyage", "1000")])
+    _ = bill(a, "final", "A", [`{"category":"agency_fee","amount":1200.008}`])
+    _ = bill(b, "final", "B", [line("agency_fee", 800)])
+    expect standings() == ["accepted 750.01 750.00", "accepted 249.99 750.01"]
+    expect moved() == "0 250.01"
+    _ = amend(50, [cap("owner", "agency_fee", "voyage", "0")])
+    expect standings() == ["accepted 0.00 1500.01", "accepted 0.00 1000.00"]
+  })
+}
+
+test "a charge that a log releases takes its place by its id, and gives it up when it's void" {
+  with_server(() => {
+    (a, b) = start_two_calls(100)
+    _ = amend(100, [cap("charterer", "towage", "voyage", "6000")])
+    _ = bill(a, "final", "A", [line("towage", 4000, 4)])
+    _ = admin().put("{b}/log", log_of(4))
+    _ = bill(b, "final", "B", [line("towage", 3200, 4)])
+    expect standings() == ["held no_log", "accepted 0.00 4000.00"] and invoice_total() == "4000.00"
+
+    filed = helpers.add_captain("maria", 1).put("{a}/log", log_of(4))
+    expect filed.status() == 204 and filed.body == ""
+    expect parts() == "5000 1000" and unbilled() == "5000 -3000"
+    _ = admin().post("/bills/1/void", helpers.entered_wrongly)
+    expect parts() == "0 4000" and unbilled() == ""
+  })
+}
+
+test "nothing is moved of a capped charge once it's held, rejected or void" {
+  with_server(() => {
+    (a, b) = start_two_calls(100)
+    _ = amend(100, [cap("charterer", "towage", "voyage", "600")])
+    for call in [a, b] {
+      _ = admin().put("{call}/log", log_of(1))
+      _ = bill(call, "final", call, [line("towage", 800, 1)])
+    }
+
+    expect parts() == "600 0" and moved() == "-400 -1000"
+    _ = match each("held", "rejected", "void") {
+      "held" => admin().put("{a}/log", log_of(0))
+      "rejected" => allow("correction", 1, 0)
+      else => admin().post("/bills/1/void", helpers.entered_wrongly)
+    }
+
+    expect parts() == "0 600" and moved() == "0 -400"
+  })
+}
+
+test "an assigned charge is outside the cap, and returns to its old place" {
+  with_server(() => {
+    (a, _) = bill_capped_dues("call")
+    before = admin().get("/charges").body
+    expect assign(1, "100").status() == 200 and parts() == "5000 2000 1000 5000"
+    expect assign(1, "null").status() == 200 and admin().get("/charges").body == before
+
+    _ = bill(a, "late", "L1", [line("towage", 800, 1)])
+    expect helpers.numbers(admin().get("/bills/3"), "charges.0", "id hold") == `5 "no_log"`
+    expect assign(5, "25").text_at("hold") == "no_log" and parts() == "5000 1000 1000 5000 0"
+    _ = admin().put("{a}/log", log_of(1))
+    expect parts() == "5000 1000 1000 5000 250"
+    _ = admin().post("/bills/3/void", helpers.entered_wrongly)
+    expect outcome(assign(5, "25")) == "409 void"
+  })
+}
+
+test "an assignment frees a voyage's room on other calls" {
+  with_server(() => {
+    _ = bill_capped_dues("voyage")
+    expect assign(1, "100").status() == 200 and parts() == "5000 2000 1000 4000"
+    expect assign(4, "100").json_at("moved_by_cap_usd") == "0.00"
+    expect parts() == "5000 2000 1000 5000"
+  })
+}
+
+test "an amendment keeps the caps that it leaves out, and a list replaces them" {
+  with_server(() => {
+    _ = bill_capped_dues("call")
+    expect amend(50).status() == 204 and parts() == "2500 1000 500 2500"
+    expect admin().get("/voyages/1").int_at("caps.size") == 1
+    expect amend(100).status() == 204 and parts() == "5000 1000 1000 5000"
+    expect amend(100, [cap("charterer", "waste", "call", "1")]).status() == 204
+    expect parts() == "5000 2000 1 5000"
+    expect amend(100, []).status() == 204 and parts() == "5000 2000 1000 5000"
+    expect admin().get("/voyages/1").json_at("caps") == "[]" and moved() == "0 0 0 0"
+  })
+}
+
+fn voyage_with(members: Str) -> Text {
+  "\{\"vessel_id\":1,\"charterer_id\":1,\"reference\":\"2\",{members}}"
+}
+
+const half: Str = `"charterer_percent":{"unless_listed":50,"crew":null}`
+
+test "caps that don't make sense are refused, and change nothing" {
+  with_server(() => {
+    _ = bill_capped_dues("call")
+    before = ["/voyages", "/charges"].map(path => admin().get(path).body)
+    good = cap("charterer", "mooring", "call", "10")
+    for listed in [
+      "[{good},{cap("owner", "waste mooring", "voyage", "10")}]",
+      "[{cap("charterer", "waste crew waste", "call", "10")}]",
+      "[{cap("charterer", "", "call", "10")}]",
+      "[{cap("charterer", "tugs", "call", "10")}]",
+      "[{cap("charterer", "waste", "call", "-1")}]",
+      "[{cap("charterer", "waste", "call", "10.005")}]",
+      "[{cap("charterer", "waste", "call", "1000000000000")}]",
+      "[{cap("charterer", "waste", "day", "10")}]",
+      "[{cap("agent", "waste", "call", "10")}]",
+      "[{good.replace(`"per":"call",`, "")}]",
+      good,
+      "null",
+    ] {
+      expect admin().put("/voyages/1/terms", "\{{half},\"caps\":{listed}}").status() == 400
+      expect admin().post("/voyages", voyage_with("{half},\"caps\":{listed}")).status() == 400
+    }
+
+    expect admin().put("/voyages/1/terms", "\{\"caps\":[{good}]}").status() == 400
+    expect ["/voyages", "/charges"].map(path => admin().get(path).body) == before
+    expect admin().put("/voyages/1/terms", "\{{half},\"caps\":[{good}]}").status() == 204
+  })
+}
+
+test "a new voyage shows its caps as they were given, and they reach no other voyage" {
+  with_server(() => {
+    (a, _) = start_two_calls(50)
+    listed = [
+      cap("owner", "waste crew", "voyage", "0.00"),
+      cap("charterer", "mooring", "call", "999999999999.99"),
+    ].join(",")
+
+    added = admin().post("/voyages", voyage_with("{half},\"caps\":[{listed}]"))
+    expect added.json_at("caps") == "[{listed}]" and added.body == admin().get("/voyages/2").body
+    expect admin().get("/voyages/1").json_at("caps") == "[]"
+    _ = admin().post("/port-calls", helpers.call_body(2, 1))
+    for call in [a, "/port-calls/3"] { _ = bill(call, "final", call, [line("crew", 800)]) }
+    expect parts() == "500 1000"
+  })
+}
