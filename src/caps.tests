@@ -9,6 +9,11 @@ with scenarios, Keys, keys.KeyChecks = test_keys()
 
 fn moved() -> Text { dollars("/charges", "moved_by_cap_usd") }
 
+// What the call's account shows as used and as left of the first cap.
+fn room(call: Str) -> Text {
+  helpers.numbers(admin().get("{call}/account"), "caps.0", "used_usd left_usd").replace(".00", "")
+}
+
 // The charterer bears everything, but only $6,000 of port dues and mooring.
 fn bill_capped_dues(per: Str) -> (Text, Text) {
   (a, b) = start_two_calls(100)
@@ -20,8 +25,9 @@ fn bill_capped_dues(per: Str) -> (Text, Text) {
 
 test "a cap's categories share its room at each call" {
   with_server(() => {
-    (a, _) = bill_capped_dues("call")
+    (a, b) = bill_capped_dues("call")
     expect parts() == "5000 1000 1000 5000" and moved() == "0 -1000 0 0"
+    expect room(a) == "6000 0" and room(b) == "5000 1000"
     expect dollars("/charges", "owner_usd") == "0 1000 0 0"
     expect dollars("/unbilled", "total_usd") == "12000"
     expect admin().get("{a}/account").json_at("totals.balance") == "6400.000"
@@ -30,11 +36,12 @@ test "a cap's categories share its room at each call" {
 
 test "a correction frees a voyage's room for later charges, and the difference is unbilled" {
   with_server(() => {
-    _ = bill_capped_dues("voyage")
+    (a, b) = bill_capped_dues("voyage")
     expect parts() == "5000 1000 1000 0" and invoice_total() == "7000.00"
     issued = admin().get("/invoices/1/lines").body
     _ = allow("correction", 1, 2400)
     expect parts() == "3000 2000 1000 1000" and unbilled() == "-2000 1000 1000"
+    expect room(a) == "6000 0" and room(b) == "6000 0"
     expect admin().get("/invoices/1/lines").body == issued
     expect dollars("/voyages/1/invoices", "total_usd") == "7000"
   })
@@ -95,7 +102,9 @@ test "an assigned charge is outside the cap, and returns to its old place" {
     (a, _) = bill_capped_dues("call")
     before = admin().get("/charges").body
     expect assign(1, "100").status() == 200 and parts() == "5000 2000 1000 5000"
+    expect room(a) == "2000 4000"
     expect assign(1, "null").status() == 200 and admin().get("/charges").body == before
+    expect room(a) == "6000 0"
 
     _ = bill(a, "late", "L1", [line("towage", 800, 1)])
     expect helpers.numbers(admin().get("/bills/3"), "charges.0", "id hold") == `5 "no_log"`
@@ -178,5 +187,26 @@ test "a new voyage shows its caps as they were given, and they reach no other vo
     _ = admin().post("/port-calls", helpers.call_body(2, 1))
     for call in [a, "/port-calls/3"] { _ = bill(call, "final", call, [line("crew", 800)]) }
     expect parts() == "500 1000"
+  })
+}
+
+test "an account shows the voyage's caps in their order, each with what its own party has used" {
+  with_server(() => {
+    (a, b) = start_two_calls(25)
+    expect admin().get("{a}/account").json_at("caps") == "[]"
+    _ = amend(25, [
+      cap("owner", "waste crew", "voyage", "5000"),
+      cap("charterer", "mooring", "call", "300"),
+    ])
+    for call in [a, b, helpers.start_call("Clio")] {
+      _ = bill(call, "final", call, [line("crew", 800), line("mooring", 800), line("other", 800)])
+    }
+
+    account = admin().get("{b}/account")
+    expect account.int_at("caps.size") == 2
+    expect account.json_at("caps.0")
+      == `{"party":"owner","categories":["waste","crew"],"per":"voyage","limit_usd":5000.00,"used_usd":1500.00,"left_usd":3500.00}`
+    expect account.json_at("caps.1")
+      == `{"party":"charterer","categories":["mooring"],"per":"call","limit_usd":300.00,"used_usd":250.00,"left_usd":50.00}`
   })
 }

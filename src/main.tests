@@ -10,12 +10,29 @@ import ./helpers { admin, bill, created_id, line, log_of, standings, test_keys, 
 
 with scenarios, Keys, keys.KeyChecks = test_keys()
 
+// Gives the voyage two caps, and starts another that has them too.
+fn add_caps(voyage_id: Int) {
+  caps = [
+    helpers.cap("charterer", "towage pilotage", "voyage", "4000"),
+    helpers.cap("owner", "waste crew", "call", "100"),
+  ]
+
+  terms = "\"charterer_percent\":\{\"unless_listed\":75},\"caps\":[{caps.join(",")}]"
+  _ = admin().put("/voyages/{voyage_id}/terms", "\{{terms}}")
+  voyage = admin().get("/voyages/{voyage_id}")
+  (vessel_id, charterer_id) = (voyage.int_at("vessel_id"), voyage.int_at("charterer_id"))
+  next =
+    "\{\"vessel_id\":{vessel_id},\"charterer_id\":{charterer_id},\"reference\":\"Next\",{terms}}"
+  _ = created_id(admin().post("/voyages", next))
+}
+
 // A vessel whose call has been through every step. The office sees all vessels, so it's the
 // captains who have to be kept apart.
 fn set_up_vessel(name: Str) -> Customer {
   call = helpers.start_call(name)
   voyage_id = admin().get(call).int_at("voyage_id")
   captain = helpers.add_captain(name, admin().get("/voyages/{voyage_id}").int_at("vessel_id"))
+  add_caps(voyage_id)
   for tugs in [3, 4] { _ = captain.put("{call}/log", log_of(tugs)) }
   _ = captain.get("{call}/log?after={captain.get("{call}/log?limit=1").text_at("next")}")
   _ = admin().put("{call}/estimate", `{"rate":0.8,"lines":[{"category":"towage","amount":4000}]}`)
@@ -58,7 +75,7 @@ test "a captain reaches only their own vessel's calls and logs" {
 // takes about 40 s, so it has two of the 128.
 test "no sequence of requests breaks a rule, or gets a 500" {
   set_time_limit(5m)
-  request_search.run(with_server, each(0, 1), set_up_vessel, requests: 150)
+  request_search.run(with_server, each(0, 1), set_up_vessel, requests: 300)
 }
 
 // Plays a call twice, with different money each time. The captain mustn't be able to tell, even by
@@ -87,7 +104,7 @@ fn enter_money(call: Str) -> Reply {
   _ = bill(call, "final", "F1", [line("towage", 4000, 4), line("pilotage", 3000, 3)])
   _ = helpers.allow("review", 2, 2000)
   _ = helpers.assign(2, "75")
-  _ = admin().put("/voyages/1/terms", `{"charterer_percent":{"unless_listed":25}}`)
+  _ = helpers.amend(25, [helpers.cap("charterer", "towage", "voyage", "1000")])
   invoice = admin().post("/voyages/1/invoices", "")
   expect invoice.status() == 201
   invoice

@@ -1,5 +1,6 @@
 // What the books show. Nothing here is stored, so it can't fall out of step with the rows.
 import error
+import format
 import json { Json }
 import sql { Row }
 import server/db { Page, Tx }
@@ -7,12 +8,14 @@ import server/http
 import server/row
 import server/verbs { Verbs }
 import ./access { Identity, Office }
+import ./caps { Cap }
 import ./inputs { Paging }
 import ./money { Amount, Local, Usd }
 import ./port_calls { PortCall }
 import ./register { Agent }
 import ./terms { Category }
 import ./variance { Figures, Totals }
+import ./voyages
 
 pub fn add_routes(edit router: http.Router<Identity>) {
   router.query("GET /port-calls/:id/account", show_account)
@@ -122,6 +125,27 @@ fn match_by_category(office: Office, edit tx: Tx, id: Int) -> List<Match> {
   matches
 }
 
+data CapInUse is Json { cap: format.Flat<Cap>, used_usd: Usd, left_usd: Usd }
+
+data Borne is Row { owner_usd: Usd, charterer_usd: Usd }
+
+// How much of its room is used at this call, or on the whole voyage, as the cap says.
+fn usage_of(office: Office, edit tx: Tx, cap: Cap, call: PortCall) -> CapInUse {
+  calls = access.port_calls(office).where(match cap.per {
+    :call => "id = {call.id.value}"
+    :voyage => "voyage_id = {call.voyage_id}"
+  })
+
+  borne = row.required(tx.one<Borne>("""
+    select coalesce(sum(owner_usd), 0) as owner_usd, coalesce(sum(charterer_usd), 0) as charterer_usd
+    from {access.charges(office)} join {calls} on port_call.id = charge.port_call_id
+    where category = any({cap.categories}) and assigned_percent is null
+    """))
+
+  used_usd = if cap.party == :owner { borne.owner_usd } else { borne.charterer_usd }
+  CapInUse { cap: format.Flat(cap), used_usd, left_usd: cap.limit_usd - used_usd }
+}
+
 data Account is Json {
   port_call: PortCall,
   has_final_account: Bool,
@@ -129,6 +153,7 @@ data Account is Json {
   totals: Figures,
   owner_usd: Usd,
   charterer_usd: Usd,
+  caps: List<CapInUse>,
 }
 
 fn show_account(office: Office, edit tx: Tx, id: Int) -> Account {
@@ -139,6 +164,7 @@ fn show_account(office: Office, edit tx: Tx, id: Int) -> Account {
     where port_call_id = {id} and kind = 'final' and voided_by is null
     """)
 
+  voyage = voyages.find(office, edit tx, port_call.voyage_id)
   Account {
     port_call,
     has_final_account: final_account is not none,
@@ -146,6 +172,7 @@ fn show_account(office: Office, edit tx: Tx, id: Int) -> Account {
     totals: variance.figures(call.totals),
     owner_usd: call.owner_usd,
     charterer_usd: call.charterer_usd,
+    caps: voyage.caps.value.map(cap => usage_of(office, edit tx, cap, port_call)),
   }
 }
 
