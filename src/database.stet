@@ -583,5 +583,72 @@ pub Migrations is db.Schema {
           initially deferred for each row execute function check_division()
         """,
     ),
+
+    // Up to each charge, the capped party has borne the lesser of the limit and what was due from
+    // them. These are plain triggers, as for the terms. They all fire at the commit, so a setting
+    // that ends with the transaction keeps each from checking the same rows again. Only a cap on
+    // the voyage makes a charge's trigger read other calls, whose writers would then conflict.
+    db.step(
+      "kept_to_the_caps",
+      """
+        create function check_caps() returns trigger language plpgsql as $$
+        declare
+          the_voyage voyage;
+          calls bigint[];
+          checked text := current_setting('port_calls.caps_checked', true);
+        begin
+          if tg_table_name = 'voyage' then
+            select * into the_voyage from voyage where id = new.id;
+          elsif checked = 'call ' || new.port_call_id then
+            return null;
+          else
+            select voyage.* into the_voyage
+            from port_call join voyage on voyage.id = port_call.voyage_id
+            where port_call.id = new.port_call_id;
+          end if;
+
+          if checked = 'voyage ' || the_voyage.id then
+            return null;
+          elsif tg_table_name = 'voyage' or the_voyage.caps @> '[\{"per": "voyage"}]' then
+            calls := array(select id from port_call where voyage_id = the_voyage.id);
+            perform set_config('port_calls.caps_checked', 'voyage ' || the_voyage.id, true);
+          else
+            calls := array[new.port_call_id];
+            perform set_config('port_calls.caps_checked', 'call ' || new.port_call_id, true);
+          end if;
+
+          if the_voyage.caps = '[]' then
+            return null;
+          end if;
+          if exists (
+            select 1
+            from (
+              select (cap ->> 'limit_usd')::numeric as limit_usd,
+                sum(case cap ->> 'party' when 'owner' then owner_usd else charterer_usd end)
+                  over room as borne,
+                sum(case cap ->> 'party' when 'owner' then owner_usd + moved_by_cap_usd
+                  else charterer_usd - moved_by_cap_usd end) over room as due
+              from charge
+                join jsonb_array_elements(the_voyage.caps) cap on cap -> 'categories' ? category
+              where port_call_id = any(calls) and assigned_percent is null
+              window room as (
+                partition by cap, case cap ->> 'per' when 'call' then port_call_id end order by id)
+            ) so_far
+            where borne <> least(limit_usd, due))
+          then
+            raise check_violation using constraint = 'kept_to_the_caps';
+          end if;
+          return null;
+        end $$;
+        create constraint trigger kept_to_the_caps
+          after insert or update
+            of port_call_id, category, owner_usd, charterer_usd, assigned_percent, moved_by_cap_usd
+          on charge
+          initially deferred for each row execute function check_caps();
+        create constraint trigger kept_to_the_caps
+          after update of caps on voyage
+          initially deferred for each row execute function check_caps()
+        """,
+    ),
   ]
 }

@@ -259,6 +259,91 @@ test "an assigned cost is divided as its newest assignment says" {
   })
 }
 
+// Has a cap take that many cents off a cost that's all the charterer's.
+fn take_off(id: Int, cents: Int) -> sql.Statement {
+  """
+    update charge set moved_by_cap_usd = -{cents}::bigint * 0.01, owner_usd = {cents} * 0.01,
+      charterer_usd = cost_usd - {cents} * 0.01
+    where id = {id}
+    """
+}
+
+fn amend_cap(party: Str, per: Str, limit: Str) -> sql.Statement {
+  listed = "[{helpers.cap(party, "crew waste", per, limit)}]"
+  "update voyage set caps = {listed}::text::jsonb where id = 1"
+}
+
+// Each charge costs $1,000 and is the charterer's. The third is on another call.
+fn start_capped_calls(per: Str) {
+  (a, b) = helpers.start_two_calls(100)
+  _ = helpers.amend(100, [helpers.cap("charterer", "crew waste", per, "1500")])
+  _ = bill(a, "final", "A", [line("waste", 800), line("crew", 800)])
+  _ = bill(b, "final", "B", [line("crew", 800), line("other", 800)])
+}
+
+const off_the_cap: Str = "kept_to_the_caps"
+
+test "a cap can't move too much, too little, or from the wrong charge" {
+  with_server(() => {
+    start_capped_calls("call")
+    for cents in [0, 49_999, 50_001] { expect attempt([take_off(2, cents)]) == off_the_cap }
+    expect attempt([take_off(1, 50_000), take_off(2, 0)]) == off_the_cap
+    expect attempt([take_off(2, 50_000), take_off(3, 1)]) == off_the_cap
+    expect attempt([take_off(4, 1)]) == "divided_by_the_terms"
+    expect attempt(["update charge set moved_by_cap_usd = -499 where id = 2"])
+      == "divided_by_the_terms"
+    expect attempt([take_off(2, 50_000), take_off(3, 0)]) == "saved"
+  })
+}
+
+test "a cap can't be changed without dividing its charges again" {
+  with_server(() => {
+    start_capped_calls("call")
+    expect attempt(["update voyage set caps = '[]'"]) == "divided_by_the_terms"
+    expect attempt([amend_cap("charterer", "call", "1499.99")]) == off_the_cap
+    expect attempt([amend_cap("charterer", "voyage", "1500")]) == off_the_cap
+    expect attempt([amend_cap("owner", "call", "1500")]) == off_the_cap
+    expect attempt([amend_cap("owner", "call", "0"), take_off(2, 0)]) == "saved"
+    expect attempt(
+      [amend_cap("charterer", "voyage", "0")] + [1, 2, 3].map(id => take_off(id, 100_000))
+    ) == "saved"
+  })
+}
+
+test "room can't be freed without giving it to the charges on other calls" {
+  with_server(() => {
+    start_capped_calls("voyage")
+    freeing: List<sql.Statement> = if each(true, false) {
+      [record_assignment(100), "update charge set assigned_percent = 100 where id = 1"]
+    } else {
+      [
+        record_review(1, 0),
+        """
+          update charge set status = 'rejected', reviewed_amount = 0, accepted_amount = 0,
+            cost_usd = 0, charterer_usd = 0
+          where id = 1
+          """,
+      ]
+    }
+
+    expect attempt(freeing) == off_the_cap
+    expect attempt(freeing + [take_off(2, 0)]) == off_the_cap
+    expect attempt(freeing + [take_off(2, 0), take_off(3, 50_000)]) == "saved"
+  })
+}
+
+test "nothing stays moved of a charge that's assigned, or has no cost" {
+  with_server(() => {
+    start_capped_calls("call")
+    _ = helpers.assign(2, "100")
+    expect attempt([take_off(2, 50_000)]) == "divided_by_the_terms"
+    _ = allow("correction", 2, 0)
+    expect attempt(["update charge set moved_by_cap_usd = -500 where id = 2"])
+      == "moves_part_of_the_cost"
+    expect attempt([take_off(2, 0)]) == "saved"
+  })
+}
+
 test "the database and the server round alike, whatever the amount, rate and percentage" (
   amount: money.PositiveAmount,
   rate: money.Rate,
