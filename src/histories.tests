@@ -1,10 +1,11 @@
 // Runs histories of an office on the server and on the model, and compares what each then shows.
+import json
 import keys
 import random
 import server/scenarios { Reply, kill, start }
 import ./helpers { admin, created_id, entered_wrongly, outcome, test_keys, with_server }
 import ./model {
-  Bill, Books, Call, Charge, Invoice, InvoiceLine, Log, Payment, PaymentKind, Service, Terms,
+  Bill, Books, Call, Cap, Charge, Invoice, InvoiceLine, Log, Payment, PaymentKind, Service, Terms,
   Voyage, Work, positions,
 }
 
@@ -23,7 +24,8 @@ type Action =
   | log(Effort, Effort)
   | decide(Few, Few)
   | void_bill(Few)
-  | amend(Few)
+  | amend(Few, Few?)
+  | assign(Few, Few?)
   | revise(Few, Reviser)
   | pay(PaymentKind, Few)
   | void_payment(Few)
@@ -39,6 +41,20 @@ const choices_of_terms: List<Terms> = [
   Terms { unless_listed: 33 },
   Terms { unless_listed: 50, listed: [(:towage, 0), (:waste, 75)] },
   Terms { unless_listed: 100, listed: [(:pilotage, 10), (:crew, 0)] },
+]
+
+// A charge costs about $1,000 or $11,000, so most of these fill up after a few.
+const choices_of_caps: List<List<Cap>> = [
+  [],
+  [Cap { party: :charterer, services: [:crew, :towage, :waste], per: :voyage, limit: 1_200_001 }],
+  [
+    Cap { party: :owner, services: [:waste, :crew], per: :call, limit: 300_000 },
+    Cap { party: :charterer, services: [:pilotage], per: :voyage, limit: 0 },
+  ],
+  [
+    Cap { party: :charterer, services: [:waste, :towage], per: :call, limit: 90_050 },
+    Cap { party: :owner, services: [:crew, :pilotage], per: :voyage, limit: 1_500_000 },
+  ],
 ]
 
 fn Effort.work(self) -> Work { Work { jobs: @jobs, hours: @hours * 125 } }
@@ -62,6 +78,11 @@ fn figures_json(figures: Map<Text, Int>) -> Text {
 fn terms_json(terms: Terms) -> Text {
   listed = terms.listed.map(((service, percent)) => ",\"{service.name}\":{percent}")
   "\{\"unless_listed\":{terms.unless_listed}{listed.join("")}}"
+}
+
+fn cap_json(cap: Cap) -> Text {
+  services = cap.services.map(service => service.name).join(" ")
+  helpers.cap(cap.party.name, services, cap.per.name, usd(cap.limit))
 }
 
 fn estimate_json(call: Call) -> Text {
@@ -168,10 +189,22 @@ fn act(edit books: Books, step: Step) {
     :void_bill(back) => if count_back(bills, back) is some(at) {
       void("/bills/{at + 1}", edit books.bills[at].is_void)
     }
-    :amend(choice) => {
-      body = "\{\"charterer_percent\":{terms_json(choices_of_terms[choice])}}"
+    :amend(choice, choice_of_caps) => {
+      var body = "\{\"charterer_percent\":{terms_json(choices_of_terms[choice])}"
+      if choice_of_caps is some(at) {
+        books.voyages[voyage].caps = choices_of_caps[at]
+        body += ",\"caps\":[{choices_of_caps[at].map(cap => cap_json(cap)).join(",")}]"
+      }
+
+      body += "}"
       expect admin().put("/voyages/{voyage + 1}/terms", body).status() == 204
       books.voyages[voyage].terms = choices_of_terms[choice]
+    }
+    :assign(back, choice) => if count_back(books.charges_of(call), back) is some(at) {
+      (percent, is_void) = (choice.map(one => [0, 33, 50, 100][one]), books.standing(at) == "void")
+      reply = helpers.assign(at + 1, json.encode(percent))
+      expect outcome(reply) == if is_void { "409 void" } else { "200" }
+      if not is_void { books.charges[at].assigned = percent }
     }
     :revise(choice, reviser) => {
       revised = Call {
@@ -273,8 +306,11 @@ fn items(reply: Reply, names: Str) -> List<Text> {
 
 fn compare_charges(books: Books) {
   listed = admin().get("/charges")
-  shown =
-    items(listed, "port_call_id accepted_amount cost_usd owner_usd charterer_usd invoiced_usd")
+  shown = items(
+    listed,
+    "port_call_id accepted_amount cost_usd owner_usd charterer_usd moved_by_cap_usd invoiced_usd",
+  )
+
   expect shown.size == books.charges.size
   for at, numbers in shown {
     status = listed.text_at("items.{at}.status")
@@ -282,8 +318,12 @@ fn compare_charges(books: Books) {
     expect books.standing(at)
       == if has_hold { "{status} {listed.text_at("items.{at}.hold")}" } else { status }
     cost = books.cost(at)
-    dollars = [cost.cents, cost.owner, cost.charterer, books.invoiced(at)].map(cents => usd(cents))
+    dollars = [cost.cents, cost.owner, cost.charterer, cost.moved, books.invoiced(at)].map(
+      cents => usd(cents)
+    )
     expect numbers == "{books.call_of(at) + 1} {local(cost.accepted)} {dollars.join(" ")}"
+    expect json.parse(listed.json_at("items.{at}")).at("assigned_percent").opt_float()
+      == books.charges[at].assigned.map(percent => F64(percent))
   }
 }
 
@@ -293,6 +333,12 @@ fn compare_account(books: Books, call: Int) {
   expect account.json_at("totals") == figures_json(books.figures(call))
   expect account.json_at("owner_usd") == usd(costs.sum(cost => cost.owner))
   expect account.json_at("charterer_usd") == usd(costs.sum(cost => cost.charterer))
+  expect account.int_at("caps.size") == books.caps_at(call).size
+  for at, cap in books.caps_at(call) {
+    used = books.used(cap, call)
+    expect helpers.numbers(account, "caps.{at}", "used_usd left_usd")
+      == "{usd(used)} {usd(cap.limit - used)}"
+  }
 }
 
 fn compare_sums(books: Books) {
@@ -366,20 +412,23 @@ test "one call agrees with the model after every step" (
 // A generated list is mostly too short to fill four calls, so these histories are drawn evenly.
 fn draw_step(edit rng: random.Rng) -> Step {
   [call, a, b] = [rng.below(4), rng.below(4), rng.below(4)]
-  action: Action = match rng.below(20) {
+  action: Action = match rng.below(22) {
     0..=5 => :bill(draw_item(edit rng), draw_item(edit rng), a)
     6..=8 => :log(Effort { jobs: max(a, 1), hours: 3 }, Effort { jobs: 3, hours: b })
     9..=10 => :decide(a, b)
     11 => :void_bill(a)
-    12 => :amend(a)
+    12 => :amend(a, b)
     13 => :revise(a, Reviser.all[b % 2])
     14..=16 => :pay(PaymentKind.all[rng.below(3)], a)
     17 => if b == 0 { :crash } else { :void_payment(a) }
-    else => :invoice
+    18..=19 => :invoice
+    else => :assign(a, draw_or_none(edit rng))
   }
 
   Step { call, action }
 }
+
+fn draw_or_none(edit rng: random.Rng) -> Few? { Few.of(rng.below(6)) }
 
 fn draw_item(edit rng: random.Rng) -> Item {
   effort = Effort { jobs: [0, 1, 1, 1, 2][rng.below(5)], hours: rng.below(3) }
@@ -438,4 +487,30 @@ test "reviews lapse as in the model, however the log changes" {
 
 fn draw_logged(edit rng: random.Rng) -> Effort {
   Effort { jobs: rng.below(4), hours: rng.below(4) }
+}
+
+// Here both voyages start with caps, and most steps change how their room is used.
+test "caps and assignments agree with the model, whichever call changes" {
+  set_time_limit(5m)
+  var rng = random.new(each(0..8)), steps = List<Step>()
+  for call in [0, 1] {
+    steps.push(Step { call, action: :amend(1 + call, 1 + rng.below(3)) })
+  }
+
+  for _ in 0..45 {
+    [call, a, b] = [[0, 0, 2, 2, 1, 3][rng.below(6)], rng.below(4), rng.below(4)]
+    action: Action = match rng.below(15) {
+      0..=4 => :bill(draw_item(edit rng), draw_item(edit rng), a)
+      5..=6 => :log(Effort { jobs: a, hours: 3 }, Effort { jobs: b, hours: 3 })
+      7..=8 => :decide(a, b)
+      9..=11 => :assign(a, draw_or_none(edit rng))
+      12 => :void_bill(a)
+      13 => :amend(a, draw_or_none(edit rng))
+      else => :invoice
+    }
+
+    steps.push(Step { call, action })
+  }
+
+  run(steps)
 }

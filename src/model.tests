@@ -10,7 +10,10 @@ pub type PaymentKind = advance | settlement | refund
 pub data Work { jobs: Int, hours: Int }
 pub data Log { pilots: Work, tugs: Work }
 pub data Terms { unless_listed: Int, listed: List<(Service, Int)> = [] }
-pub data Voyage { charterer: Int, terms: Terms }
+pub type Party = owner | charterer
+pub type Per = call | voyage
+pub data Cap { party: Party, services: List<Service>, per: Per, limit: Int }
+pub data Voyage { charterer: Int, terms: Terms, caps: List<Cap> = [] }
 
 pub data Call {
   voyage: Int,
@@ -31,6 +34,7 @@ pub data Charge {
   allowed: Int? = none,
   is_overruled: Bool = false,  // It was decided while it wasn't accepted, and that hasn't lapsed.
   was_accepted: Bool = false,
+  assigned: Int? = none,
 }
 
 pub data Payment { call: Int, kind: PaymentKind, amount: Int, cents: Int, is_void: Bool = false }
@@ -136,17 +140,59 @@ pub fn Books.note_accepted(edit self) {
   for at in 0..@charges.size { @charges[at].was_accepted = @standing(at) == "accepted" }
 }
 
-pub data Cost { accepted: Int = 0, cents: Int = 0, owner: Int = 0, charterer: Int = 0 }
+pub data Cost {
+  accepted: Int = 0,
+  cents: Int = 0,
+  owner: Int = 0,
+  charterer: Int = 0,
+  moved: Int = 0,
+}
 
-pub fn Books.cost(self, at: Int) -> Cost {
+// ## Who bears a cost
+
+fn Cost.part(self, party: Party) -> Int {
+  if party == :owner { @owner } else { @charterer }
+}
+
+// As it would be with no cap.
+fn Books.uncapped(self, at: Int) -> Cost {
   if @standing(at) != "accepted" { return Cost {} }
   charge = @charges[at]
   accepted = charge.allowed else charge.amount
   cents = in_cents(accepted, @bills[charge.bill].rate)
   terms = @voyages[@calls[@call_of(at)].voyage].terms
-  percent = terms.listed.first_where(pair => pair.0 == charge.service)?.1 else terms.unless_listed
+  agreed = terms.listed.first_where(pair => pair.0 == charge.service)?.1 else terms.unless_listed
+  percent = charge.assigned else agreed
   owner = nearest(cents * (100 - percent), 100)
   Cost { accepted, cents, owner, charterer: cents - owner }
+}
+
+pub fn Books.caps_at(self, call: Int) -> List<Cap> { @voyages[@calls[call].voyage].caps }
+
+// What the percentages give the capped party, of the first `count` charges that are under the cap
+// at that call.
+fn Books.due(self, cap: Cap, call: Int, count: Int) -> Int {
+  positions(count, at => {
+    is_in_reach = match cap.per {
+      :call => @call_of(at) == call
+      :voyage => @calls[@call_of(at)].voyage == @calls[call].voyage
+    }
+
+    is_in_reach and cap.services.has(@charges[at].service) and @charges[at].assigned is none
+  }).sum(at => @uncapped(at).part(cap.party))
+}
+
+pub fn Books.used(self, cap: Cap, call: Int) -> Int {
+  min(cap.limit, @due(cap, call, @charges.size))
+}
+
+pub fn Books.cost(self, at: Int) -> Cost {
+  (charge, call, cost) = (@charges[at], @call_of(at), @uncapped(at))
+  if charge.assigned is not none { return cost }
+  cap = @caps_at(call).first_where(one => one.services.has(charge.service)) else return cost
+  borne = min(cost.part(cap.party), max(cap.limit - @due(cap, call, at), 0))
+  charterer = if cap.party == :charterer { borne } else { cost.cents - borne }
+  Cost { ..cost, owner: cost.cents - charterer, charterer, moved: charterer - cost.charterer }
 }
 
 // ## What a charterer is billed
