@@ -1,9 +1,14 @@
 import keys
+import sql
+import tasks
 import server/scenarios
+import server/test_db
+import ./database
 import ./helpers {
   admin, allow, amend, assign, bill, cap, dollars, invoice_total, line, log_of, outcome, parts,
   standings, start_two_calls, test_keys, unbilled, with_server,
 }
+import ./main
 
 with scenarios, Keys, keys.KeyChecks = test_keys()
 
@@ -208,5 +213,75 @@ test "an account shows the voyage's caps in their order, each with what its own 
       == `{"party":"owner","categories":["waste","crew"],"per":"voyage","limit_usd":5000.00,"used_usd":1500.00,"left_usd":3500.00}`
     expect account.json_at("caps.1")
       == `{"party":"charterer","categories":["mooring"],"per":"call","limit_usd":300.00,"used_usd":250.00,"left_usd":50.00}`
+  })
+}
+
+test "when twenty calls are billed at once, their charges use up the room in the order of their ids" {
+  with_server(() => {
+    _ = start_two_calls(100)
+    for _ in 2..20 { _ = admin().post("/port-calls", helpers.call_body(1, 1)) }
+    _ = amend(100, [cap("charterer", "port_dues", "voyage", "5500")])
+    statuses = tasks.map_index(20, i => {
+      var status = 503
+      while status == 503 {
+        status = bill("/port-calls/{i + 1}", "final", "F{i}", [line("port_dues", 800)]).status()
+      }
+
+      status
+    })
+
+    expect statuses == List.filled(20, 201)
+    expect parts() == "{"1000 ".repeat(5)}500{" 0".repeat(14)}"
+  })
+}
+
+test "a bill that races a change on another call, or to the cap, gets the room that's then left" {
+  set_time_limit(5m)
+  with_server(() => {
+    (a, b) = start_two_calls(100)
+    _ = amend(100, [cap("charterer", "crew", "voyage", "1200")])
+    _ = bill(a, "final", "A", [line("crew", 800)])
+    (change, expected) =
+      each(("correct", "500 700"), ("assign", "1000 1000"), ("void", "0 1000"), ("amend", "1000 1"))
+
+    statuses = simulate(only: [], () => tasks.map_index(2, i => {
+      if i == 0 { return bill(b, "final", "B", [line("crew", 800)]).status() }
+      reply = match change {
+        "correct" => allow("correction", 1, 400)
+        "assign" => assign(1, "100")
+        "void" => admin().post("/bills/1/void", helpers.entered_wrongly)
+        else => amend(100, [cap("charterer", "crew", "voyage", "1001")])
+      }
+
+      reply.status()
+    }))
+
+    expect statuses == [201, if change is "void" | "amend" { 204 } else { 200 }]
+    expect parts() == expected
+  })
+}
+
+test "a voyage that was saved before there were caps has none, and keeps its figures" {
+  // These steps end before `create_assignment`.
+  earlier = database.Migrations.steps[..43]
+  saved: Sql = """
+    insert into agent (name) values ('Maas');
+    insert into vessel (name) values ('Thalia');
+    insert into charterer (name) values ('Northern Grain');
+    insert into voyage (vessel_id, charterer_id, reference, charterer_percent)
+      values (1, 1, '1', '\{"unless_listed":75}');
+    insert into port_call (voyage_id, agent_id, port, arrives_on, currency, estimate_rate)
+      values (1, 1, 'Rotterdam', '2027-03-05', 'EUR', 0.8);
+    insert into bill (port_call_id, agent_id, kind, reference, issued_on, rate, entered_by)
+      values (1, 1, 'final', 'F1', '2027-03-20', 0.8, 1);
+    insert into charge (port_call_id, bill_id, category, description, amount, jobs, hours, status,
+        accepted_amount, cost_usd, owner_usd, charterer_usd)
+      values (1, 1, 'crew', '', 800, 0, 0, 'accepted', 800, 1000, 250, 750)
+    """
+
+  test_db.run(main.main, earlier, inserts: [saved], () => {
+    expect admin().get("/voyages/1").json_at("caps") == "[]"
+    expect standings() == ["accepted 250.00 750.00"] and moved() == "0" and unbilled() == "750"
+    expect amend(75, [cap("charterer", "crew", "call", "600")]).status() == 204 and parts() == "600"
   })
 }

@@ -47,11 +47,20 @@ def open_call(name, rate, lines):
         "vessel_id": vessel, "charterer_id": charterer, "reference": name,
         "charterer_percent": {"unless_listed": 100},
     })["id"]
+    return f"/voyages/{voyage}", add_call(voyage, agent, rate, lines)
+
+
+def add_call(voyage, agent, rate, lines):
     call = send("POST", "/port-calls", {
-        "voyage_id": voyage, "agent_id": agent, "port": name, "arrives_on": "2027-03-05",
+        "voyage_id": voyage, "agent_id": agent, "port": "Port", "arrives_on": "2027-03-05",
         "currency": "IDR", "estimate": {"rate": rate, "lines": lines},
     })["id"]
-    return f"/voyages/{voyage}", f"/port-calls/{call}"
+    return f"/port-calls/{call}"
+
+
+def cap_charterer(voyage, categories, limit):
+    cap = {"party": "charterer", "categories": categories, "per": "voyage", "limit_usd": limit}
+    send("PUT", f"{voyage}/terms", {"charterer_percent": {"unless_listed": 100}, "caps": [cap]})
 
 
 def bill(reference, rate, lines):
@@ -82,6 +91,16 @@ def largest_call():
     send("PUT", f"{voyage}/terms", {"charterer_percent": {"unless_listed": 50}})
     assert send("POST", f"{voyage}/invoices")["total_usd"] == -cost // 2
 
+    # The largest limit is used up by the first 201 charges. The first is then taken out of it.
+    limit = Decimal("999999999999.99")
+    cap_charterer(voyage, ["towage", "pilotage"], float(limit))
+    assert send("GET", f"{call}/account")["charterer_usd"] == limit
+    send("POST", "/charges/1/assignments", {"charterer_percent": 100, "reason": "🚢" * 500})
+    account = send("GET", f"{call}/account")
+    assert account["charterer_usd"] == limit + cost // 2000, account
+    assert (account["caps"][0]["used_usd"], account["caps"][0]["left_usd"]) == (limit, 0), account
+    assert send("POST", f"{voyage}/invoices")["total_usd"] == limit + cost // 2000 - cost // 2
+
 
 def busy_office():
     """Eight accountants enter 15 stray tugs for each of 4 calls, and invoice as they go."""
@@ -108,6 +127,27 @@ def busy_office():
     assert send("GET", "/unbilled")["items"] == []
 
 
+def one_cap_for_twenty_calls():
+    """Each call is billed $1,000 at the same moment, under a cap of $5,500 on the voyage."""
+    voyage, first = open_call("Capped", 10, [])
+    opened = send("GET", first)
+    calls = [first] + [add_call(opened["voyage_id"], opened["agent_id"], 10, []) for _ in range(19)]
+    cap_charterer(voyage, ["port_dues"], 5500)
+
+    def enter(n):
+        dues = bill(f"D{n}", 10, [{"category": "port_dues", "amount": 10_000}])
+        for _ in range(20):
+            reply = send("POST", f"{calls[n]}/bills", dues, expect=[201, 503], copy=n % 2)
+            if "charges" in reply:
+                return reply["charges"][0]["id"]
+        raise SystemExit("a bill kept getting 503")
+
+    with ThreadPoolExecutor(20) as pool:
+        ids = sorted(pool.map(enter, range(20)))
+    parts = [send("GET", f"/charges/{charge}")["charterer_usd"] for charge in ids]
+    assert parts == [1000] * 5 + [500] + [0] * 14, parts
+
+
 servers = [
     subprocess.Popen(
         [os.environ["PROGRAM"]], env={**os.environ, "PORT": str(port), "ADMIN_TOKEN": TOKEN}
@@ -119,6 +159,7 @@ try:
         wait_until_up(copy)
     largest_call()
     busy_office()
+    one_cap_for_twenty_calls()
 finally:
     for server in servers:
         server.terminate()
