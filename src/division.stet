@@ -1,4 +1,5 @@
 // Divides the costs of a voyage's charges between the owner and the charterer.
+import json { Json }
 import sql { Row }
 import ./caps { Cap, Caps, Limit }
 import ./money { Cost, Usd }
@@ -13,7 +14,7 @@ pub data Charge {
 }
 
 // `moved_by_cap_usd` is what a cap added to the charterer's part, so it's negative if it took some.
-pub data Parts is Row { owner_usd: Cost, charterer_usd: Cost, moved_by_cap_usd: Usd }
+pub data Parts is Json, Row { owner_usd: Cost, charterer_usd: Cost, moved_by_cap_usd: Usd }
 
 fn by_percent(charge: Charge, agreed: Terms) -> Parts {
   claim result.owner_usd + result.charterer_usd == charge.cost_usd

@@ -1,6 +1,7 @@
 // Works out where each of a call's charges stands, and who bears it. Whatever changes the bills,
 // the log or the reviews calls `settle`, and whatever changes only who bears a cost calls
 // `divide_again`.
+import format { Flat }
 import json { Json }
 import sql { Row }
 import server/db { Tx }
@@ -124,10 +125,32 @@ fn divide(charges: [Decided], agreed: Terms, all_caps: Caps) -> List<Saved> {
   })
 }
 
+data Columns is Json { outcome: Flat<Outcome>, parts: Flat<Parts> }
+
 fn save_divided(edit tx: Tx, charges: [Decided], charter: Charter) {
   books = access.books_to_settle()
   divided = divide(charges, charter.charterer_percent.value, charter.caps.value)
-  for at, charge in charges { tx.save(books.charges, charge.saved, divided[at]) }
+  var changed = List<Saved>()
+  for at, saved in divided {
+    if saved != charges[at].saved { changed.push(saved) }
+  }
+
+  // A statement for each charge would prepare all of the table's rules each time, which is slow.
+  for batch in changed.chunks(1000) {
+    by_id = Map.of(
+      batch,
+      saved => ("{saved.id}", Columns { outcome: Flat(saved.outcome), parts: Flat(saved.parts) }),
+    )
+
+    tx.execute("""
+      update {books.charges}
+      set (status, hold, accepted_amount, cost_usd, owner_usd, charterer_usd, moved_by_cap_usd) = (
+        select * from jsonb_to_record({json.AsText(by_id)}::jsonb -> charge.id::text) as given (
+          status text, hold text, accepted_amount numeric, cost_usd numeric, owner_usd numeric,
+          charterer_usd numeric, moved_by_cap_usd numeric))
+      where id = any({batch.map(saved => saved.id)})
+      """)
+  }
 }
 
 // Brings the call's charges up to date, along with those that share a cap with them. It returns
