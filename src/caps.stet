@@ -14,6 +14,27 @@ pub Cap is Json { is_saved = true }
 pub type Caps = List<Cap> where has_no_repeat(it), "can't have a category twice"
 
 fn has_no_repeat(caps: [Cap]) -> Bool {
-  listed = caps.flat_map(cap => cap.categories)
-  Set.of(listed).size == listed.size
+  claim if result { are_apart(caps) }
+
+  var seen = Set<Category>()
+  for at, cap in caps {
+    invariant are_apart(caps[..at])
+    invariant every earlier in caps[..at] {
+      every category in earlier.categories { seen.has(category) }
+    }
+
+    named = Set.of(cap.categories)
+    if named.size < cap.categories.size or seen.has_any(named) { return false }
+    seen.add_all(named)
+  }
+
+  true
+}
+
+spec fn are_apart(caps: [Cap]) -> Bool {
+  every later in 0..caps.size {
+    every first in 0..later {
+      every category in caps[later].categories { not caps[first].categories.has(category) }
+    }
+  }
 }

@@ -17,13 +17,6 @@ pub data Charge {
 pub data Parts is Json, Row { owner_usd: Cost, charterer_usd: Cost, moved_by_cap_usd: Usd }
 
 fn by_percent(charge: Charge, agreed: Terms) -> Parts {
-  claim result.owner_usd + result.charterer_usd == charge.cost_usd
-  claim terms.is_share(
-    charge.cost_usd,
-    charge.assigned_percent else agreed.charterer_percent(charge.category),
-    result.charterer_usd,
-  )
-
   percent = charge.assigned_percent else agreed.charterer_percent(charge.category)
   split = terms.divide(charge.cost_usd, percent)
   Parts { owner_usd: split.owner, charterer_usd: split.charterer, moved_by_cap_usd: 0 }
@@ -42,28 +35,112 @@ fn fit(parts: Parts, party: caps.Party, edit room: Limit) -> Parts {
   }
 }
 
-// Takes charges in the order of their ids. With one that's under a cap, it needs all the others
-// that share its room.
-pub fn divide_all(charges: [Charge], agreed: Terms, all_caps: Caps) -> List<Parts> {
-  claim result.size == charges.size
-  claim every at, charge in charges {
-    result[at].owner_usd + result[at].charterer_usd == charge.cost_usd
-      and result[at].charterer_usd - result[at].moved_by_cap_usd
-        == by_percent(charge, agreed).charterer_usd
-  }
+pub data Divided { charge: Charge, parts: Parts }
 
-  var parts = charges.map(charge => by_percent(charge, agreed))
-  for cap in all_caps { apply(cap, charges, edit parts) }
-  parts
+// A cap has a room for each call, or else one for the whole voyage.
+data Room { place_of_cap: Int, port_call_id: Int? }
+
+fn room_of(place_of_cap: Int, per: caps.Per, port_call_id: Int) -> Room {
+  Room { place_of_cap, port_call_id: if per == :call { port_call_id } else { none } }
 }
 
-fn apply(cap: Cap, charges: [Charge], edit parts: List<Parts>) {
-  // What's left at each call. A cap on the voyage has one room, whose key is none.
-  var rooms = Map<Int?, Limit>()
+// Takes charges in the order of their ids. With one that's under a cap, it needs all the others
+// that share its room.
+pub fn divide_all(charges: [Charge], agreed: Terms, all_caps: Caps) -> List<Divided> {
+  claim result.size == charges.size
+  claim every at, one in result {
+    one.charge == charges[at] and starts_from_its_percent(one, agreed)
+  }
+
+  // The parts add up, and their type keeps them from being negative.
+  claim every one in result {
+    one.parts.owner_usd + one.parts.charterer_usd == one.charge.cost_usd
+  }
+
+  // Nothing is moved of a charge that's assigned, or whose category has no cap.
+  claim every one in result {
+    one.parts.moved_by_cap_usd == 0 or any cap in all_caps { is_under(one.charge, cap) }
+  }
+
+  // The capped party bears the lesser of the limit and what the percentages give them. That holds
+  // of the first few charges too, so the earlier ones get the room.
+  claim every count in 0..=result.size { keeps_to(result[..count], all_caps) }
+
+  // Nobody ever bears more than their cap, or more of any charge because they have one.
+  claim every cap in all_caps {
+    every call: Int { total_borne(result, cap, call) <= cap.limit_usd.units }
+  }
+
+  claim every cap in all_caps {
+    every one in result {
+      if is_under(one.charge, cap) { part_of(one, cap.party) <= due_from(one, cap.party) }
+    }
+  }
+
+  var divided = List<Divided>(), left = Map<Room, Limit>()
   for at, charge in charges {
-    if charge.assigned_percent is not none or not cap.categories.has(charge.category) { continue }
-    key: Int? = if cap.per == :call { charge.port_call_id } else { none }
-    edit room = rooms.get_or_insert(key, cap.limit_usd)
-    parts[at] = fit(parts[at], cap.party, edit room)
+    invariant divided.size == at
+    invariant keeps_to(divided, all_caps)
+    invariant every count in 0..=divided.size { keeps_to(divided[..count], all_caps) }
+    invariant every place, cap in all_caps {
+      every call: Int {
+        (left.get(room_of(place, cap.per, call)) else cap.limit_usd).units
+          == cap.limit_usd.units - total_borne(divided, cap, call)
+      }
+    }
+
+    var parts = by_percent(charge, agreed)
+    if charge.assigned_percent is none
+        and all_caps.find_where(cap => cap.categories.has(charge.category)) is some(place) {
+      cap = all_caps[place]
+      edit room = left.get_or_insert(room_of(place, cap.per, charge.port_call_id), cap.limit_usd)
+      parts = fit(parts, cap.party, edit room)
+    }
+
+    divided.push(Divided { charge, parts })
+  }
+
+  divided
+}
+
+// ## What the claims mean
+// Sums are in cents.
+
+// Whether the charterer's part is what the charge's percentage gives, but for what a cap moved.
+spec fn starts_from_its_percent(one: Divided, agreed: Terms) -> Bool {
+  percent = one.charge.assigned_percent else agreed.charterer_percent(one.charge.category)
+  terms.is_share(one.charge.cost_usd, percent, one.parts.charterer_usd - one.parts.moved_by_cap_usd)
+}
+
+spec fn is_under(charge: Charge, cap: Cap) -> Bool {
+  charge.assigned_percent is none and cap.categories.has(charge.category)
+}
+
+spec fn counts_at(charge: Charge, cap: Cap, call: Int) -> Bool {
+  is_under(charge, cap) and (cap.per == :voyage or charge.port_call_id == call)
+}
+
+spec fn part_of(one: Divided, party: caps.Party) -> Int {
+  if party == :owner { one.parts.owner_usd.units } else { one.parts.charterer_usd.units }
+}
+
+spec fn due_from(one: Divided, party: caps.Party) -> Int {
+  share = one.parts.charterer_usd.units - one.parts.moved_by_cap_usd.units
+  if party == :owner { one.charge.cost_usd.units - share } else { share }
+}
+
+spec fn total_borne(divided: [Divided], cap: Cap, call: Int) -> Int {
+  divided.sum(one => if counts_at(one.charge, cap, call) { part_of(one, cap.party) } else { 0 })
+}
+
+spec fn total_due(divided: [Divided], cap: Cap, call: Int) -> Int {
+  divided.sum(one => if counts_at(one.charge, cap, call) { due_from(one, cap.party) } else { 0 })
+}
+
+spec fn keeps_to(divided: [Divided], all_caps: [Cap]) -> Bool {
+  every cap in all_caps {
+    every call: Int {
+      total_borne(divided, cap, call) == min(cap.limit_usd.units, total_due(divided, cap, call))
+    }
   }
 }

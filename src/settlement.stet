@@ -106,7 +106,7 @@ fn divide(charges: [Decided], agreed: Terms, all_caps: Caps) -> List<Saved> {
   // Each gets its own parts, and dividing it changes neither its status nor its cost.
   claim result.size == charges.size
   claim every at, charge in charges {
-    parts = division.divide_all(charges.map(each => each.to_divide()), agreed, all_caps)[at]
+    parts = division.divide_all(charges.map(each => each.to_divide()), agreed, all_caps)[at].parts
     result[at] == Saved { ..charge.saved, outcome: charge.outcome, parts }
   }
 
@@ -117,11 +117,11 @@ fn divide(charges: [Decided], agreed: Terms, all_caps: Caps) -> List<Saved> {
     }
   }
 
-  parts = division.divide_all(charges.map(charge => charge.to_divide()), agreed, all_caps)
+  divided = division.divide_all(charges.map(charge => charge.to_divide()), agreed, all_caps)
   List.filled_by(charges.size, at => Saved {
     ..charges[at].saved,
     outcome: charges[at].outcome,
-    parts: parts[at],
+    parts: divided[at].parts,
   })
 }
 
