@@ -154,8 +154,8 @@ fn save_divided(edit tx: Tx, charges: [Decided], charter: Charter) {
 }
 
 // Brings the call's charges up to date, along with those that share a cap with them. It returns
-// nothing, since its caller may be a captain.
-// Only the change that files a log says `has_new_log`, since nothing else makes a review lapse.
+// nothing, since its caller may be a captain. Only the change that files a log says `has_new_log`,
+// since nothing else makes a review lapse.
 pub fn settle(edit tx: Tx, port_call_id: Int, has_new_log: Bool = false) {
   books = access.books_to_settle()
   charter = row.required(tx.one<Charter>("""
