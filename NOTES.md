@@ -3,7 +3,7 @@
 ## Open questions
 The service does as each answer says, until the owner says otherwise.
 
-- **Should two calls at the same port share a `call` cap?** They don't. A call has one agent, so a visit with two agents is two calls, and each has the whole limit.
+- **May a call be moved after some of its costs were invoiced?** It may. What the old voyage was invoiced for it becomes a credit on that voyage's next invoice, and the new voyage is billed its whole part, even if both have the same charterer. Voiding the bills and entering them again comes to the same, and it keeps rule 6.
 
 ## What must always hold
 1. No tug or pilot charge beyond the captain's log is accepted, unless an accountant has reviewed it. Nor does the service release one whose jobs a review has already accepted on another bill. After a first or lower log, no tug or pilot jobs beyond it stay accepted until someone reviews them against it.
@@ -11,11 +11,13 @@ The service does as each answer says, until the owner says otherwise.
 3. An agent is never shown as over their estimate because an exchange rate moved, whether or not that rate was confirmed.
 4. A charge that's held or rejected is neither owed to the agent nor passed to the charterer.
 5. No bill or payment is counted twice.
-6. A charterer is billed their part of each cost once: nothing is missed, and nothing is repeated.
+6. A charterer is billed their part of each cost once: nothing is missed, and nothing is repeated. That holds for each voyage, however its calls are moved.
 7. A captain sees no money, and writes only their own ship's log.
 8. A revoked token can't be used to get another.
 9. Of the unassigned charges under a cap, the capped party bears exactly the lesser of the limit and what the percentages give them, even when bills for several calls arrive at once.
 10. No cap or assignment changes a charge's status or cost, or an agent's balance, overrun or exchange difference.
+11. A move changes no charge's status or cost, and none of an agent's totals.
+12. After a move, every accepted cost of the call is divided by its new voyage's terms, unless it's assigned. A call never leaves its vessel.
 
 ## Other rules
 - The owner's books are in US dollars, and charterers are billed in dollars too.
@@ -23,7 +25,9 @@ The service does as each answer says, until the owner says otherwise.
 - A voyage's terms give the charterer's percentage of each category of cost, and may cap what either party bears. There are no lump sums or off-hire periods.
 - An amendment always needs `charterer_percent`, even if only the caps change. `"caps": null` gets 400.
 - Charges use up a cap's room in the order of their ids, whenever they were accepted. A held, rejected, void or assigned charge uses none, and a corrected one only what its corrected cost needs. Any write that changes how the room is used divides again every charge that it affects, on any call.
-- The newest assignment counts. It outlasts amended terms, holds, reviews and corrections, and isn't a review. A held or rejected charge may be assigned, and has no parts until it's accepted. One that repeats the last, even a `null`, is still listed.
+- Two calls at the same port don't share a `call` cap. A visit with two agents is two calls, and each has the whole limit.
+- A moved call's charges take their places under the new voyage's caps by their ids, so they can take room from its later charges. The room that they leave goes to the old voyage's other calls.
+- The newest assignment counts. It outlasts amended terms, moves, holds, reviews and corrections, and isn't a review. A held or rejected charge may be assigned, and has no parts until it's accepted. One that repeats the last, even a `null`, is still listed.
 - A void charge can't be assigned, but still shows the assignment that it had. If its bill is entered again, the new charges are unassigned, and come last under a cap.
 - All of an excessive charge is held, and not only the excess. The reviewer may then accept a part.
 - A missing receipt doesn't hold a charge. The call's account shows what has no receipt yet.
@@ -40,6 +44,8 @@ The service does as each answer says, until the owner says otherwise.
 - The office may file a log for the captain. Each version records who filed it.
 - Nobody can accept more of a charge than was billed, and a bill has no negative lines.
 - An invoice never changes. If a billed cost does, the difference is unbilled, and may be a credit.
+- An invoice and its lines stay with their voyage when a call is moved. A charge's `invoiced_usd` is what its call's present voyage has been invoiced for it. If a call comes back before its credit is invoiced, the credit is dropped, and the earlier invoices count again.
+- Nothing records who moved a call, or when.
 - Half a cent is rounded up in a conversion, and goes to the owner in a division. Each charge is rounded by itself, so `exchange_on_bills_usd` can be a few cents when the rate hasn't moved, even in a USD call. Rounding isn't shown apart.
 - A call's overrun is measured on its total, so a saving in one category offsets another. A saving on one call doesn't offset another call.
 - A call has one agent and one currency, and all of its bills are settled through that agent. A call in USD has a rate of 1.
