@@ -650,5 +650,31 @@ pub Migrations is db.Schema {
           initially deferred for each row execute function check_caps()
         """,
     ),
+
+    // ## A call may move to another of its vessel's voyages
+    db_rules.on_update(
+      "call_stays_with_its_vessel",
+      "port_call",
+      """
+        (select vessel_id from voyage where id = new.voyage_id)
+          = (select vessel_id from voyage where id = old.voyage_id)
+        """,
+    ),
+
+    // Writing a voyage's caps has all of its costs checked at the commit, against its percentages
+    // too. The voyage that a call leaves needs that as well, since it may have room to give out.
+    db.step(
+      "move_checks_both_voyages",
+      """
+        create function check_both_voyages() returns trigger language plpgsql as $$
+        begin
+          update voyage set caps = caps where id in (old.voyage_id, new.voyage_id);
+          return null;
+        end $$;
+        create trigger move_checks_both_voyages after update of voyage_id on port_call
+          for each row execute function check_both_voyages()
+        """,
+    ),
+    db_rules.drop("call_stays_on_its_voyage"),
   ]
 }

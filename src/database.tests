@@ -203,6 +203,10 @@ fn amend_terms(percents: Str) -> sql.Statement {
   "update voyage set charterer_percent = {percents}::text::jsonb where id = 1"
 }
 
+fn move_to(voyage_id: Int) -> sql.Statement {
+  "update port_call set voyage_id = {voyage_id} where id = 1"
+}
+
 fn give_owner(id: Int, cents: Int) -> sql.Statement {
   """
     update charge set owner_usd = {cents} * 0.01, charterer_usd = cost_usd - {cents} * 0.01
@@ -230,8 +234,7 @@ test "a cost can't be left divided by any percentage but its voyage's" {
     expect attempt(["update charge set category = 'crew' where id = 1"]) == rule
     expect attempt([amend_terms(`{"unless_listed":0}`)]) == rule
     expect attempt([amend_terms(`{"agency_fee":50}`)]) == rule
-    expect attempt(["update port_call set voyage_id = 2 where id = 1"])
-      == "call_stays_on_its_voyage"
+    expect attempt([move_to(2)]) == "call_stays_with_its_vessel"
 
     quarter = amend_terms(`{"unless_listed":25,"agency_fee":50}`)
     expect attempt([quarter]) == rule
@@ -329,6 +332,34 @@ test "room can't be freed without giving it to the charges on other calls" {
     expect attempt(freeing) == off_the_cap
     expect attempt(freeing + [take_off(2, 0)]) == off_the_cap
     expect attempt(freeing + [take_off(2, 0), take_off(3, 50_000)]) == "saved"
+  })
+}
+
+test "a call can't be moved without dividing its costs by the new voyage's terms" {
+  with_server(() => {
+    _ = bill(helpers.start_call("Thalia"), "final", "F1", [line("waste", 800)])
+    moved = move_to(helpers.add_voyage("Half", 50))
+    expect attempt([moved]) == "divided_by_the_terms"
+    expect attempt([moved, give_owner(1, 50_000)]) == "saved"
+
+    capped =
+      move_to(helpers.add_voyage("Capped", 100, [helpers.cap("charterer", "waste", "call", "600")]))
+    expect attempt([capped, give_owner(1, 0)]) == off_the_cap
+    expect attempt([capped, take_off(1, 40_000)]) == "saved"
+  })
+}
+
+test "a call can't be moved without giving up its room on one voyage, and taking it on the other" {
+  with_server(() => {
+    start_capped_calls("voyage")
+    away = move_to(helpers.add_voyage("Uncapped", 100))
+    expect attempt([away, take_off(3, 0)]) == "divided_by_the_terms"
+    expect attempt([away, take_off(2, 0)]) == off_the_cap
+    expect attempt([away, take_off(2, 0), take_off(3, 0)]) == "saved"
+
+    expect attempt([move_to(1)]) == off_the_cap
+    expect attempt([move_to(1), take_off(2, 50_000)]) == off_the_cap
+    expect attempt([move_to(1), take_off(2, 50_000), take_off(3, 100_000)]) == "saved"
   })
 }
 

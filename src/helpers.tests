@@ -186,6 +186,15 @@ pub fn start_two_calls(percent: Int) -> (Text, Text) {
   (first, "/port-calls/{created_id(admin().post("/port-calls", call_body(1, 1)))}")
 }
 
+// Another voyage of the first vessel, for a new charterer.
+pub fn add_voyage(name: Str, percent: Int, caps: List<Text> = []) -> Int {
+  body = """
+    \{"vessel_id":1,"charterer_id":{enter("/charterers", name)},"reference":"{name}",
+     "charterer_percent":\{"unless_listed":{percent}},"caps":[{caps.join(",")}]}
+    """
+  created_id(admin().post("/voyages", body))
+}
+
 pub fn amend(percent: Int, caps: List<Text>? = none) -> Reply {
   rest = if caps is some(listed) { ",\"caps\":[{listed.join(",")}]" } else { "" }
   admin().put("/voyages/1/terms", "\{\"charterer_percent\":\{\"unless_listed\":{percent}}{rest}}")
