@@ -253,6 +253,11 @@ InvoiceLines is tables.Shared { name = "invoice_line" }
 
 pub fn invoice_lines(_: Office) -> sql.Writable<InvoiceLines, sql.Everyone> { InvoiceLines.rows() }
 
+pub type CreditsDue {}
+CreditsDue is tables.Shared { name = "credit_due" }
+
+pub fn credits_due(_: Office) -> sql.Writable<CreditsDue, sql.Everyone> { CreditsDue.rows() }
+
 pub data Books {
   voyages: sql.Rows<Voyages>,
   port_calls: sql.Rows<PortCalls>,

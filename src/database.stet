@@ -676,5 +676,82 @@ pub Migrations is db.Schema {
         """,
     ),
     db_rules.drop("call_stays_on_its_voyage"),
+
+    // ## What was invoiced is counted for each voyage
+    // `invoiced_usd` is now what a charge's own voyage was invoiced for it. What one that it has
+    // left was invoiced is a credit that's due there.
+    db.step(
+      "create_credit_due",
+      """
+        create table credit_due (
+          voyage_id bigint not null references voyage,
+          charge_id bigint not null references charge,
+          amount_usd numeric(16, 2) not null check (amount_usd > 0),
+          primary key (voyage_id, charge_id));
+        create index credit_due_by_charge on credit_due (charge_id)
+        """,
+    ),
+
+    // These say what the two rules that they replace did, but for each voyage. That's two keys away
+    // from a charge, so they're plain triggers, as for the terms. They avoid scans, as db_rules
+    // does, since a connection keeps a plan that it made while the tables were small.
+    db.step(
+      "invoiced_by_voyage",
+      """
+        create view invoiced_on_record as
+          select charge.id as charge_id, voyage_id, invoiced_usd, charterer_usd as share_usd
+          from charge join port_call on port_call.id = charge.port_call_id
+          union all
+          select charge_id, voyage_id, amount_usd, 0::numeric(16, 2) from credit_due;
+        create function check_record_of(the_charge bigint) returns void language plpgsql as $$
+        begin
+          if exists (
+            select 1
+            from (
+              select voyage_id, invoiced_usd, true as is_record
+              from invoiced_on_record where charge_id = the_charge
+              union all
+              select (select voyage_id from invoice where id = invoice_id), -amount_usd, false
+              from invoice_line where charge_id = the_charge) entry
+            group by voyage_id
+            having sum(invoiced_usd) <> 0 or count(*) filter (where is_record) > 1)
+          then
+            raise check_violation using constraint = 'invoiced_as_recorded';
+          end if;
+        end $$;
+        create function check_invoiced() returns trigger language plpgsql
+        set enable_seqscan = off set jit = off as $$
+        begin
+          if tg_table_name = 'charge' then
+            perform check_record_of(new.id);
+          elsif tg_table_name = 'port_call' then
+            perform check_record_of(id) from charge where port_call_id = new.id;
+          elsif tg_table_name = 'credit_due' then
+            perform check_record_of(id) from charge where id in (old.charge_id, new.charge_id);
+          else
+            perform check_record_of(new.charge_id);
+            if exists (
+              select 1 from invoiced_on_record
+              where charge_id = new.charge_id and invoiced_usd <> share_usd
+                and voyage_id = (select voyage_id from invoice where id = new.invoice_id))
+            then
+              raise check_violation using constraint = 'invoiced_up_to_the_share';
+            end if;
+          end if;
+          return null;
+        end $$;
+        create constraint trigger invoiced_as_recorded
+          after insert or update of port_call_id, invoiced_usd on charge
+          initially deferred for each row execute function check_invoiced();
+        create constraint trigger invoiced_as_recorded after update of voyage_id on port_call
+          initially deferred for each row execute function check_invoiced();
+        create constraint trigger invoiced_as_recorded after insert or update or delete on credit_due
+          initially deferred for each row execute function check_invoiced();
+        create constraint trigger invoiced_up_to_the_share after insert on invoice_line
+          initially deferred for each row execute function check_invoiced()
+        """,
+    ),
+    db_rules.drop("invoiced_as_recorded"),
+    db_rules.drop("invoiced_up_to_the_share"),
   ]
 }

@@ -466,3 +466,46 @@ test "the sums in a charge and in an invoice have to agree" {
       == "invoice_adds_up"
   })
 }
+
+fn owe_credit(voyage_id: Int, usd: Int) -> sql.Statement {
+  "insert into credit_due (voyage_id, charge_id, amount_usd) values ({voyage_id}, 1, {usd})"
+}
+
+fn forget_credits() -> sql.Statement { "delete from credit_due" }
+
+test "a call can't be moved without leaving what was invoiced as a credit on its old voyage" {
+  with_server(() => {
+    start_invoiced_call()
+    (moved, cleared) = (move_to(helpers.add_voyage("Next", 50)), note_invoiced(1, 0))
+    rule = "invoiced_as_recorded"
+    expect attempt([cleared, owe_credit(1, 1000)]) == rule
+    expect attempt([moved]) == rule and attempt([moved, cleared]) == rule
+    expect attempt([moved, owe_credit(1, 1000)]) == rule
+    expect attempt([moved, cleared, owe_credit(1, 999)]) == rule
+    expect attempt([moved, cleared, owe_credit(2, 1000)]) == rule
+    expect attempt([moved, cleared, owe_credit(1, 1000)]) == "saved"
+
+    expect attempt([forget_credits()]) == rule
+    expect attempt(["update credit_due set charge_id = 2"]) == rule
+    expect attempt([owe_credit(2, 1)]) == rule and attempt([move_to(1)]) == rule
+    expect attempt([move_to(1), forget_credits(), note_invoiced(1, 1000)]) == "saved"
+  })
+}
+
+test "the voyage that a call has left is credited in full, and can't be billed for it" {
+  with_server(() => {
+    start_invoiced_call()
+    moved = move_to(helpers.add_voyage("Next", 50))
+    expect attempt([moved, note_invoiced(1, 0), owe_credit(1, 1000)]) == "saved"
+    expect attempt([add_invoice(500), add_invoice_line(2, 2, 500), note_invoiced(2, 500)])
+      == "invoiced_as_recorded"
+    expect attempt([add_invoice(-1000), add_invoice_line(2, 1, -1000)]) == "invoiced_as_recorded"
+    rest: sql.Statement = "update credit_due set amount_usd = 1"
+    expect attempt([add_invoice(-999), add_invoice_line(2, 1, -999), rest])
+      == "invoiced_up_to_the_share"
+
+    expect helpers.unbilled() == "-1000" and helpers.invoice_total() == "-1000.00"
+    expect helpers.unbilled() == ""
+    expect helpers.dollars("/voyages/2/unbilled", "amount_usd") == "1000 500"
+  })
+}

@@ -3,6 +3,9 @@
 // An invoice is never changed. Each charge records how much of it has been invoiced, and what's
 // unbilled is the difference from the charterer's part as it now stands. So if a cost is corrected,
 // held again or voided after it was billed, the next invoice has the credit.
+//
+// That's counted for each voyage. If a call has left one, all that it was invoiced for the call is
+// a credit that's due there.
 import error
 import json { Json }
 import sql { Row }
@@ -42,6 +45,12 @@ fn unbilled(office: Office) -> sql.Rows<Line> {
     from {access.charges(office)}
       join {access.port_calls(office)} on port_call.id = charge.port_call_id
     where charge.charterer_usd <> charge.invoiced_usd
+    union all
+    select charge.id, charge.port_call_id, credit_due.voyage_id, port_call.port,
+      charge.category, charge.description, -credit_due.amount_usd
+    from {access.credits_due(office)}
+      join {access.charges(office)} on charge.id = credit_due.charge_id
+      join {access.port_calls(office)} on port_call.id = charge.port_call_id
     """
 }
 
@@ -98,9 +107,11 @@ fn issue_invoice(office: Office, edit tx: Tx, id: Int) -> Created<Invoice> {
     select {invoice.id}, due.charge_id, due.amount_usd from {due} due
     """)
 
+  tx.execute("delete from {access.credits_due(office)} where voyage_id = {id}")
   tx.execute("""
     update {access.charges(office)} set invoiced_usd = charterer_usd
-    where id in (select due.charge_id from {due} due)
+    where charterer_usd <> invoiced_usd and port_call_id in (
+      select port_call.id from {access.port_calls(office)} where port_call.voyage_id = {id})
     """)
 
   Created(invoice)
@@ -109,9 +120,10 @@ fn issue_invoice(office: Office, edit tx: Tx, id: Int) -> Created<Invoice> {
 fn list_lines(office: Office, edit tx: Tx, id: Int, paging: Paging) -> Page<Line> {
   _ = error.found(tx.find<Invoice>(access.invoices(office), id))
   lines: sql.Rows<Line> = """
-    select invoice_line.charge_id, charge.port_call_id, port_call.voyage_id, port_call.port,
+    select invoice_line.charge_id, charge.port_call_id, invoice.voyage_id, port_call.port,
       charge.category, charge.description, invoice_line.amount_usd
     from {access.invoice_lines(office)}
+      join {access.invoices(office)} on invoice.id = invoice_line.invoice_id
       join {access.charges(office)} on charge.id = invoice_line.charge_id
       join {access.port_calls(office)} on port_call.id = charge.port_call_id
     where invoice_line.invoice_id = {id}
