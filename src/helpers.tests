@@ -212,6 +212,10 @@ pub fn assign(charge_id: Int, percent: Str) -> Reply {
   admin().post("/charges/{charge_id}/assignments", body)
 }
 
+pub fn move(call: Str, voyage_id: Int) -> Reply {
+  admin().put("{call}/voyage", "\{\"voyage_id\":{voyage_id}}")
+}
+
 // The same sum in dollars from each item of a list, as in "5000 249.99".
 pub fn dollars(path: Str, name: Str) -> Text {
   listed = admin().get(path)

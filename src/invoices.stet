@@ -131,3 +131,21 @@ fn list_lines(office: Office, edit tx: Tx, id: Int, paging: Paging) -> Page<Line
 
   tx.page<Line>(lines, "charge_id", paging.page())
 }
+
+// Leaves what was invoiced for a call as a credit on its old voyage. If it has been on the new one
+// before, and isn't yet credited there, that voyage's invoices count again.
+pub fn follow_move(office: Office, edit tx: Tx, port_call_id: Int, from: Int, to: Int) {
+  charges = access.charges(office).where("port_call_id = {port_call_id}")
+  tx.execute("""
+    insert into {access.credits_due(office)} (voyage_id, charge_id, amount_usd)
+    select {from}, charge.id, charge.invoiced_usd from {charges} where charge.invoiced_usd <> 0
+    """)
+
+  earlier = access.credits_due(office).where("voyage_id = {to}")
+  tx.execute("""
+    update {charges} set invoiced_usd =
+      coalesce((select credit_due.amount_usd from {earlier} where credit_due.charge_id = charge.id), 0)
+    """)
+
+  tx.execute("delete from {earlier} where charge_id in (select charge.id from {charges})")
+}

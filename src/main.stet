@@ -18,6 +18,7 @@ import ./charges
 import ./database
 import ./invoices
 import ./logs
+import ./moves
 import ./payments
 import ./port_calls
 import ./receipts
@@ -31,6 +32,7 @@ fn add_routes(edit router: http.Router<Identity>) {
   register.add_routes(edit router)
   voyages.add_routes(edit router)
   port_calls.add_routes(edit router)
+  moves.add_routes(edit router)
   payments.add_routes(edit router)
   logs.add_routes(edit router)
   bills.add_routes(edit router)

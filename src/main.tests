@@ -10,8 +10,8 @@ import ./helpers { admin, bill, created_id, line, log_of, standings, test_keys, 
 
 with scenarios, Keys, keys.KeyChecks = test_keys()
 
-// Gives the voyage two caps, and starts another that has them too.
-fn add_caps(voyage_id: Int) {
+// Gives the voyage two caps, and starts another that has them too. Returns that one's id.
+fn add_caps(voyage_id: Int) -> Int {
   caps = [
     helpers.cap("charterer", "towage pilotage", "voyage", "4000"),
     helpers.cap("owner", "waste crew", "call", "100"),
@@ -23,7 +23,7 @@ fn add_caps(voyage_id: Int) {
   (vessel_id, charterer_id) = (voyage.int_at("vessel_id"), voyage.int_at("charterer_id"))
   next =
     "\{\"vessel_id\":{vessel_id},\"charterer_id\":{charterer_id},\"reference\":\"Next\",{terms}}"
-  _ = created_id(admin().post("/voyages", next))
+  created_id(admin().post("/voyages", next))
 }
 
 // A vessel whose call has been through every step. The office sees all vessels, so it's the
@@ -32,7 +32,7 @@ fn set_up_vessel(name: Str) -> Customer {
   call = helpers.start_call(name)
   voyage_id = admin().get(call).int_at("voyage_id")
   captain = helpers.add_captain(name, admin().get("/voyages/{voyage_id}").int_at("vessel_id"))
-  add_caps(voyage_id)
+  next_id = add_caps(voyage_id)
   for tugs in [3, 4] { _ = captain.put("{call}/log", log_of(tugs)) }
   _ = captain.get("{call}/log?after={captain.get("{call}/log?limit=1").text_at("next")}")
   _ = admin().put("{call}/estimate", `{"rate":0.8,"lines":[{"category":"towage","amount":4000}]}`)
@@ -47,6 +47,7 @@ fn set_up_vessel(name: Str) -> Customer {
   _ = helpers.allow("review", billed.int_at("charges.2.id"), 800)
   _ = helpers.assign(billed.int_at("charges.2.id"), "25")
   _ = admin().post("/voyages/{voyage_id}/invoices", "")
+  for id in [next_id, voyage_id] { _ = helpers.move(call, id) }
   _ = created_id(admin().post("/accounts", "\{\"name\":\"{name}'s admin\",\"role\":\"admin\"}"))
   accountant = helpers.add_accountant("{name}'s accountant")
   Customer {
@@ -59,8 +60,9 @@ fn set_up_vessel(name: Str) -> Customer {
     staff_only: [
       "/accounts/*", "/agents/*", "/vessels", "/charterers", "/voyages/*", "POST /port-calls",
       "/port-calls/:id/estimate", "/port-calls/:id/payments", "/port-calls/:id/bills",
-      "/port-calls/:id/receipts", "/port-calls/:id/account", "/payments/*", "/bills/*",
-      "/charges/*", "/receipts/*", "/balances", "/unbilled", "/invoices/*",
+      "/port-calls/:id/receipts", "/port-calls/:id/account", "/port-calls/:id/voyage",
+      "/payments/*", "/bills/*", "/charges/*", "/receipts/*", "/balances", "/unbilled",
+      "/invoices/*",
     ],
   }
 }
