@@ -26,6 +26,7 @@ type Action =
   | void_bill(Few)
   | amend(Few, Few?)
   | assign(Few, Few?)
+  | move(Few)
   | revise(Few, Reviser)
   | pay(PaymentKind, Few)
   | void_payment(Few)
@@ -206,6 +207,11 @@ fn act(edit books: Books, step: Step) {
       expect outcome(reply) == if is_void { "409 void" } else { "200" }
       if not is_void { books.charges[at].assigned = percent }
     }
+    :move(choice) => {
+      to = choice % books.voyages.size
+      expect helpers.move(call_path(call), to + 1).int_at("voyage_id") == to + 1
+      books.calls[call].voyage = to
+    }
     :revise(choice, reviser) => {
       revised = Call {
         ..books.calls[call],
@@ -317,10 +323,9 @@ fn compare_charges(books: Books) {
     has_hold = listed.json_at("items.{at}").contains(`"hold":`)
     expect books.standing(at)
       == if has_hold { "{status} {listed.text_at("items.{at}.hold")}" } else { status }
-    cost = books.cost(at)
-    dollars = [cost.cents, cost.owner, cost.charterer, cost.moved, books.invoiced(at)].map(
-      cents => usd(cents)
-    )
+    (cost, invoiced) = (books.cost(at), books.invoiced(at, books.voyage_of(at)))
+    dollars =
+      [cost.cents, cost.owner, cost.charterer, cost.moved, invoiced].map(cents => usd(cents))
     expect numbers == "{books.call_of(at) + 1} {local(cost.accepted)} {dollars.join(" ")}"
     expect json.parse(listed.json_at("items.{at}")).at("assigned_percent").opt_float()
       == books.charges[at].assigned.map(percent => F64(percent))
@@ -357,9 +362,10 @@ fn compare_sums(books: Books) {
   expect items(admin().get("/unbilled"), "voyage_id charterer_id lines total_usd") == waiting
 }
 
-fn compare_lines(books: Books, path: Str, lines: [InvoiceLine]) {
-  expect items(admin().get(path), "charge_id port_call_id amount_usd")
-    == lines.map(line => "{line.charge + 1} {books.call_of(line.charge) + 1} {usd(line.cents)}")
+fn compare_lines(books: Books, path: Str, voyage: Int, lines: [InvoiceLine]) {
+  expect items(admin().get(path), "voyage_id charge_id port_call_id amount_usd") == lines.map(
+    line => "{voyage + 1} {line.charge + 1} {books.call_of(line.charge) + 1} {usd(line.cents)}"
+  )
 }
 
 // This comes last, so it also shows that each invoice is still as it was issued.
@@ -371,14 +377,14 @@ fn compare_details(books: Books) {
   }
 
   for voyage in 0..books.voyages.size {
-    compare_lines(books, "/voyages/{voyage + 1}/unbilled", books.unbilled(voyage))
+    compare_lines(books, "/voyages/{voyage + 1}/unbilled", voyage, books.unbilled(voyage))
     issued = books.invoices.filter(invoice => invoice.voyage == voyage)
     expect items(admin().get("/voyages/{voyage + 1}/invoices"), "total_usd")
       == issued.map(invoice => usd(invoice.lines.sum(line => line.cents)))
   }
 
   for at, invoice in books.invoices {
-    compare_lines(books, "/invoices/{at + 1}/lines", invoice.lines)
+    compare_lines(books, "/invoices/{at + 1}/lines", invoice.voyage, invoice.lines)
   }
 }
 
@@ -506,6 +512,34 @@ test "caps and assignments agree with the model, whichever call changes" {
       9..=11 => :assign(a, draw_or_none(edit rng))
       12 => :void_bill(a)
       13 => :amend(a, draw_or_none(edit rng))
+      else => :invoice
+    }
+
+    steps.push(Step { call, action })
+  }
+
+  run(steps)
+}
+
+// Here calls go back and forth between voyages with different caps, which are invoiced often.
+test "moves agree with the model, whatever has been invoiced" {
+  set_time_limit(5m)
+  var rng = random.new(each(0..8)), steps = List<Step>()
+  for call in [0, 1] {
+    steps.push(Step { call, action: :amend(1 + call, 1 + rng.below(3)) })
+  }
+
+  for _ in 0..50 {
+    [call, a, b] = [rng.below(4), rng.below(4), rng.below(4)]
+    action: Action = match rng.below(20) {
+      0..=3 => :bill(draw_item(edit rng), draw_item(edit rng), a)
+      4 => :log(Effort { jobs: a, hours: 3 }, Effort { jobs: b, hours: 3 })
+      5 => :decide(a, b)
+      6 => :assign(a, draw_or_none(edit rng))
+      7 => :void_bill(a)
+      8 => :amend(a, draw_or_none(edit rng))
+      9 => :pay(:advance, a)
+      10..=15 => :move(a)
       else => :invoice
     }
 

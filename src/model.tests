@@ -197,15 +197,21 @@ pub fn Books.cost(self, at: Int) -> Cost {
 
 // ## What a charterer is billed
 
-pub fn Books.invoiced(self, charge: Int) -> Int {
-  @invoices.sum(
-    invoice => invoice.lines.filter(line => line.charge == charge).sum(line => line.cents)
-  )
+pub fn Books.voyage_of(self, charge: Int) -> Int { @calls[@call_of(charge)].voyage }
+
+pub fn Books.invoiced(self, charge: Int, voyage: Int) -> Int {
+  @invoices
+    .filter(invoice => invoice.voyage == voyage)
+    .sum(invoice => invoice.lines.filter(line => line.charge == charge).sum(line => line.cents))
 }
 
+// A voyage's charterer owes their part of its own calls' costs, and nothing of any other's.
 pub fn Books.unbilled(self, voyage: Int) -> List<InvoiceLine> {
-  positions(@charges.size, at => @calls[@call_of(at)].voyage == voyage)
-    .map(at => InvoiceLine { charge: at, cents: @cost(at).charterer - @invoiced(at) })
+  List
+    .filled_by(@charges.size, at => {
+      owed = if @voyage_of(at) == voyage { @cost(at).charterer } else { 0 }
+      InvoiceLine { charge: at, cents: owed - @invoiced(at, voyage) }
+    })
     .filter(line => line.cents != 0)
 }
 
