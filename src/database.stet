@@ -693,8 +693,8 @@ pub Migrations is db.Schema {
     ),
 
     // These say what the two rules that they replace did, but for each voyage. That's two keys away
-    // from a charge, so they're plain triggers, as for the terms. They avoid scans, as db_rules
-    // does, since a connection keeps a plan that it made while the tables were small.
+    // from a charge, so they're plain triggers, as for the terms. They have the settings that
+    // db_rules gives its own, so that each row is checked by index, with a plan that's made once.
     db.step(
       "invoiced_by_voyage",
       """
@@ -720,7 +720,7 @@ pub Migrations is db.Schema {
           end if;
         end $$;
         create function check_invoiced() returns trigger language plpgsql
-        set enable_seqscan = off set jit = off as $$
+        set enable_seqscan = off set jit = off set plan_cache_mode = force_generic_plan as $$
         begin
           if tg_table_name = 'charge' then
             perform check_record_of(new.id);
@@ -730,10 +730,9 @@ pub Migrations is db.Schema {
             perform check_record_of(id) from charge where id in (old.charge_id, new.charge_id);
           else
             perform check_record_of(new.charge_id);
-            if exists (
-              select 1 from invoiced_on_record
-              where charge_id = new.charge_id and invoiced_usd <> share_usd
-                and voyage_id = (select voyage_id from invoice where id = new.invoice_id))
+            if (select voyage_id from invoice where id = new.invoice_id) = any(array(
+              select voyage_id from invoiced_on_record
+              where charge_id = new.charge_id and invoiced_usd <> share_usd))
             then
               raise check_violation using constraint = 'invoiced_up_to_the_share';
             end if;

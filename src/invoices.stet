@@ -107,13 +107,14 @@ fn issue_invoice(office: Office, edit tx: Tx, id: Int) -> Created<Invoice> {
     select {invoice.id}, due.charge_id, due.amount_usd from {due} due
     """)
 
-  tx.execute("delete from {access.credits_due(office)} where voyage_id = {id}")
   tx.execute("""
     update {access.charges(office)} set invoiced_usd = charterer_usd
     where charterer_usd <> invoiced_usd and port_call_id in (
       select port_call.id from {access.port_calls(office)} where port_call.voyage_id = {id})
     """)
 
+  // Credits are written after charges, as in a move, or the two could deadlock.
+  tx.execute("delete from {access.credits_due(office)} where voyage_id = {id}")
   Created(invoice)
 }
 

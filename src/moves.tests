@@ -1,9 +1,14 @@
 import keys
+import sql
+import tasks
 import server/scenarios
+import server/test_db
+import ./database
 import ./helpers {
   add_voyage, admin, amend, assign, bill, cap, created_id, dollars, line, move, numbers, outcome,
   parts, standings, test_keys, with_server,
 }
+import ./main
 
 with scenarios, Keys, keys.KeyChecks = test_keys()
 
@@ -194,5 +199,92 @@ test "a credit stays with the voyage that was invoiced, even for a void bill or 
     _ = add_dues_call(v)
     expect [v, w, third].map(id => unbilled(id)) == ["-5000 -1000 5000", "-2000", "1000"]
     expect [v, w, third].map(id => invoice(id)) == ["-1000", "-2000", "1000"]
+  })
+}
+
+test "a call that was invoiced before there were moves is credited too" {
+  // These steps end before `call_stays_with_its_vessel`.
+  earlier = database.Migrations.steps[..47]
+  saved: Sql = """
+    insert into agent (name) values ('Maas');
+    insert into vessel (name) values ('Thalia');
+    insert into charterer (name) values ('Northern Grain');
+    insert into voyage (vessel_id, charterer_id, reference, charterer_percent)
+      values (1, 1, 'V', '\{"unless_listed":100}'), (1, 1, 'W', '\{"unless_listed":50}');
+    insert into port_call (voyage_id, agent_id, port, arrives_on, currency, estimate_rate)
+      values (1, 1, 'Rotterdam', '2027-03-05', 'EUR', 0.8);
+    insert into bill (port_call_id, agent_id, kind, reference, issued_on, rate, entered_by)
+      values (1, 1, 'final', 'F1', '2027-03-20', 0.8, 1);
+    with issued as (insert into invoice (voyage_id, total_usd, issued_by) values (1, 1000, 1)),
+      line as (insert into invoice_line values (1, 1, 1000))
+    insert into charge (port_call_id, bill_id, category, description, amount, jobs, hours, status,
+        accepted_amount, cost_usd, charterer_usd, invoiced_usd)
+      values (1, 1, 'crew', '', 800, 0, 0, 'accepted', 800, 1000, 1000, 1000)
+    """
+
+  test_db.run(main.main, earlier, inserts: [saved], () => {
+    expect unbilled(v) == "" and move(a, w).status() == 200
+    expect invoice(v) == "-1000" and invoice(w) == "500"
+  })
+}
+
+// ## Races and failures
+
+// Invoices what's left, and returns all that each voyage has been invoiced.
+fn billed_in_the_end() -> List<Int> {
+  [v, w].map(id => {
+    _ = invoice(id)
+    totals = dollars("/voyages/{id}/invoices", "total_usd")
+    totals.words().list().sum(total => total.to_int() else panic("these are whole dollars"))
+  })
+}
+
+test "whatever races a move, each charterer is billed their own part once" {
+  set_time_limit(5m)
+  with_server(() => {
+    start_on_v()
+    _ = invoice(v)
+    _ = helpers.allow("correction", 1, 3200)
+    (change, status, expected) =
+      each(("invoice", 201, 2500), ("bill", 201, 2750), ("amend", 204, 500), ("move", 200, 2500))
+
+    statuses = simulate(only: [], () => tasks.map_index(2, i => {
+      if i == 0 { return move(a, w).status() }
+      reply = match change {
+        "invoice" => admin().post("/voyages/{v}/invoices", "")
+        "bill" => bill(a, "late", "L1", [line("crew", 400)])
+        "amend" => admin().put("/voyages/{w}/terms", `{"charterer_percent":{"unless_listed":10}}`)
+        else => move(a, w)
+      }
+
+      reply.status()
+    }))
+
+    expect statuses == [200, status] and billed_in_the_end() == [0, expected]
+  })
+}
+
+test "when two calls change places at once, each voyage's cap is kept" {
+  set_time_limit(5m)
+  with_server(() => {
+    start_on_v([cap("charterer", "port_dues", "voyage", "2000")])
+    _ = amend(100, [cap("charterer", "port_dues", "voyage", "4000")])
+    moves = [(a, w), (add_dues_call(w), v)]
+    expect [v, w].map(id => invoice(id)) == ["5000", "2000"]
+    statuses = simulate(only: [], () => tasks.map(moves, ((call, to)) => move(call, to).status()))
+    expect statuses == [200, 200] and parts() == "2000 500 4000"
+    expect billed_in_the_end() == [4000, 2500]
+  })
+}
+
+test "a call is moved whole or not at all, whatever fails" {
+  set_time_limit(5m)
+  with_server(() => {
+    start_on_v()
+    _ = invoice(v)
+    reply = simulate(() => move(a, w))
+    is_moved = admin().get(a).int_at("voyage_id") == w
+    if reply.end is :status(200) { expect is_moved }
+    expect billed_in_the_end() == if is_moved { [0, 3000] } else { [6000, 0] }
   })
 }

@@ -101,6 +101,21 @@ def largest_call():
     assert (account["caps"][0]["used_usd"], account["caps"][0]["left_usd"]) == (limit, 0), account
     assert send("POST", f"{voyage}/invoices")["total_usd"] == limit + cost // 2000 - cost // 2
 
+    # It's then moved to a voyage whose charterer bears a tenth, and back once that was invoiced.
+    first = send("GET", voyage)
+    second = send("POST", "/voyages", {
+        "vessel_id": first["vessel_id"], "charterer_id": first["charterer_id"], "reference": "Next",
+        "charterer_percent": {"unless_listed": 10},
+    })
+    tenth = cost // 2000 + 1999 * (cost // 20_000)
+    send("PUT", f"{call}/voyage", {"voyage_id": second["id"]})
+    waiting = [item["total_usd"] for item in send("GET", "/unbilled")["items"]]
+    assert waiting == [-account["charterer_usd"], tenth], waiting
+    assert send("POST", f"/voyages/{second['id']}/invoices")["total_usd"] == tenth
+    send("PUT", f"{call}/voyage", {"voyage_id": first["id"]})
+    assert send("GET", f"{call}/account") == account
+    assert send("POST", f"/voyages/{second['id']}/invoices")["total_usd"] == -tenth
+
 
 def busy_office():
     """Eight accountants enter 15 stray tugs for each of 4 calls, and invoice as they go."""
