@@ -211,3 +211,45 @@ test "a credit note that races a lower log doesn't keep the review from lapsing"
       == if outcomes[1] == "200" { "4000.000 0.000" } else { "5000.000 0.000" }
   })
 }
+
+// ## A stray tug, when a bill is voided
+
+// The log and the final account have four tugs, and the second charge is a stray fifth. The final
+// account is then voided, and entered again as the third.
+fn start_call_with_reentered_account() -> Text {
+  (call, tugs) = (helpers.start_tug_call(), [line("towage", 4000, 4)])
+  file_log(call, tugs: 4)
+  _ = bill(call, "final", "F1", tugs)
+  _ = bill(call, "late", "L1", [line("towage", 3000, 1)])
+  expect standings() == ["accepted 0.00 5000.00", "held beyond_log"]
+
+  expect admin().post("/bills/1/void", helpers.entered_wrongly).status() == 204
+  expect standings() == ["void", "held was_beyond_log"]
+  expect held_and_accepted(call) == "3000.000 0.000" and helpers.unbilled() == ""
+
+  _ = bill(call, "final", "F1", tugs)
+  expect standings() == ["void", "held was_beyond_log", "held beyond_log"]
+  call
+}
+
+test "a stray tug stays held when the final account is voided, and frees the log if it's rejected" {
+  with_server(() => {
+    _ = start_call_with_reentered_account()
+    expect allow("review", 2, 0).status() == 200
+    expect standings() == ["void", "rejected", "accepted 0.00 5000.00"]
+    expect helpers.unbilled() == "5000"
+  })
+}
+
+test "a stray tug that a void would have released waits for a review, even if the log covers it" {
+  with_server(() => {
+    call = start_call_with_reentered_account()
+    _ = allow("review", 3, 4000)
+    expect helpers.invoice_total() == "5000.00"
+    file_log(call, tugs: 5)
+    expect standings() == ["void", "held was_beyond_log", "accepted 0.00 5000.00"]
+    expect outcome(allow("correction", 2, 3000)) == "409 held"
+    expect allow("review", 2, 3000).json_at("accepted_amount") == "3000.000"
+    expect helpers.unbilled() == "3750"
+  })
+}
