@@ -184,11 +184,13 @@ fn act(edit books: Books, step: Step) {
       body = "\{\"accepted_amount\":{local(amount)},\"reason\":\"Checked\"}"
       reply = admin().post("/charges/{at + 1}/{route}", body)
       expect outcome(reply) == if books.standing(at) == "void" { "409 void" } else { "200" }
-      if books.standing(at) != "accepted" { books.charges[at].is_overruled = true }
-      books.charges[at].allowed = amount
+      books.decide(at, amount)
     }
     :void_bill(back) => if count_back(bills, back) is some(at) {
-      void("/bills/{at + 1}", edit books.bills[at].is_void)
+      held = jobs_that_are("held")
+      void("/bills/{at + 1}", books.bills[at].is_void)
+      expect not jobs_that_are("accepted").any(id => held.has(id))
+      books.void_bill(at)
     }
     :amend(choice, choice_of_caps) => {
       var body = "\{\"charterer_percent\":{terms_json(choices_of_terms[choice])}"
@@ -246,7 +248,8 @@ fn act(edit books: Books, step: Step) {
     :void_payment(back) => {
       payments = positions(books.payments.size, at => books.payments[at].call == call)
       if count_back(payments, back) is some(at) {
-        void("/payments/{at + 1}", edit books.payments[at].is_void)
+        void("/payments/{at + 1}", books.payments[at].is_void)
+        books.payments[at].is_void = true
       }
     }
     :invoice => {
@@ -297,10 +300,18 @@ fn enter_at_a_rate(is_unusual: Bool, send: fn(Bool) -> Reply) {
   expect send(is_unusual).status() == 201
 }
 
-fn void(path: Str, edit is_void: Bool) {
+fn void(path: Str, is_void: Bool) {
   reply = admin().post("{path}/void", entered_wrongly)
   expect outcome(reply) == if is_void { "409 void" } else { "204" }
-  is_void = true
+}
+
+// The ids of the tug and pilot charges that the server shows with this status.
+fn jobs_that_are(status: Str) -> List<Int> {
+  listed = admin().get("/charges?status={status}")
+  positions(
+    listed.int_at("items.size"),
+    at => listed.text_at("items.{at}.category") is "towage" | "pilotage",
+  ).map(at => listed.int_at("items.{at}.id"))
 }
 
 // ## Comparing them
@@ -493,6 +504,36 @@ test "reviews lapse as in the model, however the log changes" {
 
 fn draw_logged(edit rng: random.Rng) -> Effort {
   Effort { jobs: rng.below(4), hours: rng.below(4) }
+}
+
+// Here the log soon fills up, and bills are often voided while later ones are held.
+test "voids release no tug or pilot, and what follows agrees with the model" {
+  set_time_limit(5m)
+  var rng = random.new(each(0..12)), steps = List<Step>()
+  steps.push(Step {
+    call: 0,
+    action: :log(Effort { jobs: 1, hours: 3 }, Effort { jobs: 2, hours: 3 }),
+  })
+
+  for at in 0..30 {
+    action: Action = match rng.below(if at < 4 { 4 } else { 12 }) {
+      0..=3 => {
+        service = Service.all[rng.below(5) % 3]
+        :bill(
+          Item { service, effort: Effort { jobs: 1, hours: rng.below(3) }, is_dear: true },
+          none,
+          0,
+        )
+      }
+      4..=6 => :void_bill(1 + rng.below(3))
+      7..=10 => :decide(rng.below(4), 3 * rng.below(2))
+      else => :log(draw_logged(edit rng), draw_logged(edit rng))
+    }
+
+    steps.push(Step { call: 0, action })
+  }
+
+  run(steps)
 }
 
 // Here both voyages start with caps, and most steps change how their room is used.

@@ -34,6 +34,7 @@ pub data Charge {
   allowed: Int? = none,
   is_overruled: Bool = false,  // It was decided while it wasn't accepted, and that hasn't lapsed.
   was_accepted: Bool = false,
+  awaits_review: Bool = false,  // A void would have released it, and no review has accepted it.
   assigned: Int? = none,
 }
 
@@ -87,6 +88,7 @@ pub fn Books.standing(self, at: Int) -> Str {
   if @bills[charge.bill].is_void { return "void" }
   if charge.allowed == some(0) { return "rejected" }
   if charge.is_overruled { return "accepted" }
+  if charge.awaits_review { return "held was_beyond_log" }
 
   var alike = @like(at, @charges[..=at])
   if charge.service is :waste | :crew {
@@ -133,6 +135,22 @@ pub fn Books.file_log(edit self, call: Int, log: Log) {
   }
 
   @calls[call].log = log
+}
+
+// What was held as beyond the log stays held, even if the log now has room for it.
+pub fn Books.void_bill(edit self, bill: Int) {
+  beyond = positions(@charges.size, at => @standing(at) == "held beyond_log")
+  @bills[bill].is_void = true
+  for at in beyond.filter(one => @standing(one) == "accepted") { @charges[at].awaits_review = true }
+}
+
+// A review of a held charge, or a correction of any other.
+pub fn Books.decide(edit self, at: Int, amount: Int) {
+  (was_held, was_accepted) = (@is_held(at), @standing(at) == "accepted")
+  edit charge = @charges[at]
+  if was_held and amount > 0 { charge.awaits_review = false }
+  if not was_accepted { charge.is_overruled = true }
+  charge.allowed = amount
 }
 
 // Call this after each change.
