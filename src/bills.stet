@@ -148,5 +148,5 @@ fn void_bill(office: Office, edit tx: Tx, id: Int, voiding: Voiding) {
     where bill_id = {id}
     """)
 
-  settlement.settle(edit tx, bill.port_call_id)
+  settlement.settle(edit tx, bill.port_call_id, :voided_bill)
 }

@@ -165,7 +165,7 @@ test "a bill has to have lines, be in the call's currency and fit" {
   })
 }
 
-test "a voided bill frees its reference and its share of the log" {
+test "a voided bill frees its reference, and its share of the log for the bills that follow" {
   with_server(() => {
     call = start_call("Thalia")
     _ = admin().put("{call}/log", log_of(4))
@@ -174,8 +174,44 @@ test "a voided bill frees its reference and its share of the log" {
     expect admin().post("/bills/1/void", helpers.entered_wrongly).status() == 204
     expect outcome(admin().post("/bills/1/void", helpers.entered_wrongly)) == "409 void"
     expect outcome(helpers.allow("correction", 1, 4000)) == "409 void"
-    expect bill(call, "final", "F1", [line("waste", 800)]).status() == 201
-    expect standings() == ["void", "void", "accepted 0.00 1000.00", "accepted 1000.00 0.00"]
+    expect bill(call, "final", "F1", [line("waste", 800), line("towage", 3000, 3)]).status() == 201
+    expect standings()
+      == ["void", "void", "held was_beyond_log", "accepted 1000.00 0.00", "accepted 0.00 3750.00"]
+    _ = admin().post("/bills/2/void", helpers.entered_wrongly)
+    expect standings()[2] == "void"
+  })
+}
+
+test "a void releases a repeat, and leaves a tug that's still beyond the log to a later one" {
+  with_server(() => {
+    call = start_call("Thalia")
+    _ = admin().put("{call}/log", log_of(4))
+    _ = bill(call, "final", "F1", [line("towage", 4000, 4), line("waste", 800)])
+    _ = bill(call, "late", "L1", [line("towage", 4000, 5), line("waste", 800)])
+    _ = admin().post("/bills/1/void", helpers.entered_wrongly)
+    expect standings()[2..] == ["held beyond_log", "accepted 1000.00 0.00"]
+    _ = admin().put("{call}/log", log_of(5))
+    expect standings()[2] == "accepted 0.00 5000.00"
+  })
+}
+
+test "a stray tug that races a void is kept held, unless it came second" {
+  set_time_limit(5m)
+  with_server(() => {
+    call = start_call("Thalia")
+    _ = admin().put("{call}/log", log_of(4))
+    _ = bill(call, "final", "F1", [line("towage", 4000, 4)])
+    replies = simulate(only: [], () => tasks.map_index(2, i => {
+      if i == 0 {
+        return admin().post("/bills/1/void", helpers.entered_wrongly)
+      }
+
+      bill(call, "late", "L1", [line("towage", 800, 1)])
+    }))
+
+    was_held = replies[1].text_at("charges.0.status") == "held"
+    expect standings()
+      == ["void", if was_held { "held was_beyond_log" } else { "accepted 0.00 1000.00" }]
   })
 }
 

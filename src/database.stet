@@ -752,5 +752,15 @@ pub Migrations is db.Schema {
     ),
     db_rules.drop("invoiced_as_recorded"),
     db_rules.drop("invoiced_up_to_the_share"),
+
+    // ## A tug or a pilot that a void would have released waits for a review
+    db.step(
+      "add_charge_was_beyond_log",
+      """
+        alter table charge
+          add was_beyond_log boolean not null default false,
+          add constraint waits_for_a_review check (not was_beyond_log or status <> 'accepted')
+        """,
+    ),
   ]
 }

@@ -104,6 +104,19 @@ test "a held tug can't be accepted until the log covers it, or it's reviewed" {
   })
 }
 
+test "a tug that a void would have released can't be accepted because the log covers it" {
+  with_server(() => {
+    call = helpers.start_call("Thalia")
+    _ = admin().put("{call}/log", log_of(1))
+    for reference in ["L1", "L2"] { _ = bill(call, "late", reference, [line("towage", 800, 1)]) }
+    _ = admin().post("/bills/1/void", helpers.entered_wrongly)
+    expect attempt([accept_for_charterer(2)]) == "waits_for_a_review"
+    reviewed: sql.Statement =
+      "update charge set reviewed_amount = 800, was_beyond_log = false where id = 2"
+    expect attempt([record_review(2, 800), reviewed, accept_for_charterer(2)]) == "saved"
+  })
+}
+
 test "a corrected tug can't be left accepted beyond the log" {
   with_server(() => {
     call = helpers.start_call("Thalia")

@@ -30,7 +30,8 @@ fn CaptainsLog.work(self, category: Category) -> Work {
 // `reviewed_amount` is what an accountant has allowed, which is 0 if they rejected the charge.
 // `is_only_corrected` means that this overrules no hold, because they only changed its amount while
 // it was accepted, as for a credit note, or because their review has lapsed. `was_accepted` is how
-// it stood before the change that's being settled.
+// it stood before the change that's being settled. `was_beyond_log` means that voiding a bill would
+// have released it, and that no review has accepted it since.
 pub data Charge is Row {
   bill_id: Int,
   category: Category,
@@ -40,9 +41,10 @@ pub data Charge is Row {
   reviewed_amount: Amount?,
   is_only_corrected: Bool,
   was_accepted: Bool,
+  was_beyond_log: Bool,
 }
 
-pub type Hold = no_log | no_job_named | beyond_log | repeats_a_charge
+pub type Hold = no_log | no_job_named | beyond_log | was_beyond_log | repeats_a_charge
 pub Hold is Json
 pub Hold is Row
 
@@ -76,6 +78,7 @@ fn reason_to_hold(charge: Charge, earlier: [Charge], later: [Charge], log: Capta
     return if earlier.any(other => charge.repeats(other)) { :repeats_a_charge } else { none }
   }
 
+  if charge.was_beyond_log { return :was_beyond_log }
   filed = log else return :no_log
   if charge.jobs == 0 { return :no_job_named }
   logged = filed.work(category)
@@ -101,9 +104,11 @@ fn verdict(charge: Charge, earlier: [Charge], later: [Charge], log: CaptainsLog?
   }
 
   // The log has to cover it, on top of all that was billed before and not rejected. To be newly
-  // accepted, it also has to leave room for the later charges that already are.
+  // accepted, it also has to leave room for the later charges that already are. No log is enough
+  // for one that a void would have released.
   claim if not is_decided(charge) and charge.category is :pilotage | :towage {
-    (result is :accepted(_)) == is_covered(charge, earlier, later, log)
+    (result is :accepted(_))
+      == (is_covered(charge, earlier, later, log) and not charge.was_beyond_log)
   }
 
   // Any other is held if it's a copy of one on an earlier bill, and only then.
@@ -139,6 +144,7 @@ pub fn vet(charges: [Charge], log: CaptainsLog?) -> List<Vetted> {
   // then pays for, including what accountants have accepted.
   claim if releases_any(result, :pilotage) { covers_all_accepted(result, :pilotage, log) }
   claim if releases_any(result, :towage) { covers_all_accepted(result, :towage, log) }
+  claim every at, one in result { is_released_job(one) == would_release(charges, at, log) }
 
   // Only a review can take the accepted jobs beyond the log.
   claim covers_jobs_if_reviews_fit(result, charges, :pilotage, log)
@@ -246,6 +252,55 @@ pub proof fn lower_log_covers_accepted_jobs(
     <= logged_jobs(log, category)
 }
 
+// ## When a bill is voided
+
+// Takes the charges that a void has left on the call, and returns them as they're to be vetted. The
+// bill may be about to be entered again, so the room that it frees is no reason to pay a stray tug.
+pub fn keep_held(charges: [Charge], log: CaptainsLog?) -> List<Charge> {
+  claim result.size == charges.size
+  claim every at, charge in charges {
+    result[at]
+      == if would_release(charges, at, log) {
+        Charge { ..charge, was_beyond_log: true }
+      } else {
+        charge
+      }
+  }
+
+  vet(charges, log).map(one => {
+    charge = one.charge
+    is_held_job = is_logged(charge.category) and not charge.is_already_accepted(charge.category)
+    if is_held_job and one.verdict is :accepted(_) {
+      Charge { ..charge, was_beyond_log: true }
+    } else {
+      charge
+    }
+  })
+}
+
+// After a void, no tug or pilot is accepted that wasn't already.
+pub proof fn void_releases_no_job(charges: [Charge], log: CaptainsLog?, at: Int) {
+  require 0 <= at < charges.size
+  claim not is_released_job(vet(keep_held(charges, log), log)[at])
+
+  kept = keep_held(charges, log)
+  count_alike(kept[..at], charges[..at], charges[at].category)
+  count_alike(kept[at + 1..], charges[at + 1..], charges[at].category)
+}
+
+// Keeping a charge held changes nothing for the others.
+proof fn count_alike(kept: [Charge], charges: [Charge], category: Category) {
+  require kept.size == charges.size
+  require every at, charge in charges {
+    kept[at] == Charge { ..charge, was_beyond_log: kept[at].was_beyond_log }
+  }
+
+  claim standing_jobs(kept, category) == standing_jobs(charges, category)
+    and standing_hours(kept, category) == standing_hours(charges, category)
+    and granted_jobs(kept, category) == granted_jobs(charges, category)
+    and granted_hours(kept, category) == granted_hours(charges, category)
+}
+
 // ## What the claims mean
 // Hours are counted in hundredths here, and a log that hasn't been filed has no work in it.
 
@@ -296,6 +351,13 @@ spec fn is_covered(charge: Charge, earlier: [Charge], later: [Charge], log: Capt
   jobs_left >= granted_jobs(later, category) and hours_left >= granted_hours(later, category)
 }
 
+spec fn would_release(charges: [Charge], at: Int, log: CaptainsLog?) -> Bool {
+  charge = charges.get(at) else return false
+  charge.category is :pilotage | :towage
+    and not (is_decided(charge) or charge.was_accepted or charge.was_beyond_log)
+    and is_covered(charge, charges[..at], charges[at + 1..], log)
+}
+
 spec fn is_first_or_lower(log: CaptainsLog, previous: CaptainsLog?, category: Category) -> Bool {
   previous is none
     or logged_jobs(log, category) < logged_jobs(previous, category)
@@ -326,6 +388,7 @@ spec fn is_copy(charge: Charge, other: Charge) -> Bool {
 
 spec fn true_reason(charge: Charge, log: CaptainsLog?) -> Hold {
   if charge.category is not :pilotage | :towage { return :repeats_a_charge }
+  if charge.was_beyond_log { return :was_beyond_log }
   if log is none { return :no_log }
   if charge.jobs == 0 { :no_job_named } else { :beyond_log }
 }
@@ -349,6 +412,10 @@ spec fn stays_within(vetted: [Vetted], category: Category, log: CaptainsLog?) ->
 
 spec fn releases_any(vetted: [Vetted], category: Category) -> Bool {
   vetted.any(one => got_through(one, category) and not one.charge.was_accepted)
+}
+
+spec fn is_released_job(one: Vetted) -> Bool {
+  (got_through(one, :pilotage) or got_through(one, :towage)) and not one.charge.was_accepted
 }
 
 spec fn is_paid_for(one: Vetted, category: Category) -> Bool {

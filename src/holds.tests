@@ -15,6 +15,7 @@ fn billed(category: Category, jobs: Jobs = 0, hours: Hours = 0) -> Charge {
     reviewed_amount: none,
     is_only_corrected: false,
     was_accepted: false,
+    was_beyond_log: false,
   }
 }
 

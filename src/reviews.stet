@@ -69,7 +69,8 @@ fn decide(office: Office, edit tx: Tx, charge: Charge, decision: Decision) -> Ch
   tx.must_change("""
     update {access.charges(office)}
     set reviewed_amount = {amount},
-      is_only_corrected = (status = 'accepted' and (reviewed_amount is null or is_only_corrected))
+      is_only_corrected = (status = 'accepted' and (reviewed_amount is null or is_only_corrected)),
+      was_beyond_log = was_beyond_log and {amount == 0}
     where id = {id}
     """)
 

@@ -153,10 +153,13 @@ fn save_divided(edit tx: Tx, charges: [Decided], charter: Charter) {
   }
 }
 
+// What is being settled. Only a new log makes a review lapse, and only a void keeps a charge held
+// that the log has room for.
+pub type Change = new_log | voided_bill | other
+
 // Brings the call's charges up to date, along with those that share a cap with them. It returns
-// nothing, since its caller may be a captain. Only the change that files a log says `has_new_log`,
-// since nothing else makes a review lapse.
-pub fn settle(edit tx: Tx, port_call_id: Int, has_new_log: Bool = false) {
+// nothing, since its caller may be a captain.
+pub fn settle(edit tx: Tx, port_call_id: Int, change: Change = :other) {
   books = access.books_to_settle()
   charter = row.required(tx.one<Charter>("""
     select voyage.* from {books.port_calls} join {books.voyages} on voyage.id = port_call.voyage_id
@@ -175,20 +178,34 @@ pub fn settle(edit tx: Tx, port_call_id: Int, has_new_log: Bool = false) {
     order by charge.id
     """)
 
-  if has_new_log {
-    charges = holds.lapse_reviews(lines.map(line => line.charge), logs[0], previous: logs.get(1))
-    var lapsed = List<Int>()
-    for at, charge in charges {
-      if charge != lines[at].charge { lapsed.push(lines[at].saved.id) }
-      lines[at].charge = charge
+  charges = lines.map(line => line.charge)
+  match change {
+    :new_log => {
+      lapsed =
+        replace_charges(edit lines, holds.lapse_reviews(charges, logs[0], previous: logs.get(1)))
+      tx.execute("update {books.charges} set is_only_corrected = true where id = any({lapsed})")
     }
-
-    tx.execute("update {books.charges} set is_only_corrected = true where id = any({lapsed})")
+    :voided_bill => {
+      kept = replace_charges(edit lines, holds.keep_held(charges, logs.first()))
+      tx.execute("update {books.charges} set was_beyond_log = true where id = any({kept})")
+    }
+    :other => {}
   }
 
   var affected = decide(lines, logs.first()) + sharing_room(edit tx, port_call_id, charter)
   affected.sort_by_int(charge => charge.saved.id)
   save_divided(edit tx, affected, charter)
+}
+
+// Takes a charge for each line, and returns the ids of those that differ.
+fn replace_charges(edit lines: [Line], charges: [holds.Charge]) -> List<Int> {
+  var changed = List<Int>()
+  for at, charge in charges {
+    if charge != lines[at].charge { changed.push(lines[at].saved.id) }
+    lines[at].charge = charge
+  }
+
+  changed
 }
 
 // Divides the voyage's costs again. Nothing is vetted, so no status or cost can change.
