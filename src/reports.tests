@@ -95,6 +95,45 @@ test "a refund's dollars are an exchange difference, and never a cost or an over
   })
 }
 
+// The first call's balance and its exchange difference on payments, which have to be the same in
+// its account, and in its agent's statement and balances.
+fn balance_and_exchange() -> Text {
+  columns = "balance exchange_on_payments_usd"
+  shown = numbers(admin().get("/port-calls/1/account"), "totals", columns)
+  expect numbers(admin().get("/agents/1/statement"), "items.0.totals", columns) == shown
+  expect numbers(admin().get("/balances"), "items.0.currencies.EUR", columns) == shown
+  shown
+}
+
+test "an unpaid bill doesn't change what was lost on an advance that came back" {
+  with_server(() => {
+    (call, (refunded_usd, lost)) =
+      (start_call("Thalia"), each(("10000", "0.00"), ("9200", "800.00")))
+    _ = pay(call, "advance", "TT-1", "8000", "10000")
+    _ = pay(call, "refund", "TT-2", "8000", refunded_usd)
+    expect balance_and_exchange() == "0.000 {lost}"
+    _ = bill(call, "late", "L1", [line("port_dues", 8000)], "0.75")
+    expect balance_and_exchange() == "8000.000 {lost}"
+  })
+}
+
+test "a late bill gains or loses only as it's paid, and an unused advance doesn't" {
+  with_server(() => {
+    call = start_call("Thalia")
+    _ = pay(call, "advance", "TT-1", "8000", "10000")
+    _ = bill(call, "final", "F1", [line("port_dues", 8000)])
+    late = bill(call, "late", "L1", [line("waste", 8000)], "0.75")
+    expect late.json_at("charges.0.cost_usd") == "10666.67"
+    expect balance_and_exchange() == "8000.000 0.00"
+    _ = pay(call, "settlement", "TT-2", "3000", "4100")
+    expect balance_and_exchange() == "5000.000 100.00"
+    _ = pay(call, "settlement", "TT-3", "5000", "6600")
+    expect balance_and_exchange() == "0.000 33.33"
+    _ = pay(call, "advance", "TT-4", "8000", "10800")
+    expect balance_and_exchange() == "-8000.000 33.33"
+  })
+}
+
 test "what has been voided isn't in the account" {
   with_server(() => {
     call = start_billed_call()
