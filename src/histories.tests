@@ -8,6 +8,7 @@ import ./model {
   Bill, Books, Call, Cap, Charge, Invoice, InvoiceLine, Log, Payment, PaymentKind, Service, Terms,
   Voyage, Work, positions,
 }
+import ./money { Local }
 
 with scenarios, Keys, keys.KeyChecks = test_keys()
 
@@ -588,4 +589,39 @@ test "moves agree with the model, whatever has been invoiced" {
   }
 
   run(steps)
+}
+
+// The first call's balance, and its exchange difference on payments, as the server shows them.
+fn balance_and_exchange() -> (Local, Text) {
+  account = admin().get("{call_path(0)}/account")
+  (
+    json.decode<Local>(account.json_at("totals.balance")),
+    account.json_at("totals.exchange_on_payments_usd"),
+  )
+}
+
+// Here one call is billed, paid and refunded in any order, and each sum has a rate of its own.
+test "an unpaid bill or an unused advance changes no exchange difference, whatever came before" {
+  set_time_limit(5m)
+  var rng = random.new(each(0..12))
+  with_server(() => {
+    var books = open_books()
+    for _ in 0..25 {
+      [a, b] = [rng.below(4), rng.below(4)]
+      action: Action = match rng.below(12) {
+        0..=3 => :bill(draw_item(edit rng), none, a)
+        4..=8 => :pay(PaymentKind.all[rng.below(3)], a)
+        9..=10 => :decide(a, b)
+        else => if b == 0 { :void_bill(a) } else { :void_payment(a) }
+      }
+
+      (balance, before) = balance_and_exchange()
+      act(edit books, Step { call: 0, action })
+      books.note_accepted()
+      is_unpaid = action is :bill(_, _, _) and balance >= 0
+      is_unused = action is :pay(:advance, _) and balance <= 0
+      if is_unpaid or is_unused { expect balance_and_exchange().1 == before }
+      compare_account(books, 0)
+    }
+  })
 }

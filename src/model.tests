@@ -240,20 +240,17 @@ pub fn Books.figures(self, call: Int) -> Map<Text, Int> {
   Call { estimated, estimate_rate, .. } = @calls[call]
   charges = @charges_of(call)
   (accepted, cost) = (charges.sum(at => @cost(at).accepted), charges.sum(at => @cost(at).cents))
-  (advanced, advanced_cents) = @paid(call, :advance)
-  (settled, settled_cents) = @paid(call, :settlement)
-  (refunded, refunded_cents) = @paid(call, :refund)
+  [advanced, settled, refunded] = [
+    total(@paid(call, [:advance])),
+    total(@paid(call, [:settlement])),
+    total(@paid(call, [:refund])),
+  ]
 
-  // What went to the agent is set against what came back, in services or in money.
-  (sent, sent_cents) = (advanced + settled, advanced_cents + settled_cents)
-  (back, back_cents) = (accepted + refunded, cost + refunded_cents)
-  on_payments = if sent == 0 or back == 0 {
-    0
-  } else if sent < back {
-    sent_cents - nearest(back_cents * sent, back)
-  } else {
-    nearest(sent_cents * back, sent) - back_cents
-  }
+  // What went to the agent is set against what came back, in money and then in services.
+  sent = @paid(call, [:advance, :settlement])
+  back = @paid(call, [:refund]) + charges.map(at => (@cost(at).accepted, @cost(at).cents))
+  counted = min(total(sent), total(back))
+  on_payments = cents_of_first(sent, counted) - cents_of_first(back, counted)
 
   (expected, at_old_rate) = (in_cents(estimated, estimate_rate), in_cents(accepted, estimate_rate))
   Map.of_pairs([
@@ -267,7 +264,7 @@ pub fn Books.figures(self, call: Int) -> Map<Text, Int> {
     ("advanced", advanced),
     ("settled", settled),
     ("refunded", refunded),
-    ("balance", back - sent),
+    ("balance", total(back) - total(sent)),
     ("estimated_usd", expected),
     ("overrun_usd", if accepted > estimated { at_old_rate - expected } else { 0 }),
     ("unspent_usd", if accepted < estimated { expected - at_old_rate } else { 0 }),
@@ -277,9 +274,20 @@ pub fn Books.figures(self, call: Int) -> Map<Text, Int> {
   ])
 }
 
-fn Books.paid(self, call: Int, kind: PaymentKind) -> (Int, Int) {
-  made = @payments.filter(one => one.call == call and one.kind == kind and not one.is_void)
-  (made.sum(one => one.amount), made.sum(one => one.cents))
+// Each one's amount and cents, in the order that they were entered.
+fn Books.paid(self, call: Int, kinds: [PaymentKind]) -> List<(Int, Int)> {
+  @payments
+    .filter(one => one.call == call and kinds.has(one.kind) and not one.is_void)
+    .map(one => (one.amount, one.cents))
+}
+
+fn total(items: [(Int, Int)]) -> Int { items.sum(item => item.0) }
+
+fn cents_of_first(items: [(Int, Int)], counted: Int) -> Int {
+  if counted == 0 { return 0 }
+  (amount, cents) = items[0]
+  if counted < amount { return nearest(cents * counted, amount) }
+  cents + cents_of_first(items[1..], counted - amount)
 }
 
 // Each figure of the agent's calls in that currency, added up.
