@@ -19,10 +19,12 @@ The service does as each answer says, until the owner says otherwise.
 11. A move changes no charge's status or cost, and none of an agent's totals.
 12. After a move, every accepted cost of the call is divided by its new voyage's terms, unless it's assigned. A call never leaves its vessel.
 13. Voiding a bill never releases a tug or pilot charge that's held.
+14. A bill that's wholly unpaid, or an advance that's wholly unused, adds nothing to the exchange difference on payments.
 
 ## Other rules
 - The owner's books are in US dollars, and charterers are billed in dollars too.
 - A cost is divided at its bill's rate, so the charterer shares in the move between the estimate and the bill. What is gained or lost in paying the agent stays with the owner.
+- Payments aren't tied to bills, so a bill is unpaid if the charges with lower ids, and all refunds, use up what was sent. A held charge that's accepted later takes its place by its id, and `paid_on` plays no part in the order.
 - A voyage's terms give the charterer's percentage of each category of cost, and may cap what either party bears. There are no lump sums or off-hire periods.
 - An amendment always needs `charterer_percent`, even if only the caps change. `"caps": null` gets 400.
 - Charges use up a cap's room in the order of their ids, whenever they were accepted. A held, rejected, void or assigned charge uses none, and a corrected one only what its corrected cost needs. Any write that changes how the room is used divides again every charge that it affects, on any call.

@@ -9,6 +9,7 @@ import server/row
 import server/verbs { Verbs }
 import ./access { Identity, Office }
 import ./caps { Cap }
+import ./exchange
 import ./inputs { Paging }
 import ./money { Amount, Local, Usd }
 import ./port_calls { PortCall }
@@ -28,15 +29,34 @@ data CallTotals is Row {
   agent_id: Int,
   currency: Text,
   totals: Totals,
+  lists: json.AsText<exchange.Lists>,
   owner_usd: Usd,
   charterer_usd: Usd,
 }
 
-// A charge that isn't accepted has no cost, which a constraint ensures.
+fn CallTotals.figures(self) -> Figures { variance.figures(@totals, @lists.value) }
+
+// A charge that isn't accepted has no cost, which a constraint ensures. Most of an agent's calls
+// are square, and their figures need no lists, so those are left empty.
 fn call_totals(office: Office) -> sql.Rows<CallTotals> {
   """
     select port_call.id, port_call.agent_id, port_call.currency, port_call.estimate_rate,
-      estimate.*, billed.*, paid.*
+      estimate.*, billed.*, paid.*,
+      case when accepted + refunded = advanced + settled then json_build_object()
+        else json_build_object(
+          'sent', array(
+            select json_build_object('amount', amount, 'usd', amount_usd)
+            from {access.payments(office)}
+            where port_call_id = port_call.id and voided_by is null and kind <> 'refund' order by id),
+          'back', array(
+            select json_build_object('amount', amount, 'usd', amount_usd)
+            from {access.payments(office)}
+            where port_call_id = port_call.id and voided_by is null and kind = 'refund' order by id
+          ) || array(
+            select json_build_object('amount', accepted_amount, 'usd', cost_usd)
+            from {access.charges(office)}
+            where port_call_id = port_call.id and status = 'accepted' order by id))
+      end as lists
     from {access.port_calls(office)},
       lateral (
         select coalesce(sum(amount), 0) as estimated
@@ -169,7 +189,7 @@ fn show_account(office: Office, edit tx: Tx, id: Int) -> Account {
     port_call,
     has_final_account: final_account is not none,
     categories: match_by_category(office, edit tx, id),
-    totals: variance.figures(call.totals),
+    totals: call.figures(),
     owner_usd: call.owner_usd,
     charterer_usd: call.charterer_usd,
     caps: voyage.caps.value.map(cap => usage_of(office, edit tx, cap, port_call)),
@@ -187,7 +207,7 @@ fn show_statement(office: Office, edit tx: Tx, id: Int, paging: Paging) -> Page<
   items = calls.items.map(call => StatementLine {
     port_call_id: call.id,
     currency: call.currency,
-    totals: variance.figures(call.totals),
+    totals: call.figures(),
   })
 
   Page { items, next: calls.next }
@@ -213,7 +233,7 @@ fn balances_of(office: Office, edit tx: Tx, agent: Agent) -> Balances {
   var currencies = Map<Text, Figures?>()
   for call in calls {
     edit sum = currencies.get_or_insert(call.currency, Figures {})
-    sum = sum?.plus(variance.figures(call.totals))
+    sum = sum?.plus(call.figures())
   }
 
   Balances { agent, currencies }

@@ -2,6 +2,7 @@
 // is the exchange rate's. A positive exchange difference is a loss.
 import json { Json }
 import sql { Row }
+import ./exchange
 import ./money { Amount, Local, Rate, Usd }
 
 // Each charge is rounded by itself, so a call's total can be a little more than any one Cost.
@@ -108,7 +109,8 @@ spec fn adds_up(shown: Figures) -> Bool {
 // An agent answers for prices in their own currency, so that's where an overrun is measured.
 pub fn overrun(estimated: Amount, accepted: Amount) -> Amount { max(accepted - estimated, 0) }
 
-pub fn figures(totals: Totals) -> Figures {
+// If the balance is 0, everything counts in full, so `lists` isn't read and may be empty.
+pub fn figures(totals: Totals, lists: exchange.Lists) -> Figures {
   claim result.overrun == max(totals.accepted - totals.estimated, 0)
   claim result.balance == totals.accepted - totals.advanced - totals.settled + totals.refunded
   claim result.estimated == totals.estimated
@@ -138,27 +140,22 @@ pub fn figures(totals: Totals) -> Figures {
 
   // Once the agent is square, every dollar that was paid is either a cost or an exchange
   // difference.
-  claim if result.balance == 0 and totals.advanced + totals.settled > 0 {
+  claim if result.balance == 0 {
     totals.paid_usd - totals.refunded_usd == result.cost_usd + result.exchange_on_payments_usd
   }
 
-  // Until then, the smaller side counts in full, and as much of the larger at its average rate.
-  claim is_exchange_on_payments(totals, result.exchange_on_payments_usd)
+  // Until then, it's on just the sums that have been both sent and billed or refunded.
+  claim if result.balance != 0 {
+    result.exchange_on_payments_usd == exchange.on_payments(lists)
+  }
+
   claim never panics
 
   estimated_usd = money.to_usd(totals.estimated, totals.estimate_rate)
 
   // What the call would have cost if the rate had stayed where it was.
   at_estimate_rate = money.to_usd(totals.accepted, totals.estimate_rate)
-  owed = Side {
-    local: totals.accepted + totals.refunded,
-    usd: totals.cost_usd + totals.refunded_usd,
-  }
-
-  paid = Side { local: totals.advanced + totals.settled, usd: totals.paid_usd }
-
-  // Nothing is gained or lost on a sum until it has been both billed and paid.
-  matched = min(owed.local, paid.local)
+  balance = totals.accepted + totals.refunded - totals.advanced - totals.settled
   Figures {
     estimated: totals.estimated,
     held: totals.held,
@@ -167,49 +164,30 @@ pub fn figures(totals: Totals) -> Figures {
     advanced: totals.advanced,
     settled: totals.settled,
     refunded: totals.refunded,
-    balance: owed.local - paid.local,
+    balance,
     estimated_usd,
     overrun_usd: max(at_estimate_rate - estimated_usd, 0),
     unspent_usd: max(estimated_usd - at_estimate_rate, 0),
     exchange_on_bills_usd: totals.cost_usd - at_estimate_rate,
     cost_usd: totals.cost_usd,
-    exchange_on_payments_usd: paid.usd_for(matched) - owed.usd_for(matched),
+    exchange_on_payments_usd: if balance == 0 {
+      totals.paid_usd - totals.refunded_usd - totals.cost_usd
+    } else {
+      exchange.on_payments(lists)
+    },
   }
-}
-
-// Sums are in thousandths here, and dollars in cents.
-spec fn is_exchange_on_payments(totals: Totals, loss: Usd) -> Bool {
-  paid = totals.advanced.units + totals.settled.units
-  owed = totals.accepted.units + totals.refunded.units
-  owed_cents = totals.cost_usd.units + totals.refunded_usd.units
-  if paid == 0 or owed == 0 { return loss == 0 }
-  if paid <= owed {
-    return is_nearest(totals.paid_usd.units - loss.units, owed_cents * paid, owed)
-  }
-
-  is_nearest(owed_cents + loss.units, totals.paid_usd.units * owed, paid)
-}
-
-spec fn is_nearest(whole: Int, numerator: Int, denominator: Int) -> Bool {
-  -denominator < 2 * (whole * denominator - numerator) <= denominator
 }
 
 // However the rate moves after the estimate, and whatever is paid, the overrun stays the same.
-pub proof fn overrun_ignores_exchange(a: Totals, b: Totals) {
+pub proof fn overrun_ignores_exchange(
+  a: Totals,
+  b: Totals,
+  a_lists: exchange.Lists,
+  b_lists: exchange.Lists,
+) {
   require a.estimate_rate == b.estimate_rate
     and a.estimated == b.estimated
     and a.accepted == b.accepted
-  claim figures(a).overrun == figures(b).overrun
-    and figures(a).overrun_usd == figures(b).overrun_usd
-}
-
-// One side of the agent's account.
-data Side { local: Local, usd: Usd }
-
-// What part of this side came to in dollars, at its average rate.
-fn Side.usd_for(self, part: Local) -> Usd {
-  require 0 <= part <= @local
-
-  if part == 0 { return 0 }
-  @usd.mul_div_decimal(part, @local, :half_up) else panic("a part is no more than the whole")
+  claim figures(a, a_lists).overrun == figures(b, b_lists).overrun
+    and figures(a, a_lists).overrun_usd == figures(b, b_lists).overrun_usd
 }

@@ -12,25 +12,44 @@ const estimated = Totals {
   refunded_usd: 0,
 }
 
+// For a call that has at most one payment to the agent, one refund and one charge.
+fn figures_of(totals: Totals) -> Figures {
+  figures(totals, exchange.Lists {
+    sent: item(totals.advanced + totals.settled, totals.paid_usd),
+    back: item(totals.refunded, totals.refunded_usd) + item(totals.accepted, totals.cost_usd),
+  })
+}
+
+fn item(amount: Amount, usd: UsdTotal) -> List<exchange.Item> {
+  if amount == 0 { [] } else { [exchange.Item { amount, usd }] }
+}
+
 test "a dearer euro is an exchange difference, and not an overrun" {
-  found = figures(Totals { ..estimated, accepted: 8000, cost_usd: 12_500 })
+  found = figures_of(Totals { ..estimated, accepted: 8000, cost_usd: 12_500 })
   expect found.overrun == 0 and found.overrun_usd == 0 and found.exchange_on_bills_usd == 2500
 }
 
 test "a cheaper euro doesn't hide an overrun" {
-  found = figures(Totals { ..estimated, accepted: 8800, cost_usd: 8800 })
+  found = figures_of(Totals { ..estimated, accepted: 8800, cost_usd: 8800 })
   expect found.overrun == 800 and found.overrun_usd == 1000 and found.exchange_on_bills_usd == -2200
 }
 
 test "nothing is gained or lost on payments until there's both a bill and a payment" {
-  expect figures(Totals { ..estimated, advanced: 8000, paid_usd: 11_000 }).exchange_on_payments_usd
-    == 0
-  expect figures(Totals { ..estimated, accepted: 8000, cost_usd: 12_500 }).exchange_on_payments_usd
-    == 0
+  expect figures_of(Totals {
+    ..estimated,
+    advanced: 8000,
+    paid_usd: 11_000,
+  }).exchange_on_payments_usd == 0
+
+  expect figures_of(Totals {
+    ..estimated,
+    accepted: 8000,
+    cost_usd: 12_500,
+  }).exchange_on_payments_usd == 0
 }
 
 test "an advance that covers half of the bill gains on that half" {
-  found = figures(Totals {
+  found = figures_of(Totals {
     ..estimated,
     accepted: 8000,
     cost_usd: 12_500,
@@ -42,7 +61,7 @@ test "an advance that covers half of the bill gains on that half" {
 }
 
 test "a canceled call's advance may come back worth less" {
-  found = figures(Totals {
+  found = figures_of(Totals {
     ..estimated,
     advanced: 8000,
     paid_usd: 10_000,
@@ -53,10 +72,12 @@ test "a canceled call's advance may come back worth less" {
   expect found.balance == 0 and found.exchange_on_payments_usd == 100 and found.overrun_usd == 0
 }
 
-test "any totals have figures" (totals: Totals) { _ = figures(totals) }
+test "any totals have figures" (totals: Totals, lists: exchange.Lists) {
+  _ = figures(totals, lists)
+}
 
 test "adding figures leaves none out" {
-  call = figures(Totals {
+  call = figures_of(Totals {
     ..estimated,
     held: 1,
     accepted: each(7000, 9000),
