@@ -253,3 +253,33 @@ test "a stray tug that a void would have released waits for a review, even if th
     expect helpers.unbilled() == "3750"
   })
 }
+
+// ## Undoing a rejection
+
+// Two tugs are logged and billed, and are then corrected to 0.
+fn start_call_with_tugs_struck_out() -> Text {
+  call = helpers.start_tug_call()
+  file_log(call, tugs: 2)
+  _ = bill(call, "final", "F1", [line("towage", 2000, 2)])
+  expect allow("correction", 1, 0).text_at("status") == "rejected"
+  call
+}
+
+test "tugs that are corrected back are held if the log no longer has them" {
+  with_server(() => {
+    call = start_call_with_tugs_struck_out()
+    file_log(call, tugs: 0)
+    expect allow("correction", 1, 1800).status() == 200
+    expect standings() == ["held beyond_log"] and held_and_accepted(call) == "1800.000 0.000"
+    expect helpers.unbilled() == ""
+    expect allow("review", 1, 1800).status() == 200 and helpers.unbilled() == "2250"
+  })
+}
+
+test "tugs that are corrected back are accepted at once if the log still has them" {
+  with_server(() => {
+    _ = start_call_with_tugs_struck_out()
+    expect allow("correction", 1, 1800).text_at("status") == "accepted"
+    expect helpers.unbilled() == "2250"
+  })
+}
