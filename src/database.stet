@@ -762,5 +762,16 @@ pub Migrations is db.Schema {
           add constraint waits_for_a_review check (not was_beyond_log or status <> 'accepted')
         """,
     ),
+
+    // ## Only a tug or a pilot that's held can be let past the log
+    db_rules.on_update(
+      "reviewed_only_while_held",
+      "charge",
+      """
+        old.status = 'held' or new.category not in ('towage', 'pilotage')
+          or (old.reviewed_amount > 0 and not old.is_only_corrected) is true
+          or (new.reviewed_amount > 0 and not new.is_only_corrected) is not true
+        """,
+    ),
   ]
 }

@@ -128,6 +128,20 @@ test "a corrected tug can't be left accepted beyond the log" {
   })
 }
 
+test "a tug or a pilot that isn't held can't be marked as reviewed" {
+  with_server(() => {
+    (call, category) = (helpers.start_call("Thalia"), each("towage", "pilotage"))
+    _ = admin().put("{call}/log", log_of(4))
+    _ = bill(call, "final", "F1", [line(category, 800, 1)])
+    if each(true, false) { _ = allow("correction", 1, 0) }
+    for (is_only_corrected, outcome) in [(false, "reviewed_only_while_held"), (true, "saved")] {
+      noted: sql.Statement =
+        "update charge set reviewed_amount = 800, is_only_corrected = {is_only_corrected}"
+      expect attempt([record_review(1, 800), noted, accept_for_charterer(1)]) == outcome
+    }
+  })
+}
+
 test "a first or a lower log can't leave reviewed jobs accepted beyond it" {
   with_server(() => {
     call = helpers.start_call("Thalia")

@@ -625,3 +625,23 @@ test "an unpaid bill or an unused advance changes no exchange difference, whatev
     }
   })
 }
+
+// Here half of the decisions reject a charge, so many of the rest restore one.
+test "restored tugs and pilots agree with the model, however they were rejected" {
+  set_time_limit(5m)
+  var rng = random.new(each(0..12)), steps = List<Step>()
+  for at in 0..35 {
+    effort = Effort { jobs: 1, hours: rng.below(2) }
+    action: Action = match if at < 4 { at } else { 3 + rng.below(10) } {
+      0 | 4 => :log(Effort { jobs: 1, hours: 3 }, Effort { jobs: 1 + rng.below(3), hours: 3 })
+      1..=3 =>
+        :bill(Item { service: Service.all[rng.below(6) / 5], effort, is_dear: true }, none, 0)
+      5 => :void_bill(rng.below(4))
+      else => :decide(rng.below(4), [0, 0, 2, 3][rng.below(4)])
+    }
+
+    steps.push(Step { call: 0, action })
+  }
+
+  run(steps)
+}

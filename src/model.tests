@@ -32,7 +32,7 @@ pub data Charge {
   amount: Int,
   work: Work,
   allowed: Int? = none,
-  is_overruled: Bool = false,  // It was decided while it wasn't accepted, and that hasn't lapsed.
+  is_overruled: Bool = false,  // An accountant's decision lets it off being vetted.
   was_accepted: Bool = false,
   awaits_review: Bool = false,  // A void would have released it, and no review has accepted it.
   assigned: Int? = none,
@@ -100,7 +100,8 @@ pub fn Books.standing(self, at: Int) -> Str {
   if charge.work.jobs == 0 { return "held no_job_named" }
   var left = log.of(charge.service)
   if not charge.was_accepted {
-    alike += @like(at, @charges[at + 1..]).filter(one => one.is_overruled)
+    staying = positions(@charges.size, later => later > at and @stays_accepted(later))
+    alike += @like(at, staying.map(later => @charges[later]))
   }
 
   for other in alike.filter(one => one.allowed != some(0)) {
@@ -109,6 +110,10 @@ pub fn Books.standing(self, at: Int) -> Str {
   }
 
   if left.jobs < 0 or left.hours < 0 { "held beyond_log" } else { "accepted" }
+}
+
+fn Books.stays_accepted(self, at: Int) -> Bool {
+  (@charges[at].was_accepted or @charges[at].is_overruled) and @standing(at) == "accepted"
 }
 
 pub fn Books.is_held(self, at: Int) -> Bool { @standing(at).starts_with("held") }
@@ -146,10 +151,11 @@ pub fn Books.void_bill(edit self, bill: Int) {
 
 // A review of a held charge, or a correction of any other.
 pub fn Books.decide(edit self, at: Int, amount: Int) {
-  (was_held, was_accepted) = (@is_held(at), @standing(at) == "accepted")
+  (was_held, was_rejected) = (@is_held(at), @standing(at) == "rejected")
   edit charge = @charges[at]
   if was_held and amount > 0 { charge.awaits_review = false }
-  if not was_accepted { charge.is_overruled = true }
+  if was_held { charge.is_overruled = true }
+  if was_rejected { charge.is_overruled = charge.service is :waste | :crew }
   charge.allowed = amount
 }
 
