@@ -3,6 +3,7 @@
 ## Open questions
 The service does as each answer says, until the owner says otherwise.
 
+- **When does `was_beyond_log` end?** When a review accepts the charge. If a review rejects it and a correction restores it, it's held as `was_beyond_log` again, or the log could let the stray through after all. Once a review has accepted it, it's like any reviewed charge, so it's `beyond_log` if that review lapses.
 - **May a call be moved after some of its costs were invoiced?** It may. What the old voyage was invoiced for it becomes a credit on that voyage's next invoice, and the new voyage is billed its whole part, even if both have the same charterer. Voiding the bills and entering them again comes to the same, and it keeps rule 6.
 
 ## What must always hold
@@ -35,12 +36,13 @@ The service does as each answer says, until the owner says otherwise.
 - All of an excessive charge is held, and not only the excess. The reviewer may then accept a part.
 - A missing receipt doesn't hold a charge. The call's account shows what has no receipt yet.
 - Tug and pilot charges use up the log in the order that they were entered. One that's held, or accepted in part, uses all that it billed. One that's rejected or void uses nothing.
-- A held tug or pilot charge is released only if the log also covers the later ones that a review has accepted. Accepting a later one never holds a charge that's already accepted.
+- A held tug or pilot charge is released only if the log also covers the later ones that stay accepted, as those that a review has accepted do. Accepting a later one never holds a charge that's already accepted.
 - A charge's `hold` says why it's held: `no_log` has been filed, it has `no_job_named` (as with a surcharge), its jobs or hours are `beyond_log`, it `was_beyond_log` until a bill was voided, or it `repeats_a_charge`.
 - A `beyond_log` charge that voiding a bill would release is held as `was_beyond_log`. Only a review then decides it, whatever is logged, entered or rejected. It uses up the log like any held charge, and is void if its own bill is. One that the void leaves beyond the log stays `beyond_log`.
 - A repeat is a charge, other than for a tug or a pilot, with the same category and amount as one on an earlier bill for the call. It's held even if the earlier one was rejected, but not if that's void. No other copy is held: a copied bill for two tugs is accepted if the log has four, and so is a bill that's sent again for its amount after a credit note.
 - The log only checks lines that are entered as `towage` or `pilotage`. A bill gets 400 if any other line has `jobs` above 0, though those that were saved before stay. Any line may have `hours`, and none has to. No price is checked.
-- A change to the log or a decision can release a charge, or hold one that was accepted. A voided bill can release only a repeat. A charge that an accountant decided while it was held or rejected is held again only if that review lapses. One that was only corrected while accepted, as for a credit note, is vetted like any other, and keeps its corrected amount. Corrections from before the migration `add_charge_is_only_corrected` count as reviews.
+- A change to the log or a decision can release a charge, or hold one that was accepted. A voided bill can release only a repeat. A charge that a review accepted is held again only if that review lapses. One that was only corrected while accepted, as for a credit note, is vetted like any other, and keeps its corrected amount. Corrections from before the migration `add_charge_is_only_corrected` count as reviews.
+- Correcting a rejected tug or pilot charge to more than 0 is never a review, however it was rejected. It's vetted like one that was only corrected, and keeps its new amount. It takes back its place in the log, so a later one that was accepted without a review may be held. Such corrections from before the migration `reviewed_only_while_held` count as reviews. Restoring any other rejected charge accepts it, even if it's a repeat.
 - A tug charge's review can lapse only when a log is filed that's the call's first, or has fewer tug jobs or tug hours than the one before. It lapses if the charge is accepted and names a job, and its jobs or hours, with those of the earlier tug charges that were accepted until then, exceed the new log. The same goes for pilots. A rejected charge stays rejected.
 - A charge whose review lapses is held as `beyond_log`, and counts as held when the others are vetted. It keeps its reviewed amount and its list of reviews, and is from then on like one that was only corrected.
 - Only filing a first or lower log makes a review lapse. One that a stored log already contradicted before that rule stays accepted until its call gets a lower log.

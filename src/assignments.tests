@@ -51,6 +51,8 @@ test "an assignment changes no status, and outlasts holds, reviews and correctio
     _ = allow("review", 1, 0)
     expect assign(1, "25").status() == 200 and standings() == ["rejected"] and parts() == "0"
     _ = allow("correction", 1, 800)
+    expect standings() == ["held no_log"] and parts() == "0"
+    _ = allow("review", 1, 800)
     expect standings() == ["accepted 750.00 250.00"]
     _ = admin().put("{a}/log", log_of(0))
     expect standings() == ["held beyond_log"] and parts() == "0"

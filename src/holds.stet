@@ -29,9 +29,10 @@ fn CaptainsLog.work(self, category: Category) -> Work {
 
 // `reviewed_amount` is what an accountant has allowed, which is 0 if they rejected the charge.
 // `is_only_corrected` means that this overrules no hold, because they only changed its amount while
-// it was accepted, as for a credit note, or because their review has lapsed. `was_accepted` is how
-// it stood before the change that's being settled. `was_beyond_log` means that voiding a bill would
-// have released it, and that no review has accepted it since.
+// it was accepted, as for a credit note, or restored a rejected tug or pilot, or because their
+// review has lapsed. `was_accepted` is how it stood before the change that's being settled.
+// `was_beyond_log` means that voiding a bill would have released it, and that no review has
+// accepted it since.
 pub data Charge is Row {
   bill_id: Int,
   category: Category,
@@ -183,6 +184,39 @@ pub fn vet(charges: [Charge], log: CaptainsLog?) -> List<Vetted> {
   vetted
 }
 
+// ## When an accepted charge loses its place
+
+// Returns the charges as they're to be vetted. One that's about to be held no longer counts as
+// accepted. Otherwise it would hold an earlier one that was restored, until the next change.
+pub fn displace(charges: [Charge], log: CaptainsLog?) -> List<Charge> {
+  claim result.size == charges.size
+  claim every at, charge in charges {
+    result[at]
+      == if is_displaced(charge, charges[..at], log) {
+        Charge { ..charge, was_accepted: false }
+      } else {
+        charge
+      }
+  }
+
+  claim if reviews_fit(charges, :pilotage, log) { reviews_fit(result, :pilotage, log) }
+  claim if reviews_fit(charges, :towage, log) { reviews_fit(result, :towage, log) }
+
+  var after = List<Charge>()
+  for at, charge in charges {
+    invariant after.size == at
+    invariant granted_jobs(after, :pilotage) <= granted_jobs(charges[..at], :pilotage)
+      and granted_jobs(after, :towage) <= granted_jobs(charges[..at], :towage)
+
+    is_held_now = charge.was_accepted
+      and is_logged(charge.category)
+      and verdict(charge, charges[..at], [], log) is :held(_)
+    after.push(if is_held_now { Charge { ..charge, was_accepted: false } } else { charge })
+  }
+
+  after
+}
+
 // ## When a review lapses
 
 fn lapses(charge: Charge, earlier: [Charge], log: CaptainsLog, previous: CaptainsLog?) -> Bool {
@@ -248,7 +282,7 @@ pub proof fn lower_log_covers_accepted_jobs(
   category: Category,
 ) {
   require category is :pilotage | :towage, is_first_or_lower(log, previous, category)
-  claim jobs_paid_for(vet(lapse_reviews(charges, log, previous), log), category)
+  claim jobs_paid_for(vet(displace(lapse_reviews(charges, log, previous), log), log), category)
     <= logged_jobs(log, category)
 }
 
@@ -349,6 +383,12 @@ spec fn is_covered(charge: Charge, earlier: [Charge], later: [Charge], log: Capt
   if charge.jobs == 0 { return false }
   if charge.was_accepted { return jobs_left >= 0 and hours_left >= 0 }
   jobs_left >= granted_jobs(later, category) and hours_left >= granted_hours(later, category)
+}
+
+spec fn is_displaced(charge: Charge, earlier: [Charge], log: CaptainsLog?) -> Bool {
+  charge.category is :pilotage | :towage
+    and not is_decided(charge)
+    and (charge.was_beyond_log or not is_covered(charge, earlier, [], log))
 }
 
 spec fn would_release(charges: [Charge], at: Int, log: CaptainsLog?) -> Bool {

@@ -7,6 +7,7 @@ import server/http
 import server/verbs { Verbs }
 import ./access { Identity, Office }
 import ./charges { Charge }
+import ./holds
 import ./inputs { Paging, Reason }
 import ./money { Amount }
 import ./settlement
@@ -65,12 +66,17 @@ fn decide(office: Office, edit tx: Tx, charge: Charge, decision: Decision) -> Ch
     values ({id}, {amount}, {decision.reason}, {office.id.account_id})
     """)
 
-  // Only a decision on a held or a rejected charge overrules the log.
+  // Only a review overrules the log. A correction leaves an accepted charge as reviewed as it was,
+  // and restores a rejected tug or pilot as unreviewed. Restoring any other lets a repeat through.
   tx.must_change("""
     update {access.charges(office)}
     set reviewed_amount = {amount},
-      is_only_corrected = (status = 'accepted' and (reviewed_amount is null or is_only_corrected)),
-      was_beyond_log = was_beyond_log and {amount == 0}
+      is_only_corrected = case status
+        when 'held' then false
+        when 'rejected' then {holds.is_logged(charge.category)}
+        else reviewed_amount is null or is_only_corrected
+      end,
+      was_beyond_log = was_beyond_log and not {charge.status == :held and amount > 0}
     where id = {id}
     """)
 

@@ -37,9 +37,11 @@ test "rejecting a charge frees the log for the bill that replaces it" {
 
     // Reversing that decision can't leave the same tugs accepted twice.
     _ = allow("correction", 1, 4000)
+    expect standings() == ["held beyond_log", "held beyond_log"]
+    _ = allow("review", 1, 4000)
     expect standings() == ["accepted 0.00 5000.00", "held beyond_log"]
     history = admin().get("/charges/1/reviews")
-    expect history.int_at("items.size") == 2 and history.int_at("items.0.decided_by") == 1
+    expect history.int_at("items.size") == 3 and history.int_at("items.0.decided_by") == 1
   })
 }
 
@@ -281,5 +283,33 @@ test "tugs that are corrected back are accepted at once if the log still has the
     _ = start_call_with_tugs_struck_out()
     expect allow("correction", 1, 1800).text_at("status") == "accepted"
     expect helpers.unbilled() == "2250"
+  })
+}
+
+test "restored tugs take back their place in the log from a stray that it was given to" {
+  with_server(() => {
+    call = start_call_with_tugs_struck_out()
+    _ = bill(call, "late", "L1", [line("towage", 800, 1)])
+    expect standings() == ["rejected", "accepted 0.00 1000.00"]
+    _ = allow("correction", 1, 2000)
+    expect standings() == ["accepted 0.00 2500.00", "held beyond_log"]
+  })
+}
+
+test "a stray tug that was kept held and then rejected still needs a review if it's restored" {
+  with_server(() => {
+    _ = start_call_with_reentered_account()
+    _ = allow("review", 2, 0)
+    expect allow("correction", 2, 3000).text_at("hold") == "was_beyond_log"
+    expect allow("review", 2, 3000).text_at("status") == "accepted"
+  })
+}
+
+test "a rejected repeat that's restored is accepted" {
+  with_server(() => {
+    call = start_call("Thalia")
+    for reference in ["L1", "L2"] { _ = bill(call, "late", reference, [line("waste", 800)]) }
+    _ = allow("review", 2, 0)
+    expect allow("correction", 2, 800).text_at("status") == "accepted"
   })
 }

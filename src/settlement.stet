@@ -178,18 +178,15 @@ pub fn settle(edit tx: Tx, port_call_id: Int, change: Change = :other) {
     order by charge.id
     """)
 
-  charges = lines.map(line => line.charge)
-  match change {
-    :new_log => {
-      lapsed =
-        replace_charges(edit lines, holds.lapse_reviews(charges, logs[0], previous: logs.get(1)))
-      tx.execute("update {books.charges} set is_only_corrected = true where id = any({lapsed})")
-    }
-    :voided_bill => {
-      kept = replace_charges(edit lines, holds.keep_held(charges, logs.first()))
-      tx.execute("update {books.charges} set was_beyond_log = true where id = any({kept})")
-    }
-    :other => {}
+  if change == :new_log {
+    lapsed = revise(edit lines, all => holds.lapse_reviews(all, logs[0], previous: logs.get(1)))
+    tx.execute("update {books.charges} set is_only_corrected = true where id = any({lapsed})")
+  }
+
+  _ = revise(edit lines, all => holds.displace(all, logs.first()))
+  if change == :voided_bill {
+    kept = revise(edit lines, all => holds.keep_held(all, logs.first()))
+    tx.execute("update {books.charges} set was_beyond_log = true where id = any({kept})")
   }
 
   var affected = decide(lines, logs.first()) + sharing_room(edit tx, port_call_id, charter)
@@ -197,8 +194,9 @@ pub fn settle(edit tx: Tx, port_call_id: Int, change: Change = :other) {
   save_divided(edit tx, affected, charter)
 }
 
-// Takes a charge for each line, and returns the ids of those that differ.
-fn replace_charges(edit lines: [Line], charges: [holds.Charge]) -> List<Int> {
+// Gives the lines the charges that `revised` makes of theirs, and returns the ids that changed.
+fn revise(edit lines: [Line], revised: fn([holds.Charge]) -> List<holds.Charge>) -> List<Int> {
+  charges = revised(lines.map(line => line.charge))
   var changed = List<Int>()
   for at, charge in charges {
     if charge != lines[at].charge { changed.push(lines[at].saved.id) }
