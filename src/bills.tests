@@ -142,6 +142,14 @@ test "a bill isn't entered twice, even on another call, and a call has one final
   })
 }
 
+test "a bill isn't entered again because of an unseen character" {
+  with_server(() => {
+    ((first, second), lines) = (helpers.start_two_calls(100), [line("waste", 800)])
+    expect bill(first, "late", "F-71", lines).status() == 201
+    expect outcome(bill(second, "late", "F-7\u{34f}1", lines)) == "409 duplicate_bill"
+  })
+}
+
 test "a retry gets the first reply, even if that was lost" {
   with_server(() => {
     (call, client) = (start_call("Thalia"), admin().with_header("idempotency-key", "k"))

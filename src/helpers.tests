@@ -110,7 +110,7 @@ pub fn pay(
   is_confirmed: Bool = false,
 ) -> Reply {
   body = """
-    \{"kind":"{kind}","reference":"{reference}","paid_on":"2027-03-01",
+    \{"kind":"{kind}","reference":{json.quote(reference)},"paid_on":"2027-03-01",
      "amount":{amount},"amount_usd":{usd}}
     """
   admin().post("{call}/payments", if is_confirmed { confirmed(body) } else { body })
@@ -125,7 +125,7 @@ pub fn log_of(tugs: Int) -> Text {
 
 pub fn bill_body(kind: Str, reference: Str, lines: [Str], rate: Str = "0.8") -> Text {
   """
-    \{"kind":"{kind}","reference":"{reference}","issued_on":"2027-03-20","currency":"EUR",
+    \{"kind":"{kind}","reference":{json.quote(reference)},"issued_on":"2027-03-20","currency":"EUR",
      "rate":{rate},"lines":[{lines.join(",")}]}
     """
 }

@@ -59,6 +59,23 @@ test "a payment isn't counted again because its reference was pasted, or typed i
   })
 }
 
+test "a payment isn't counted again because of an unseen character, or a rare dash" {
+  with_server(() => {
+    call = start_call("Thalia")
+    expect pay(call, "advance", "TT-1", "8000", "10000").status() == 201
+    unseen = ["\u{34f}", "\u{180e}", "\u{3164}", "\u{e0100}", "\u{2}", "\u{7f}"].map(c => "T{c}T-1")
+    dashed = ["\u{2043}", "\u{2e3a}", "\u{58a}"].map(c => "TT{c}1")
+    for again in unseen + dashed + ["TT-1\u{34f}"] {
+      expect outcome(pay(call, "advance", again, "8000", "10000")) == "409 duplicate_payment"
+    }
+
+    expect admin().get("{call}/account").json_at("totals.advanced") == "8000.000"
+    for other in ["TT-2", "TT1"] {
+      expect pay(call, "advance", other, "8000", "10000").status() == 201
+    }
+  })
+}
+
 test "a payment's dollars have to be confirmed if they're over a tenth from its estimated worth" {
   with_server(() => {
     call = helpers.start_tug_call()
