@@ -1,5 +1,6 @@
 import json
 import keys
+import unicode
 import server/db { Schema }
 import server/scenarios { Reply }
 import server/test_db
@@ -63,6 +64,72 @@ test "wherever a name is entered once, one that reads the same is refused, and n
 
     for (part, other) in [("1", "2"), ("é", "e"), ("δ", "λ"), ("-", "/"), ("-1", "-01")] {
       expect enter_at(place, original.replace(part, other)).status() == 201
+    }
+  })
+}
+
+// The characters that have a Unicode property.
+fn all_that_are(property: Str) -> List<Char> {
+  ranges = unicode.property_ranges(property) else panic("Unicode has that property")
+  var found = List<Char>()
+  for range in ranges.chunks(2) {
+    for code in range[0]..=range[1] { found.push(char_at(code)) }
+  }
+
+  found
+}
+
+fn char_at(code: Int) -> Char { Char.of(u32(code)) else panic("it isn't a surrogate") }
+
+// No text that's stored can have a NUL.
+fn controls() -> List<Char> { all_that_are("Cc").filter(c => Int(c) != 0) }
+
+fn is_spacing(control: Char) -> Bool { Int(control) is 0x09..=0x0d | 0x1c..=0x1f | 0x85 }
+
+fn ignored() -> List<Char> {
+  all_that_are("Default_Ignorable_Code_Point") + controls().filter(c => not is_spacing(c))
+}
+
+fn dashes() -> List<Char> { all_that_are("Dash") + ['\u{2043}'] }
+
+test "every ignorable character, control and dash in Unicode is seen through, in every name" {
+  set_time_limit(5m)
+  with_server(() => {
+    (_, place) = (helpers.start_call("Thalia"), each(Place.all))
+    expect enter_at(place, "é 1-2").status() == 201
+
+    // Even between a letter and its accent.
+    for run in ignored().chunks(90) {
+      expect enter_at(place, "e{run.map(c => "{c}").join("")}\u{301} 1-2").status() == 409
+    }
+
+    for c in controls().filter(one => is_spacing(one)) {
+      expect enter_at(place, "é{c}1-2").status() == 409
+    }
+
+    for c in dashes() { expect enter_at(place, "é 1{c}2").status() == 409 }
+  })
+}
+
+// The characters that aren't among these, but come just before or after one.
+fn neighbors(chars: [Char]) -> List<Char> {
+  codes = Set.of(chars.map(c => Int(c)))
+  chars
+    .flat_map(c => [Int(c) - 1, Int(c) + 1])
+    .filter(code => code != 0 and not codes.has(code))
+    .map(code => char_at(code))
+}
+
+test "the characters beside those still count, and a name is shown as it was typed" {
+  with_server(() => {
+    pairs = neighbors(ignored()).map(c => ("", "{c}"))
+      + neighbors(dashes()).map(c => ("-", "{c}"))
+      + [("A", "\u{410}"), ("T-", "\u{422}\u{34f}\u{2043}")]
+
+    for at, (one, other) in pairs {
+      for name in ["{at}x{one}x", "{at}x{other}x"] {
+        expect enter_at(:agent, name).text_at("name") == name
+      }
     }
   })
 }
