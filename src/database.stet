@@ -773,5 +773,76 @@ pub Migrations is db.Schema {
           or (new.reviewed_amount > 0 and not new.is_only_corrected) is not true
         """,
     ),
+
+    // ## A name's key sees through all of Unicode's invisible characters and dashes
+    // The sets are Unicode 17's, and src/inputs.tests compares them with its tables. The controls
+    // that are left are those that `\s` matches. The indexes keep the old key until they're
+    // rebuilt.
+    db.step(
+      "widen_name_key",
+      """
+        alter function name_key rename to old_name_key;
+        create function name_key(name text) returns text language plpgsql immutable as $$
+        declare
+          controls constant text := '\\u0001-\\u0008\\u000e-\\u001b\\u007f-\\u0084\\u0086-\\u009f';
+          ignorable constant text := '\\u00ad\\u034f\\u061c\\u115f\\u1160\\u17b4\\u17b5\\u180b-\\u180f'
+            '\\u200b-\\u200f\\u202a-\\u202e\\u2060-\\u206f\\u3164\\ufe00-\\ufe0f\\ufeff\\uffa0\\ufff0-\\ufff8'
+            '\\U0001bca0-\\U0001bca3\\U0001d173-\\U0001d17a\\U000e0000-\\U000e0fff';
+          dashes constant text := '\\u058a\\u05be\\u1400\\u1806\\u2010-\\u2015\\u2043\\u2053\\u207b\\u208b'
+            '\\u2212\\u2e17\\u2e1a\\u2e3a\\u2e3b\\u2e40\\u2e5d\\u301c\\u3030\\u30a0\\ufe31\\ufe32\\ufe58\\ufe63'
+            '\\uff0d\\U00010d6e\\U00010ead';
+          key text collate "und-x-icu" := regexp_replace(name, '[' || controls || ignorable || ']', '', 'g');
+        begin
+          key := normalize(upper(normalize(key, nfkc)), nfkc);
+          key := regexp_replace(key, '[' || dashes || ']', '-', 'g');
+          key := trim(regexp_replace(key, '\\s+', ' ', 'g'));
+          return left(translate(key, 'ΑΒΕΖΗΙΚΜΝΟΡΤΥΧ', 'ABEZHIKMNOPTYX'), 300);
+        end $$
+        """,
+    ),
+
+    // Each index again has the first of the stored rows that share a key, and the rest are marked.
+    // An index can't be made while the rules have rows left to check, so they're checked at once.
+    db.step(
+      "create_index_first_copies",
+      """
+        create procedure index_first_copies(rows_of text, key text, counts text = 'true')
+        language plpgsql as $$
+        begin
+          execute format('alter table %I add is_later_copy boolean not null default false', rows_of);
+          execute format('drop index %I', rows_of || '_name_key');
+          execute format(
+            'update %1$I set is_later_copy = true where id in (
+               select id from (
+                 select id, min(id) over (partition by %2$s) as first_id from %1$I where %3$s) keyed
+               where id <> first_id)',
+            rows_of, key, counts);
+          set constraints all immediate;
+          execute format(
+            'create unique index %I on %I (%s) where %s and not is_later_copy',
+            rows_of || '_name_key', rows_of, key, counts);
+        end $$
+        """,
+    ),
+    db.step("agent_name_key_2", "call index_first_copies('agent', 'name_key(name)')"),
+    db.step("vessel_name_key_2", "call index_first_copies('vessel', 'name_key(name)')"),
+    db.step("charterer_name_key_2", "call index_first_copies('charterer', 'name_key(name)')"),
+    db.step(
+      "voyage_name_key_2",
+      "call index_first_copies('voyage', 'vessel_id, name_key(reference)')",
+    ),
+    db.step(
+      "bill_name_key_2",
+      "call index_first_copies('bill', 'agent_id, name_key(reference)', 'voided_by is null')",
+    ),
+    db.step(
+      "payment_name_key_2",
+      "call index_first_copies('payment', 'port_call_id, name_key(reference)', 'voided_by is null')",
+    ),
+    db.step(
+      "receipt_name_key_2",
+      "call index_first_copies('receipt', 'port_call_id, category, name_key(supplier), name_key(reference)')",
+    ),
+    db.step("drop_old_name_key", "drop procedure index_first_copies; drop function old_name_key"),
   ]
 }

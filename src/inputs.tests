@@ -144,6 +144,25 @@ test "a database that already has names that read the same is upgraded, and keep
   })
 }
 
+test "names that only the wider key makes the same are kept too, and no third is let in" {
+  // These steps end before `add_charge_was_beyond_log`.
+  earlier = database.Migrations.steps[..56]
+  twins: Sql = """
+    insert into agent (name) values ('A\u{2043}1'), ('A\u{2e3a}1');
+    insert into vessel (name) select name from agent;
+    insert into charterer (name) select name from agent;
+    insert into voyage (vessel_id, charterer_id, reference, charterer_percent)
+      select 1, 1, name, '\{"unless_listed":0}' from agent
+    """
+
+  test_db.run(main.main, earlier, inserts: [twins], () => {
+    for place in [Place.agent, :vessel, :charterer, :voyage] {
+      expect enter_at(place, "A-1").status() == 409
+      expect admin().get("/{place.name}s").int_at("items.size") == 2
+    }
+  })
+}
+
 fn start_call_at(rate: Rate) -> Text {
   call = helpers.start_call("Thalia")
   expect admin().put("{call}/estimate", "\{\"rate\":{rate},\"lines\":[]}").status() == 204
