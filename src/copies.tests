@@ -1,0 +1,86 @@
+// Bills, payments and receipts that an older build let in twice, under references that now count as
+// the same.
+import keys
+import sql
+import server/db { Schema }
+import server/scenarios
+import server/test_db
+import ./database
+import ./helpers { admin, bill, entered_wrongly, line, outcome, pay, test_keys }
+import ./main
+
+with scenarios, Keys, keys.KeyChecks = test_keys()
+
+// How many migrations each of these builds had.
+const first_build = 18
+const build_with_old_key = 56
+
+// The first agent has two calls, and the second has one.
+const calls: Sql = """
+  insert into agent (name) values ('Maas'), ('Elbe');
+  insert into vessel (name) values ('Thalia');
+  insert into charterer (name) values ('Northern Grain');
+  insert into voyage (vessel_id, charterer_id, reference, charterer_percent)
+    values (1, 1, '1', '\{"unless_listed":100}');
+  insert into port_call (voyage_id, agent_id, port, arrives_on, currency, estimate_rate)
+    select 1, agent_id, 'Rotterdam', '2027-03-05', 'EUR', 0.8 from unnest(array[1, 1, 2]) agent_id
+  """
+
+// Enters each row of the table `copy` as an advance, a bill and a receipt, with that row's id.
+const entries: Sql = """
+  insert into payment (port_call_id, kind, reference, paid_on, amount, amount_usd, entered_by)
+    select call_id, 'advance', reference, '2027-03-01', 8000, 10000, 1 from copy order by id;
+  insert into receipt (port_call_id, category, supplier, reference, amount)
+    select call_id, 'towage', 'Harbor Services', reference, 800 from copy order by id;
+  insert into bill (port_call_id, agent_id, kind, reference, issued_on, rate, entered_by)
+    select bill_call_id, (select agent_id from port_call where id = bill_call_id), 'late', reference,
+      '2027-03-20', 0.8, 1
+    from copy order by id;
+  insert into charge (port_call_id, bill_id, category, description, amount, jobs, hours, hold)
+    select port_call_id, id, 'towage', '', 800, 1, 0, 'no_log' from bill order by id;
+  drop table copy
+  """
+
+// Starts the server on what a build with that many steps saved. `copies` creates the table `copy`.
+fn upgrade(steps: Int, copies: Sql, scene: fn()) {
+  earlier = database.Migrations.steps[..steps]
+  test_db.run(main.main, earlier, autostart: false, inserts: [calls, copies, entries], () => {
+    // So many migrations take longer than the 10 s of simulated time that `autostart` waits.
+    scenarios.start([])
+    expect scenarios.becomes_true(2m, () => admin().get("/healthz").end is :status(200))
+    scene()
+  })
+}
+
+const with_en_dash: Sql = """
+  create table copy (id, call_id, bill_call_id, reference) as
+    values (1, 1, 1, 'TT-1'), (2, 1, 2, 'TT\u{2013}1')
+  """
+
+const with_hyphen_bullet: Sql = """
+  create table copy (id, call_id, bill_call_id, reference) as
+    values (1, 1, 1, 'TT-1'), (2, 1, 2, 'TT\u{2043}1')
+  """
+
+fn advanced() -> Text {
+  admin().get("/port-calls/1/account").json_at("totals.advanced")
+}
+
+test "voiding the first of two stored copies doesn't let a third in, and voiding both does" {
+  (steps, copies) = each((first_build, with_en_dash), (build_with_old_key, with_hyphen_bullet))
+  upgrade(steps, copies, () => {
+    expect advanced() == "16000.000" and helpers.standings() == ["held no_log", "held no_log"]
+    for (id, outcomes) in [
+      (1, ["409 duplicate_payment", "409 duplicate_bill"]),
+      (2, ["201", "201"]),
+    ] {
+      for path in ["/payments/{id}/void", "/bills/{id}/void"] {
+        expect admin().post(path, entered_wrongly).status() == 204
+      }
+
+      expect outcome(pay("/port-calls/1", "advance", "TT-1", "8000", "10000")) == outcomes[0]
+      expect outcome(bill("/port-calls/1", "late", "TT-1", [line("waste", 1000)])) == outcomes[1]
+      expect advanced() == "8000.000"
+    }
+  })
+}
