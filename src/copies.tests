@@ -2,6 +2,7 @@
 // the same.
 import keys
 import sql
+import tasks
 import server/db { Schema }
 import server/scenarios
 import server/test_db
@@ -82,5 +83,65 @@ test "voiding the first of two stored copies doesn't let a third in, and voiding
       expect outcome(bill("/port-calls/1", "late", "TT-1", [line("waste", 1000)])) == outcomes[1]
       expect advanced() == "8000.000"
     }
+  })
+}
+
+type Entry = payment | bill | receipt
+
+fn enter(entry: Entry, reference: Str, call: Str = "/port-calls/1") -> Int {
+  reply = match entry {
+    :payment => pay(call, "advance", reference, "8000", "10000")
+    :bill => bill(call, "late", reference, [line("waste", 800)])
+    :receipt => helpers.receipt(call, "towage", reference, 800)
+  }
+
+  reply.status()
+}
+
+fn undo(entry: Entry, id: Int) {
+  path = "/{entry.name}s/{id}"
+  reply = if entry == :receipt {
+    admin().delete(path)
+  } else {
+    admin().post("{path}/void", entered_wrongly)
+  }
+
+  expect reply.status() == 204
+}
+
+// The last three are copies of A-1. They come after copies of another reference, and of the same
+// one at another agent's call.
+const three_copies: Sql = """
+  create table copy (id, call_id, bill_call_id, reference) as
+    values (1, 1, 1, 'B-1'), (2, 1, 1, 'B\u{2043}1'), (3, 3, 3, 'A-1'), (4, 3, 3, 'A\u{2043}1'),
+      (5, 1, 1, 'A\u{2043}1'), (6, 1, 2, 'A-1'), (7, 1, 1, 'a-\u{34f}1')
+  """
+
+test "another copy is refused just while any stands, in whatever order they're undone" {
+  set_time_limit(5m)
+  upgrade(each(first_build, build_with_old_key), three_copies, () => {
+    order = each([5, 6, 7], [5, 7, 6], [6, 5, 7], [6, 7, 5], [7, 5, 6], [7, 6, 5])
+    for entry in Entry.all {
+      for id in order {
+        expect enter(entry, "A\u{2013}1") == 409
+        undo(entry, id)
+      }
+
+      expect enter(entry, "A\u{2013}1") == 201 and enter(entry, "A\u{2014}1") == 409
+      for id in [1, 3] { undo(entry, id) }
+      expect enter(entry, "B-1") == 409 and enter(entry, "A-1", "/port-calls/3") == 409
+    }
+  })
+}
+
+test "no copy gets in while two of three are undone at the same time" {
+  set_time_limit(5m)
+  upgrade(build_with_old_key, three_copies, () => {
+    entry = each(Entry.all)
+    _ = simulate(only: [], () => tasks.map_index(3, i => {
+      if i == 2 { expect enter(entry, "A\u{2013}1") == 409 } else { undo(entry, 5 + i) }
+    }))
+
+    expect enter(entry, "A\u{2013}1") == 409
   })
 }
