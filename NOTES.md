@@ -58,7 +58,7 @@ The service does as each answer says, until the owner says otherwise.
 - Once a call has had a bill, even a void one, an accountant can't revise its estimate. An admin can while all of its bills are void. The old estimate isn't kept.
 - An accountant may void a bill and enter it on another call, even a new one with a higher estimate, which hides its overrun. The first call then shows its void bill and its unspent estimate.
 - A call has one final account. A late bill may come before it, or at any time after.
-- A bill's reference is used once for each agent, and a payment's once for each call, unless it's voided. A receipt's is used once for each call, category and supplier. README.md says which spellings of these, and of names, count as the same. Any that were already entered twice stay, until someone voids one.
+- A bill's reference is used once for each agent, and a payment's once for each call, unless it's voided. A receipt's is used once for each call, category and supplier. README.md says which spellings of these, and of names, count as the same. Copies that were saved before they counted as the same stay, and each counts until someone voids or deletes it. Another is refused while any of them stands.
 - A bill gets 409 `unusual_rate` if its rate is over a tenth of the estimate's rate away from that. So does a payment of any kind whose `amount_usd` is over a tenth away from its amount's worth at the estimate's rate, rounded to the cent. `"rate_confirmed": true` skips this check alone, and isn't recorded. What's saved isn't checked again if the estimate's rate is revised.
 - A payment is recorded whatever the balance is, since it has already been made.
 - An amount has up to 3 decimal places, a percentage 2, and a rate 8. One with more is refused, and not rounded. A rate is from 0.1 to 10,000,000.

@@ -803,6 +803,7 @@ pub Migrations is db.Schema {
 
     // Each index again has the first of the stored rows that share a key, and the rest are marked.
     // An index can't be made while the rules have rows left to check, so they're checked at once.
+    // `analyze` tells the planner how few are marked.
     db.step(
       "create_index_first_copies",
       """
@@ -818,6 +819,7 @@ pub Migrations is db.Schema {
                where id <> first_id)',
             rows_of, key, counts);
           set constraints all immediate;
+          execute format('analyze %I', rows_of);
           execute format(
             'create unique index %I on %I (%s) where %s and not is_later_copy',
             rows_of || '_name_key', rows_of, key, counts);
@@ -831,17 +833,66 @@ pub Migrations is db.Schema {
       "voyage_name_key_2",
       "call index_first_copies('voyage', 'vessel_id, name_key(reference)')",
     ),
+
+    // When the copy that's in an index is voided or deleted, the next takes its place. So the index
+    // refuses another while any stands. The search goes by an index of just the marked rows, since
+    // a scan would conflict with every other write to the table.
+    db.step(
+      "create_index_next_copy",
+      """
+        create function index_next_copy() returns trigger language plpgsql
+        set enable_seqscan = off set jit = off as $$
+        begin
+          if tg_table_name = 'bill' then
+            update bill set is_later_copy = false where id = (
+              select min(id) from bill
+              where is_later_copy and voided_by is null and agent_id = old.agent_id
+                and name_key(reference) = name_key(old.reference));
+          elsif tg_table_name = 'payment' then
+            update payment set is_later_copy = false where id = (
+              select min(id) from payment
+              where is_later_copy and voided_by is null and port_call_id = old.port_call_id
+                and name_key(reference) = name_key(old.reference));
+          else
+            update receipt set is_later_copy = false where id = (
+              select min(id) from receipt
+              where is_later_copy and port_call_id = old.port_call_id and category = old.category
+                and name_key(supplier) = name_key(old.supplier)
+                and name_key(reference) = name_key(old.reference));
+          end if;
+          return null;
+        end $$
+        """,
+    ),
     db.step(
       "bill_name_key_2",
-      "call index_first_copies('bill', 'agent_id, name_key(reference)', 'voided_by is null')",
+      """
+        call index_first_copies('bill', 'agent_id, name_key(reference)', 'voided_by is null');
+        create index bill_later_copies on bill (agent_id) where is_later_copy;
+        create trigger index_next_copy after update of voided_by on bill for each row
+          when (old.voided_by is null and new.voided_by is not null and not old.is_later_copy)
+          execute function index_next_copy()
+        """,
     ),
     db.step(
       "payment_name_key_2",
-      "call index_first_copies('payment', 'port_call_id, name_key(reference)', 'voided_by is null')",
+      """
+        call index_first_copies('payment', 'port_call_id, name_key(reference)', 'voided_by is null');
+        create index payment_later_copies on payment (port_call_id) where is_later_copy;
+        create trigger index_next_copy after update of voided_by on payment for each row
+          when (old.voided_by is null and new.voided_by is not null and not old.is_later_copy)
+          execute function index_next_copy()
+        """,
     ),
     db.step(
       "receipt_name_key_2",
-      "call index_first_copies('receipt', 'port_call_id, category, name_key(supplier), name_key(reference)')",
+      """
+        call index_first_copies(
+          'receipt', 'port_call_id, category, name_key(supplier), name_key(reference)');
+        create index receipt_later_copies on receipt (port_call_id) where is_later_copy;
+        create trigger index_next_copy after delete on receipt for each row
+          when (not old.is_later_copy) execute function index_next_copy()
+        """,
     ),
     db.step("drop_old_name_key", "drop procedure index_first_copies; drop function old_name_key"),
   ]
