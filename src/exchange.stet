@@ -56,6 +56,9 @@ fn Item.usd_for(self, part: Local) -> Usd {
   require 0 <= part <= @amount
   claim result.units == share_in_cents(self, part.units) and 0 <= result <= @usd
 
+  // Only one item of a list needs the division, which is slow.
+  if part == 0 { return 0 }
+  if part == @amount { return @usd }
   @usd.mul_div_decimal(part, @amount, :half_up) else panic("a part is no more than the whole")
 }
 
