@@ -298,10 +298,14 @@ test "restored tugs take back their place in the log from a stray that it was gi
 
 test "a stray tug that was kept held and then rejected still needs a review if it's restored" {
   with_server(() => {
-    _ = start_call_with_reentered_account()
+    call = start_call_with_reentered_account()
     _ = allow("review", 2, 0)
     expect allow("correction", 2, 3000).text_at("hold") == "was_beyond_log"
     expect allow("review", 2, 3000).text_at("status") == "accepted"
+
+    // From then on it's like any reviewed charge.
+    file_log(call, tugs: 0)
+    expect standings()[1] == "held beyond_log"
   })
 }
 

@@ -116,6 +116,26 @@ def largest_call():
     assert send("GET", f"{call}/account") == account
     assert send("POST", f"/voyages/{second['id']}/invoices")["total_usd"] == -tenth
 
+    # An advance pays for a charge and a half, with $15 more than they cost.
+    send("POST", f"{call}/payments", {
+        "kind": "advance", "reference": "TT-1", "paid_on": "2027-03-01", "rate_confirmed": True,
+        "amount": 749_999_998.5, "amount_usd": 7_500_000_000,
+    })
+    assert send("GET", f"{call}/account")["totals"]["exchange_on_payments_usd"] == 15
+    assert send("GET", "/balances")["items"][0]["currencies"]["IDR"]["exchange_on_payments_usd"] == 15
+
+    # A lower log holds the last two bills. A pilot is rejected and restored, and tugs are voided.
+    send("PUT", f"{call}/log", log(800))
+    for amount, status in [(0, "accepted"), (1, "held")]:
+        send("POST", "/charges/201/correction", {"accepted_amount": amount, "reason": "Checked"})
+        assert send("GET", "/charges/1801")["status"] == status
+    send("POST", "/bills/1/void", {"reason": "Entered wrongly"})
+    for bill_id, hold in [(9, "was_beyond_log"), (10, "beyond_log")]:
+        assert {charge["hold"] for charge in send("GET", f"/bills/{bill_id}")["charges"]} == {hold}
+
+    # Other charges still fill the cap, so only the assigned one is credited.
+    assert send("POST", f"{voyage}/invoices")["total_usd"] == -cost // 2000
+
 
 def busy_office():
     """Eight accountants enter 15 stray tugs for each of 4 calls, and invoice as they go."""
