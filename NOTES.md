@@ -4,7 +4,6 @@
 The service does as each answer says, until the owner says otherwise.
 
 - **When does `was_beyond_log` end?** When a review accepts the charge. If a review rejects it and a correction restores it, it's held as `was_beyond_log` again, or the log could let the stray through after all. Once a review has accepted it, it's like any reviewed charge, so it's `beyond_log` if that review lapses.
-- **May a call be moved after some of its costs were invoiced?** It may. What the old voyage was invoiced for it becomes a credit on that voyage's next invoice, and the new voyage is billed its whole part, even if both have the same charterer. Voiding the bills and entering them again comes to the same, and it keeps rule 6.
 
 ## What must always hold
 1. No tug or pilot charge beyond the captain's log is accepted, unless an accountant has reviewed it. Nor does the service release one whose jobs a review has already accepted on another bill. After a first or lower log, no tug or pilot jobs beyond it stay accepted until someone reviews them against it.
@@ -50,6 +49,7 @@ The service does as each answer says, until the owner says otherwise.
 - The office may file a log for the captain. Each version records who filed it.
 - Nobody can accept more of a charge than was billed, and a bill has no negative lines.
 - An invoice never changes. If a billed cost does, the difference is unbilled, and may be a credit.
+- A call may be moved after some of its costs were invoiced. What the old voyage was invoiced for it becomes a credit on that voyage's next invoice, and the new voyage is billed its whole part, even if both have the same charterer.
 - An invoice and its lines stay with their voyage when a call is moved. A charge's `invoiced_usd` is what its call's present voyage has been invoiced for it. If a call comes back before its credit is invoiced, the credit is dropped, and the earlier invoices count again.
 - Nothing records who moved a call, or when.
 - Half a cent is rounded up in a conversion, and goes to the owner in a division. Each charge is rounded by itself, so `exchange_on_bills_usd` can be a few cents when the rate hasn't moved, even in a USD call. Rounding isn't shown apart.

@@ -1,5 +1,7 @@
 # Reviews
 
+Each describes the commit that it names. Their three bugs have since been mended. So has what they ask about a void that releases a tug, an unpaid late bill, and undoing a correction to 0. The owner lets the other questions stand as built.
+
 ## 2027-01-07, at 1f56aed
 
 Two bugs, both small. Each was seen on the running server.
