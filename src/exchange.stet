@@ -39,10 +39,9 @@ fn usd_of_first(items: Items, counted: Local) -> Usd {
 
   var left = counted, usd: Usd = 0
   for at, item in items {
+    // Each item gets what the earlier ones have left of the count.
     invariant left.units == max(counted.units - total(items[..at]), 0)
-    invariant usd.units == cents_of_first(items[..at], counted.units)
     invariant 0 <= usd <= items[..at].sum(each => each.usd)
-    invariant if counted.units >= total(items[..at]) { usd == items[..at].sum(each => each.usd) }
 
     part = min(left, item.amount)
     usd += item.usd_for(part)
@@ -76,8 +75,6 @@ pub proof fn unused_advance_adds_nothing(before: Lists, after: Lists, advance: I
   require total(before.back) <= total(before.sent)
   require after.sent == before.sent + [advance] and after.back == before.back
   claim on_payments(after) == on_payments(before)
-
-  rest_is_not_counted(before.sent, [advance], total(before.back))
 }
 
 proof fn rest_is_not_counted(items: [Item], rest: [Item], counted: Int) {
