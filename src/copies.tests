@@ -145,3 +145,18 @@ test "no copy gets in while two of three are undone at the same time" {
     expect enter(entry, "A\u{2013}1") == 409
   })
 }
+
+const thousands_of_copies: Sql = """
+  create table copy (id, call_id, bill_call_id, reference) as
+    select n, 1, 1, 'A' || (array['-', '\u{2013}'])[1 + n % 2] || (n + 1) / 2
+    from generate_series(1, 8000) n
+  """
+
+test "thousands of stored copies don't stop an upgrade" {
+  set_time_limit(5m)
+  upgrade(first_build, thousands_of_copies, () => {
+    expect advanced() == "64000000.000"
+    undo(:payment, 7999)
+    expect enter(:payment, "A-4000") == 409
+  })
+}
