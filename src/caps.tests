@@ -263,7 +263,7 @@ test "a bill that races a change on another call, or to the cap, gets the room t
 
 test "a voyage that was saved before there were caps has none, and keeps its figures" {
   // These steps end before `create_assignment`.
-  earlier = database.Migrations.steps[..43]
+  earlier = database.Migrations.steps[..44]
   saved: Sql = """
     insert into agent (name) values ('Maas');
     insert into vessel (name) values ('Thalia');

@@ -3,18 +3,15 @@
 import keys
 import sql
 import tasks
-import server/db { Schema }
+import server/db
 import server/scenarios
 import server/test_db
-import ./database
-import ./helpers { admin, bill, entered_wrongly, line, outcome, pay, test_keys }
+import ./helpers {
+  admin, bill, entered_wrongly, first_steps, line, outcome, pay, steps_with_old_key, test_keys,
+}
 import ./main
 
 with scenarios, Keys, keys.KeyChecks = test_keys()
-
-// How many migrations each of these builds had.
-const first_build = 18
-const build_with_old_key = 56
 
 // The first agent has two calls, and the second has one.
 const calls: Sql = """
@@ -42,9 +39,8 @@ const entries: Sql = """
   drop table copy
   """
 
-// Starts the server on what a build with that many steps saved. `copies` creates the table `copy`.
-fn upgrade(steps: Int, copies: Sql, scene: fn()) {
-  earlier = database.Migrations.steps[..steps]
+// Starts the server on what a build with those migrations saved. `copies` creates the table `copy`.
+fn upgrade(earlier: [db.Step], copies: Sql, scene: fn()) {
   test_db.run(main.main, earlier, autostart: false, inserts: [calls, copies, entries], () => {
     // So many migrations take longer than the 10 s of simulated time that `autostart` waits.
     scenarios.start([])
@@ -68,7 +64,7 @@ fn advanced() -> Text {
 }
 
 test "voiding the first of two stored copies doesn't let a third in, and voiding both does" {
-  (steps, copies) = each((first_build, with_en_dash), (build_with_old_key, with_hyphen_bullet))
+  (steps, copies) = each((first_steps(), with_en_dash), (steps_with_old_key(), with_hyphen_bullet))
   upgrade(steps, copies, () => {
     expect advanced() == "16000.000" and helpers.standings() == ["held no_log", "held no_log"]
     for (id, outcomes) in [
@@ -119,7 +115,7 @@ const three_copies: Sql = """
 
 test "another copy is refused just while any stands, in whatever order they're undone" {
   set_time_limit(5m)
-  upgrade(each(first_build, build_with_old_key), three_copies, () => {
+  upgrade(each(first_steps(), steps_with_old_key()), three_copies, () => {
     order = each([5, 6, 7], [5, 7, 6], [6, 5, 7], [6, 7, 5], [7, 5, 6], [7, 6, 5])
     for entry in Entry.all {
       for id in order {
@@ -136,7 +132,7 @@ test "another copy is refused just while any stands, in whatever order they're u
 
 test "no copy gets in while two of three are undone at the same time" {
   set_time_limit(5m)
-  upgrade(build_with_old_key, three_copies, () => {
+  upgrade(steps_with_old_key(), three_copies, () => {
     entry = each(Entry.all)
     _ = simulate(only: [], () => tasks.map_index(3, i => {
       if i == 2 { expect enter(entry, "A\u{2013}1") == 409 } else { undo(entry, 5 + i) }
@@ -154,7 +150,7 @@ const thousands_of_copies: Sql = """
 
 test "thousands of stored copies don't stop an upgrade" {
   set_time_limit(5m)
-  upgrade(first_build, thousands_of_copies, () => {
+  upgrade(first_steps(), thousands_of_copies, () => {
     expect advanced() == "64000000.000"
     undo(:payment, 7999)
     expect enter(:payment, "A-4000") == 409

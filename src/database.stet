@@ -470,6 +470,20 @@ pub Migrations is db.Schema {
         end $$
         """,
     ),
+
+    // That list of ids has no room for a few thousand. `index_first_copies` replaces these indexes,
+    // so a database that doesn't have them yet gets empty ones. This step was added afterwards, and
+    // changes nothing in one that does.
+    db.step(
+      "skip_keep_unique",
+      """
+        create or replace procedure keep_unique(rows_of text, key text, counts text = 'true')
+        language plpgsql as $$
+        begin
+          execute format('create index %I on %I (id) where false', rows_of || '_name_key', rows_of);
+        end $$
+        """,
+    ),
     db.step("agent_name_key", "call keep_unique('agent', 'name_key(name)')"),
     db.step("vessel_name_key", "call keep_unique('vessel', 'name_key(name)')"),
     db.step("charterer_name_key", "call keep_unique('charterer', 'name_key(name)')"),
@@ -895,5 +909,6 @@ pub Migrations is db.Schema {
         """,
     ),
     db.step("drop_old_name_key", "drop procedure index_first_copies; drop function old_name_key"),
+    db.step("drop_skipped_keep_unique", "drop procedure if exists keep_unique"),
   ]
 }

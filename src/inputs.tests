@@ -145,8 +145,7 @@ test "a database that already has names that read the same is upgraded, and keep
 }
 
 test "names that only the wider key makes the same are kept too, and no third is let in" {
-  // These steps end before `add_charge_was_beyond_log`.
-  earlier = database.Migrations.steps[..56]
+  earlier = helpers.steps_with_old_key()
   twins: Sql = """
     insert into agent (name) values ('A\u{2043}1'), ('A\u{2e3a}1');
     insert into vessel (name) select name from agent;

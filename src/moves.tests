@@ -204,7 +204,7 @@ test "a credit stays with the voyage that was invoiced, even for a void bill or 
 
 test "a call that was invoiced before there were moves is credited too" {
   // These steps end before `call_stays_with_its_vessel`.
-  earlier = database.Migrations.steps[..47]
+  earlier = database.Migrations.steps[..48]
   saved: Sql = """
     insert into agent (name) values ('Maas');
     insert into vessel (name) values ('Thalia');
