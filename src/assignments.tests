@@ -3,7 +3,7 @@ import tasks
 import server/scenarios
 import ./helpers {
   admin, allow, amend, assign, bill, invoice_total, line, log_of, numbers, outcome, parts,
-  standings, start_two_calls, test_keys, unbilled, with_server,
+  standings, start_two_calls, test_keys, unbilled, void, with_server,
 }
 
 with scenarios, Keys, keys.KeyChecks = test_keys()
@@ -59,7 +59,7 @@ test "an assignment changes no status, and outlasts holds, reviews and correctio
     _ = allow("review", 1, 400)
     expect standings() == ["accepted 375.00 125.00"]
 
-    _ = admin().post("/bills/1/void", helpers.entered_wrongly)
+    _ = void(:bill, 1)
     expect outcome(assign(1, each("50", "null"))) == "409 void"
     expect admin().get("/charges/1").json_at("assigned_percent") == "25.00"
     expect admin().get("/charges/1/assignments").int_at("items.size") == 2

@@ -5,7 +5,7 @@ import server/scenarios
 import server/test_db
 import ./helpers {
   admin, bill, bill_body, created_id, line, log_of, outcome, standings, start_call, test_keys,
-  timed_line, with_server,
+  timed_line, void, with_server,
 }
 import ./terms { Category }
 
@@ -64,7 +64,7 @@ test "a line's hours are kept, and add up over bills against the log's" {
 
     _ = bill(call, "late", "L1", [timed_line(category, 400, 1, rest.replace(".75", ".76"))])
     expect standings() == ["accepted 0.00 1000.00", "held beyond_log"]
-    _ = admin().post("/bills/2/void", helpers.entered_wrongly)
+    _ = void(:bill, 2)
     _ = bill(call, "late", "L1", [timed_line(category, 400, 1, rest)])
     expect standings() == ["accepted 0.00 1000.00", "void", "accepted 0.00 500.00"]
 
@@ -179,13 +179,13 @@ test "a voided bill frees its reference, and its share of the log for the bills 
     _ = admin().put("{call}/log", log_of(4))
     _ = bill(call, "final", "F1", [line("towage", 4000, 4), line("waste", 800)])
     _ = bill(call, "late", "L1", [line("towage", 800, 1)])
-    expect admin().post("/bills/1/void", helpers.entered_wrongly).status() == 204
-    expect outcome(admin().post("/bills/1/void", helpers.entered_wrongly)) == "409 void"
+    expect void(:bill, 1).status() == 204
+    expect outcome(void(:bill, 1)) == "409 void"
     expect outcome(helpers.allow("correction", 1, 4000)) == "409 void"
     expect bill(call, "final", "F1", [line("waste", 800), line("towage", 3000, 3)]).status() == 201
     expect standings()
       == ["void", "void", "held was_beyond_log", "accepted 1000.00 0.00", "accepted 0.00 3750.00"]
-    _ = admin().post("/bills/2/void", helpers.entered_wrongly)
+    _ = void(:bill, 2)
     expect standings()[2] == "void"
   })
 }
@@ -196,7 +196,7 @@ test "a void releases a repeat, and leaves a tug that's still beyond the log to 
     _ = admin().put("{call}/log", log_of(4))
     _ = bill(call, "final", "F1", [line("towage", 4000, 4), line("waste", 800)])
     _ = bill(call, "late", "L1", [line("towage", 4000, 5), line("waste", 800)])
-    _ = admin().post("/bills/1/void", helpers.entered_wrongly)
+    _ = void(:bill, 1)
     expect standings()[2..] == ["held beyond_log", "accepted 1000.00 0.00"]
     _ = admin().put("{call}/log", log_of(5))
     expect standings()[2] == "accepted 0.00 5000.00"
@@ -210,9 +210,7 @@ test "a stray tug that races a void is kept held, unless it came second" {
     _ = admin().put("{call}/log", log_of(4))
     _ = bill(call, "final", "F1", [line("towage", 4000, 4)])
     replies = simulate(only: [], () => tasks.map_index(2, i => {
-      if i == 0 {
-        return admin().post("/bills/1/void", helpers.entered_wrongly)
-      }
+      if i == 0 { return void(:bill, 1) }
 
       bill(call, "late", "L1", [line("towage", 800, 1)])
     }))
@@ -234,7 +232,7 @@ test "a bill's rate has to be confirmed if it's over a tenth from the estimate's
     expect standings().is_empty()
     for rate in ["0.88", "0.72"] {
       id = bill(call, "final", "F1", tugs, rate).int_at("bill.id")
-      expect admin().post("/bills/{id}/void", helpers.entered_wrongly).status() == 204
+      expect void(:bill, id).status() == 204
     }
 
     expect bill(call, "final", "F1", tugs, "1.25", is_confirmed: true).status() == 201
@@ -282,6 +280,6 @@ test "a line that was saved with jobs in another category stays, and can be corr
     expect admin().put("{call}/log", log_of(0)).status() == 204
     expect helpers.allow("correction", 1, 800).int_at("jobs") == 4
     expect standings() == ["accepted 1000.00 0.00"]
-    expect admin().post("/bills/1/void", helpers.entered_wrongly).status() == 204
+    expect void(:bill, 1).status() == 204
   })
 }

@@ -6,7 +6,7 @@ import server/test_db
 import ./database
 import ./helpers {
   admin, allow, amend, assign, bill, cap, dollars, invoice_total, line, log_of, outcome, parts,
-  standings, start_two_calls, test_keys, unbilled, with_server,
+  standings, start_two_calls, test_keys, unbilled, void, with_server,
 }
 import ./main
 
@@ -77,7 +77,7 @@ test "a charge that a log releases takes its place by its id, and gives it up wh
     filed = helpers.add_captain("maria", 1).put("{a}/log", log_of(4))
     expect filed.status() == 204 and filed.body == ""
     expect parts() == "5000 1000" and unbilled() == "5000 -3000"
-    _ = admin().post("/bills/1/void", helpers.entered_wrongly)
+    _ = void(:bill, 1)
     expect parts() == "0 4000" and unbilled() == ""
   })
 }
@@ -95,7 +95,7 @@ test "nothing is moved of a capped charge once it's held, rejected or void" {
     _ = match each("held", "rejected", "void") {
       "held" => admin().put("{a}/log", log_of(0))
       "rejected" => allow("correction", 1, 0)
-      else => admin().post("/bills/1/void", helpers.entered_wrongly)
+      else => void(:bill, 1)
     }
 
     expect parts() == "0 600" and moved() == "0 -400"
@@ -116,7 +116,7 @@ test "an assigned charge is outside the cap, and returns to its old place" {
     expect assign(5, "25").text_at("hold") == "no_log" and parts() == "5000 1000 1000 5000 0"
     _ = admin().put("{a}/log", log_of(1))
     expect parts() == "5000 1000 1000 5000 250"
-    _ = admin().post("/bills/3/void", helpers.entered_wrongly)
+    _ = void(:bill, 3)
     expect outcome(assign(5, "25")) == "409 void"
   })
 }
@@ -249,7 +249,7 @@ test "a bill that races a change on another call, or to the cap, gets the room t
       reply = match change {
         "correct" => allow("correction", 1, 400)
         "assign" => assign(1, "100")
-        "void" => admin().post("/bills/1/void", helpers.entered_wrongly)
+        "void" => void(:bill, 1)
         else => amend(100, [cap("charterer", "crew", "voyage", "1001")])
       }
 

@@ -7,7 +7,7 @@ import server/db
 import server/scenarios
 import server/test_db
 import ./helpers {
-  admin, bill, entered_wrongly, first_steps, line, outcome, pay, steps_with_old_key, test_keys,
+  admin, bill, first_steps, line, outcome, pay, steps_with_old_key, test_keys, void,
 }
 import ./main
 
@@ -71,10 +71,7 @@ test "voiding the first of two stored copies doesn't let a third in, and voiding
       (1, ["409 duplicate_payment", "409 duplicate_bill"]),
       (2, ["201", "201"]),
     ] {
-      for path in ["/payments/{id}/void", "/bills/{id}/void"] {
-        expect admin().post(path, entered_wrongly).status() == 204
-      }
-
+      for entry in [Entry.payment, :bill] { undo(entry, id) }
       expect outcome(pay("/port-calls/1", "advance", "TT-1", "8000", "10000")) == outcomes[0]
       expect outcome(bill("/port-calls/1", "late", "TT-1", [line("waste", 1000)])) == outcomes[1]
       expect advanced() == "8000.000"
@@ -95,11 +92,10 @@ fn enter(entry: Entry, reference: Str, call: Str = "/port-calls/1") -> Int {
 }
 
 fn undo(entry: Entry, id: Int) {
-  path = "/{entry.name}s/{id}"
-  reply = if entry == :receipt {
-    admin().delete(path)
-  } else {
-    admin().post("{path}/void", entered_wrongly)
+  reply = match entry {
+    :payment => void(:payment, id)
+    :bill => void(:bill, id)
+    :receipt => admin().delete("/receipts/{id}")
   }
 
   expect reply.status() == 204

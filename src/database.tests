@@ -5,7 +5,10 @@ import sql
 import server/db { Db }
 import server/scenarios
 import server/test_db
-import ./helpers { admin, allow, bill, line, log_of, test_keys, timed_line, with_server }
+import ./helpers {
+  admin, allow, bill, invoice, invoice_total, line, log_of, test_keys, timed_line, void,
+  with_server,
+}
 import ./money
 import ./terms
 
@@ -109,7 +112,7 @@ test "a tug that a void would have released can't be accepted because the log co
     call = helpers.start_call("Thalia")
     _ = admin().put("{call}/log", log_of(1))
     for reference in ["L1", "L2"] { _ = bill(call, "late", reference, [line("towage", 800, 1)]) }
-    _ = admin().post("/bills/1/void", helpers.entered_wrongly)
+    _ = void(:bill, 1)
     expect attempt([accept_for_charterer(2)]) == "waits_for_a_review"
     reviewed: sql.Statement =
       "update charge set reviewed_amount = 800, was_beyond_log = false where id = 2"
@@ -429,7 +432,7 @@ test "half a cent is rounded alike, in a conversion and in a division" {
 fn start_invoiced_call() {
   call = helpers.start_call("Thalia")
   _ = bill(call, "final", "F1", [line("agency_fee", 1600)])
-  expect admin().post("/voyages/1/invoices", "").status() == 201
+  expect invoice().status() == 201
   _ = bill(call, "late", "L1", [line("agency_fee", 800)])
   scenarios.wait(1s)
 }
@@ -455,7 +458,7 @@ test "an invoice can't be changed, added to or deleted, even if the sums still a
       == "voyage_keeps_its_charterer"
 
     // With its bill void, the charge would be right to have nothing invoiced.
-    _ = admin().post("/bills/1/void", helpers.entered_wrongly)
+    _ = void(:bill, 1)
     remove_lines: sql.Statement = "delete from invoice_line"
     expect attempt([remove_lines, note_invoiced(1, 0)]) == "invoice_line_is_kept"
     expect attempt([remove_lines, note_invoiced(1, 0), "delete from invoice"]) == "invoice_is_kept"
@@ -531,7 +534,7 @@ test "the voyage that a call has left is credited in full, and can't be billed f
     expect attempt([add_invoice(-999), add_invoice_line(2, 1, -999), rest])
       == "invoiced_up_to_the_share"
 
-    expect helpers.unbilled() == "-1000" and helpers.invoice_total() == "-1000.00"
+    expect helpers.unbilled() == "-1000" and invoice_total() == "-1000.00"
     expect helpers.unbilled() == ""
     expect helpers.dollars("/voyages/2/unbilled", "amount_usd") == "1000 500"
   })

@@ -6,6 +6,7 @@ import server/scenarios { Reply, TestClient, as_user }
 import server/test_db
 import ./database
 import ./main
+import ./money { Local, Usd }
 
 const admin_token: Str = "the admin's token for tests"
 
@@ -124,7 +125,11 @@ pub fn pay(
   admin().post("{call}/payments", if is_confirmed { confirmed(body) } else { body })
 }
 
-pub const entered_wrongly: Str = `{"reason":"Entered wrongly"}`
+pub type Voidable = bill | payment
+
+pub fn void(kind: Voidable, id: Int, client: TestClient = admin()) -> Reply {
+  client.post("/{kind.name}s/{id}/void", `{"reason":"Entered wrongly"}`)
+}
 
 // A log of two pilots, and of two hours for each tug.
 pub fn log_of(tugs: Int) -> Text {
@@ -236,7 +241,27 @@ pub fn dollars(path: Str, name: Str) -> Text {
 // The charterer's part of each charge.
 pub fn parts() -> Text { dollars("/charges", "charterer_usd") }
 
-pub fn unbilled() -> Text { dollars("/voyages/1/unbilled", "amount_usd") }
+// ## What's owed
 
-// Issues an invoice for the first voyage.
-pub fn invoice_total() -> Text { admin().post("/voyages/1/invoices", "").json_at("total_usd") }
+pub fn unbilled(voyage_id: Int = 1) -> Text {
+  dollars("/voyages/{voyage_id}/unbilled", "amount_usd")
+}
+
+pub fn invoice(voyage_id: Int = 1) -> Reply { admin().post("/voyages/{voyage_id}/invoices", "") }
+
+// Issues an invoice, and returns its total, or else the code of the refusal.
+pub fn invoice_total(voyage_id: Int = 1) -> Text {
+  reply = invoice(voyage_id)
+  if reply.status() == 201 { reply.json_at("total_usd") } else { reply.text_at("code") }
+}
+
+// The first call's balance and its exchange difference on payments, which have to be the same in
+// its account and in its agent's statement.
+pub fn balance_and_exchange() -> (Local, Usd) {
+  account = admin().get("/port-calls/1/account")
+  expect admin().get("/agents/1/statement").json_at("items.0.totals") == account.json_at("totals")
+  (
+    json.decode<Local>(account.json_at("totals.balance")),
+    json.decode<Usd>(account.json_at("totals.exchange_on_payments_usd")),
+  )
+}

@@ -3,12 +3,13 @@ import json
 import keys
 import random
 import server/scenarios { Reply, kill, start }
-import ./helpers { admin, created_id, entered_wrongly, outcome, test_keys, with_server }
+import ./helpers {
+  admin, balance_and_exchange, created_id, invoice, outcome, test_keys, void, with_server,
+}
 import ./model {
   Bill, Books, Call, Cap, Charge, Invoice, InvoiceLine, Log, Payment, PaymentKind, Service, Terms,
   Voyage, Work, positions,
 }
-import ./money { Local }
 
 with scenarios, Keys, keys.KeyChecks = test_keys()
 
@@ -189,7 +190,7 @@ fn act(edit books: Books, step: Step) {
     }
     :void_bill(back) => if count_back(bills, back) is some(at) {
       held = jobs_that_are("held")
-      void("/bills/{at + 1}", books.bills[at].is_void)
+      expect outcome(void(:bill, at + 1)) == outcome_of_void(books.bills[at].is_void)
       expect not jobs_that_are("accepted").any(id => held.has(id))
       books.void_bill(at)
     }
@@ -249,12 +250,12 @@ fn act(edit books: Books, step: Step) {
     :void_payment(back) => {
       payments = positions(books.payments.size, at => books.payments[at].call == call)
       if count_back(payments, back) is some(at) {
-        void("/payments/{at + 1}", books.payments[at].is_void)
+        expect outcome(void(:payment, at + 1)) == outcome_of_void(books.payments[at].is_void)
         books.payments[at].is_void = true
       }
     }
     :invoice => {
-      (reply, lines) = (admin().post("/voyages/{voyage + 1}/invoices", ""), books.unbilled(voyage))
+      (reply, lines) = (invoice(voyage + 1), books.unbilled(voyage))
       expect outcome(reply) == if lines.is_empty() { "409 nothing_to_bill" } else { "201" }
       if not lines.is_empty() {
         expect reply.json_at("total_usd") == usd(lines.sum(line => line.cents))
@@ -301,9 +302,8 @@ fn enter_at_a_rate(is_unusual: Bool, send: fn(Bool) -> Reply) {
   expect send(is_unusual).status() == 201
 }
 
-fn void(path: Str, is_void: Bool) {
-  reply = admin().post("{path}/void", entered_wrongly)
-  expect outcome(reply) == if is_void { "409 void" } else { "204" }
+fn outcome_of_void(was_void: Bool) -> Str {
+  if was_void { "409 void" } else { "204" }
 }
 
 // The ids of the tug and pilot charges that the server shows with this status.
@@ -589,15 +589,6 @@ test "moves agree with the model, whatever has been invoiced" {
   }
 
   run(steps)
-}
-
-// The first call's balance, and its exchange difference on payments, as the server shows them.
-fn balance_and_exchange() -> (Local, Text) {
-  account = admin().get("{call_path(0)}/account")
-  (
-    json.decode<Local>(account.json_at("totals.balance")),
-    account.json_at("totals.exchange_on_payments_usd"),
-  )
 }
 
 // Here one call is billed, paid and refunded in any order, and each sum has a rate of its own.

@@ -6,7 +6,9 @@ import server/request_search
 import server/scenarios { Reply }
 import server/test_db
 import server/two_worlds
-import ./helpers { admin, bill, created_id, line, log_of, standings, test_keys, with_server }
+import ./helpers {
+  admin, bill, created_id, invoice, line, log_of, standings, test_keys, with_server,
+}
 
 with scenarios, Keys, keys.KeyChecks = test_keys()
 
@@ -46,7 +48,7 @@ fn set_up_vessel(name: Str) -> Customer {
   _ = helpers.allow("correction", billed.int_at("charges.0.id"), 3600)
   _ = helpers.allow("review", billed.int_at("charges.2.id"), 800)
   _ = helpers.assign(billed.int_at("charges.2.id"), "25")
-  _ = admin().post("/voyages/{voyage_id}/invoices", "")
+  _ = invoice(voyage_id)
   for id in [next_id, voyage_id] { _ = helpers.move(call, id) }
   _ = created_id(admin().post("/accounts", "\{\"name\":\"{name}'s admin\",\"role\":\"admin\"}"))
   accountant = helpers.add_accountant("{name}'s accountant")
@@ -107,9 +109,9 @@ fn enter_money(call: Str) -> Reply {
   _ = helpers.allow("review", 2, 2000)
   _ = helpers.assign(2, "75")
   _ = helpers.amend(25, [helpers.cap("charterer", "towage", "voyage", "1000")])
-  invoice = admin().post("/voyages/1/invoices", "")
-  expect invoice.status() == 201
-  invoice
+  issued = invoice()
+  expect issued.status() == 201
+  issued
 }
 
 test "a bill is saved whole and once, whatever fails" {

@@ -5,8 +5,8 @@ import server/scenarios
 import server/test_db
 import ./database
 import ./helpers {
-  add_voyage, admin, amend, assign, bill, cap, created_id, dollars, line, move, numbers, outcome,
-  parts, standings, test_keys, with_server,
+  add_voyage, admin, amend, assign, bill, cap, created_id, dollars, invoice, invoice_total, line,
+  move, numbers, outcome, parts, standings, test_keys, unbilled, void, with_server,
 }
 import ./main
 
@@ -33,18 +33,6 @@ fn add_dues_call(voyage_id: Int) -> Text {
   call
 }
 
-fn unbilled(voyage_id: Int) -> Text { dollars("/voyages/{voyage_id}/unbilled", "amount_usd") }
-
-// The invoice's total, or the code of the refusal.
-fn invoice(voyage_id: Int) -> Text {
-  reply = admin().post("/voyages/{voyage_id}/invoices", "")
-  if reply.status() == 201 {
-    reply.json_at("total_usd").replace(".00", "")
-  } else {
-    reply.text_at("code")
-  }
-}
-
 // What's shown at these paths, which have spaces between them.
 fn shown(paths: Str) -> List<Text> { paths.words().map(path => admin().get(path).body) }
 
@@ -65,7 +53,7 @@ test "a moved call is listed, divided and invoiced under its new voyage" {
     expect admin().get("/port-calls?voyage_id={v}").json_at("items") == "[]"
     expect numbers(admin().get("{a}/account"), "totals", "balance overrun") == "800.000 800.000"
     expect shown("/balances /agents/1/statement") == balances
-    expect invoice(w) == "3000" and invoice(v) == "nothing_to_bill"
+    expect invoice_total(w) == "3000.00" and invoice_total(v) == "nothing_to_bill"
   })
 }
 
@@ -79,7 +67,7 @@ test "a call can be moved back, and naming its own voyage changes nothing" {
     expect again.status() == 200 and again.body == admin().get(a).body
     expect all_that_moves() == before
 
-    expect invoice(v) == "6000" and move(a, v).status() == 200 and unbilled(v) == ""
+    expect invoice_total(v) == "6000.00" and move(a, v).status() == 200 and unbilled(v) == ""
   })
 }
 
@@ -160,7 +148,7 @@ test "a refused move changes nothing" {
 test "the old voyage is credited all that it was invoiced, and the new one is billed its whole part" {
   with_server(() => {
     start_on_v()
-    expect invoice(v) == "6000"
+    expect invoice_total(v) == "6000.00"
     issued = shown("/voyages/{v}/invoices /invoices/1/lines")
     expect move(a, w).status() == 200 and shown("/voyages/{v}/invoices /invoices/1/lines") == issued
     expect unbilled(v) == "-5000 -1000" and unbilled(w) == "2500 500"
@@ -168,7 +156,7 @@ test "the old voyage is credited all that it was invoiced, and the new one is bi
     expect dollars("/charges", "invoiced_usd") == "0 0"
 
     for voyage_id in each([v, w], [w, v]) {
-      expect invoice(voyage_id) == if voyage_id == v { "-6000" } else { "3000" }
+      expect invoice_total(voyage_id) == if voyage_id == v { "-6000.00" } else { "3000.00" }
     }
 
     expect dollars("/unbilled", "total_usd") == ""
@@ -179,9 +167,11 @@ test "the old voyage is credited all that it was invoiced, and the new one is bi
 test "a call that comes back is billed again only if it was credited" {
   with_server(() => {
     start_on_v()
-    expect invoice(v) == "6000" and move(a, w).status() == 200 and invoice(w) == "3000"
+    expect invoice_total(v) == "6000.00"
+      and move(a, w).status() == 200
+      and invoice_total(w) == "3000.00"
     is_credited = each(false, true)
-    if is_credited { expect invoice(v) == "-6000" }
+    if is_credited { expect invoice_total(v) == "-6000.00" }
     expect move(a, v).status() == 200 and unbilled(w) == "-2500 -500"
     expect unbilled(v) == if is_credited { "5000 1000" } else { "" }
   })
@@ -190,15 +180,15 @@ test "a call that comes back is billed again only if it was credited" {
 test "a credit stays with the voyage that was invoiced, even for a void bill or after another move" {
   with_server(() => {
     start_on_v()
-    expect invoice(v) == "6000"
-    _ = admin().post("/bills/1/void", helpers.entered_wrongly)
+    expect invoice_total(v) == "6000.00"
+    _ = void(:bill, 1)
     _ = bill(a, "final", "F1", [line("port_dues", 3200)])
-    expect move(a, w).status() == 200 and invoice(w) == "2000"
+    expect move(a, w).status() == 200 and invoice_total(w) == "2000.00"
     third = add_voyage("X", 25)
     expect move(a, third).status() == 200
     _ = add_dues_call(v)
     expect [v, w, third].map(id => unbilled(id)) == ["-5000 -1000 5000", "-2000", "1000"]
-    expect [v, w, third].map(id => invoice(id)) == ["-1000", "-2000", "1000"]
+    expect [v, w, third].map(id => invoice_total(id)) == ["-1000.00", "-2000.00", "1000.00"]
   })
 }
 
@@ -224,7 +214,7 @@ test "a call that was invoiced before there were moves is credited too" {
 
   test_db.run(main.main, earlier, inserts: [saved], () => {
     expect unbilled(v) == "" and move(a, w).status() == 200
-    expect invoice(v) == "-1000" and invoice(w) == "500"
+    expect invoice_total(v) == "-1000.00" and invoice_total(w) == "500.00"
   })
 }
 
@@ -251,7 +241,7 @@ test "whatever races a move, each charterer is billed their own part once" {
     statuses = simulate(only: [], () => tasks.map_index(2, i => {
       if i == 0 { return move(a, w).status() }
       reply = match change {
-        "invoice" => admin().post("/voyages/{v}/invoices", "")
+        "invoice" => invoice(v)
         "bill" => bill(a, "late", "L1", [line("crew", 400)])
         "amend" => admin().put("/voyages/{w}/terms", `{"charterer_percent":{"unless_listed":10}}`)
         else => move(a, w)
@@ -270,7 +260,7 @@ test "when two calls change places at once, each voyage's cap is kept" {
     start_on_v([cap("charterer", "port_dues", "voyage", "2000")])
     _ = amend(100, [cap("charterer", "port_dues", "voyage", "4000")])
     moves = [(a, w), (add_dues_call(w), v)]
-    expect [v, w].map(id => invoice(id)) == ["5000", "2000"]
+    expect [v, w].map(id => invoice_total(id)) == ["5000.00", "2000.00"]
     statuses = simulate(only: [], () => tasks.map(moves, ((call, to)) => move(call, to).status()))
     expect statuses == [200, 200] and parts() == "2000 500 4000"
     expect billed_in_the_end() == [4000, 2500]

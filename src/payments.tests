@@ -1,9 +1,7 @@
 import keys
 import tasks
 import server/scenarios
-import ./helpers {
-  admin, created_id, entered_wrongly, outcome, pay, start_call, test_keys, with_server,
-}
+import ./helpers { admin, created_id, outcome, pay, start_call, test_keys, void, with_server }
 
 with scenarios, Keys, keys.KeyChecks = test_keys()
 
@@ -25,11 +23,10 @@ test "when two accountants enter one payment at once, it's recorded once" {
 test "a voided payment stays on the list, and can be entered again" {
   with_server(() => {
     call = start_call("Thalia")
-    void =
-      "/payments/{created_id(pay(call, "advance", "TT-1", "800", "100", is_confirmed: true))}/void"
-    expect admin().post(void, `{"reason":" "}`).status() == 400
-    expect admin().post(void, entered_wrongly).status() == 204
-    expect outcome(admin().post(void, entered_wrongly)) == "409 void"
+    id = created_id(pay(call, "advance", "TT-1", "800", "100", is_confirmed: true))
+    expect admin().post("/payments/{id}/void", `{"reason":" "}`).status() == 400
+    expect void(:payment, id).status() == 204
+    expect outcome(void(:payment, id)) == "409 void"
     expect pay(call, "advance", "TT-1", "80", "100").status() == 201
     expect admin().get("{call}/payments").text_at("items.0.void_reason") == "Entered wrongly"
   })

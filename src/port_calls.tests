@@ -1,6 +1,6 @@
 import keys
 import server/scenarios
-import ./helpers { add_captain, admin, call_body, start_call, test_keys, with_server }
+import ./helpers { add_captain, admin, call_body, start_call, test_keys, void, with_server }
 
 with scenarios, Keys, keys.KeyChecks = test_keys()
 
@@ -54,7 +54,7 @@ test "an estimate can't change while the call has a bill" {
     (call, revised) = (start_call("Thalia"), `{"rate":0.9,"lines":[]}`)
     _ = helpers.bill(call, "late", "L1", [helpers.line("waste", 900)])
     expect helpers.outcome(admin().put("{call}/estimate", revised)) == "409 billed"
-    _ = admin().post("/bills/1/void", helpers.entered_wrongly)
+    _ = void(:bill, 1)
     expect admin().put("{call}/estimate", revised).status() == 204
   })
 }
@@ -65,14 +65,14 @@ test "an accountant can't erase an overrun by voiding the bill and raising the e
     (tugs, raised) = ([helpers.line("towage", 5000, 4)], helpers.tug_estimate(5000))
     _ = admin().put("{call}/log", helpers.log_of(4))
     _ = helpers.bill(call, "final", "F1", tugs)
-    _ = eleni.post("/bills/1/void", helpers.entered_wrongly)
+    _ = void(:bill, 1, eleni)
     expect helpers.outcome(eleni.put("{call}/estimate", raised)) == "409 billed"
     _ = helpers.bill(call, "final", "F1", tugs)
     expect helpers.numbers(admin().get("{call}/account"), "totals", "overrun overrun_usd")
       == "1000.000 1250.00"
 
     expect helpers.outcome(admin().put("{call}/estimate", raised)) == "409 billed"
-    _ = eleni.post("/bills/2/void", helpers.entered_wrongly)
+    _ = void(:bill, 2, eleni)
     expect admin().put("{call}/estimate", raised).status() == 204
   })
 }
@@ -88,11 +88,7 @@ test "whatever bills a call has had, only those who may revise its estimate can 
       if each(false, true) { continue }
       id = helpers.bill(call, kind, kind, [helpers.line("towage", 9000, 4)]).int_at("bill.id")
       has_had_bill = true
-      if each(false, true) {
-        has_standing_bill = true
-      } else {
-        _ = admin().post("/bills/{id}/void", helpers.entered_wrongly)
-      }
+      if each(false, true) { has_standing_bill = true } else { _ = void(:bill, id) }
     }
 
     for (who, may) in [

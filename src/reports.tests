@@ -3,13 +3,15 @@ import server/db { Db }
 import server/scenarios
 import server/test_db
 import ./helpers {
-  admin, allow, bill, line, log_of, numbers, pay, receipt, start_call, test_keys, with_server,
+  admin, allow, balance_and_exchange, bill, line, log_of, numbers, pay, receipt, start_call,
+  test_keys, void, with_server,
 }
+import ./money { Local, Usd }
 
 with scenarios, Keys, keys.KeyChecks = test_keys()
 
 // The euro has risen from $1.25 to $1.60 by the final account, and a stray tug follows it.
-fn start_billed_call() -> Text {
+fn start_overrun_call() -> Text {
   call = start_call("Thalia")
   _ = pay(call, "advance", "TT-1", "8000", "10000")
   _ = admin().put("{call}/log", log_of(4))
@@ -32,7 +34,7 @@ fn start_billed_call() -> Text {
 
 test "a call's account matches bills and receipts to the estimate, by category" {
   with_server(() => {
-    call = start_billed_call()
+    call = start_overrun_call()
     _ = receipt(call, "towage", "R1", 3000)
     _ = allow("correction", 4, 600)
     account = admin().get("{call}/account")
@@ -53,7 +55,7 @@ test "a call's account matches bills and receipts to the estimate, by category" 
 
 test "a call's account shows the overrun apart from the exchange differences" {
   with_server(() => {
-    call = start_billed_call()
+    call = start_overrun_call()
     account = admin().get("{call}/account")
     expect account.json_at("has_final_account") == "true"
     expect numbers(account, "totals", "held accepted overrun balance")
@@ -89,31 +91,28 @@ test "a refund's dollars are an exchange difference, and never a cost or an over
     expect numbers(admin().get("/agents/1/statement"), "items.0.totals", columns) == square
     expect numbers(admin().get("/balances"), "items.0.currencies.EUR", columns) == square
 
-    _ = admin().post("/payments/2/void", helpers.entered_wrongly)
+    _ = void(:payment, 2)
     expect numbers(admin().get("{call}/account"), "totals", columns)
       == "1000.000 -1000.000 0.00 7500.00 -150.00"
   })
 }
 
-// The first call's balance and its exchange difference on payments, which have to be the same in
-// its account, and in its agent's statement and balances.
-fn balance_and_exchange() -> Text {
-  columns = "balance exchange_on_payments_usd"
-  shown = numbers(admin().get("/port-calls/1/account"), "totals", columns)
-  expect numbers(admin().get("/agents/1/statement"), "items.0.totals", columns) == shown
-  expect numbers(admin().get("/balances"), "items.0.currencies.EUR", columns) == shown
-  shown
+// For an agent whose only call is the first, so that their balances have to show the same.
+fn expect_balance_and_exchange(balance: Local, exchange: Usd) {
+  expect balance_and_exchange() == (balance, exchange)
+  expect admin().get("/balances").json_at("items.0.currencies.EUR")
+    == admin().get("/port-calls/1/account").json_at("totals")
 }
 
 test "an unpaid bill doesn't change what was lost on an advance that came back" {
   with_server(() => {
-    (call, (refunded_usd, lost)) =
-      (start_call("Thalia"), each(("10000", "0.00"), ("9200", "800.00")))
+    call = start_call("Thalia")
+    (refunded_usd, lost) = each(("10000", Usd(0)), ("9200", Usd(800)))
     _ = pay(call, "advance", "TT-1", "8000", "10000")
     _ = pay(call, "refund", "TT-2", "8000", refunded_usd)
-    expect balance_and_exchange() == "0.000 {lost}"
+    expect_balance_and_exchange(0, lost)
     _ = bill(call, "late", "L1", [line("port_dues", 8000)], "0.75")
-    expect balance_and_exchange() == "8000.000 {lost}"
+    expect_balance_and_exchange(8000, lost)
   })
 }
 
@@ -124,22 +123,21 @@ test "a late bill gains or loses only as it's paid, and an unused advance doesn'
     _ = bill(call, "final", "F1", [line("port_dues", 8000)])
     late = bill(call, "late", "L1", [line("waste", 8000)], "0.75")
     expect late.json_at("charges.0.cost_usd") == "10666.67"
-    expect balance_and_exchange() == "8000.000 0.00"
+    expect_balance_and_exchange(8000, 0)
     _ = pay(call, "settlement", "TT-2", "3000", "4100")
-    expect balance_and_exchange() == "5000.000 100.00"
+    expect_balance_and_exchange(5000, 100)
     _ = pay(call, "settlement", "TT-3", "5000", "6600")
-    expect balance_and_exchange() == "0.000 33.33"
+    expect_balance_and_exchange(0, 33.33)
     _ = pay(call, "advance", "TT-4", "8000", "10800")
-    expect balance_and_exchange() == "-8000.000 33.33"
+    expect_balance_and_exchange(-8000, 33.33)
   })
 }
 
 test "what has been voided isn't in the account" {
   with_server(() => {
-    call = start_billed_call()
-    for path in ["/bills/1", "/bills/2", "/payments/1"] {
-      _ = admin().post("{path}/void", helpers.entered_wrongly)
-    }
+    call = start_overrun_call()
+    for id in [1, 2] { _ = void(:bill, id) }
+    _ = void(:payment, 1)
 
     (account, untouched) =
       (admin().get("{call}/account"), admin().get("{start_call("Clio")}/account"))
@@ -151,7 +149,7 @@ test "what has been voided isn't in the account" {
 
 test "an agent's balances add up their calls, in each currency" {
   with_server(() => {
-    _ = start_billed_call()
+    _ = start_overrun_call()
     _ = pay(start_call("Clio"), "advance", "TT-1", "1", "1", is_confirmed: true)
     for currency in ["EUR", "GBP"] {
       _ = admin().post("/port-calls", helpers.call_body(1, 1).replace("EUR", currency))

@@ -2,7 +2,8 @@ import keys
 import tasks
 import server/scenarios
 import ./helpers {
-  admin, allow, bill, line, log_of, outcome, standings, start_call, test_keys, with_server,
+  admin, allow, bill, invoice_total, line, log_of, outcome, standings, start_call, test_keys, void,
+  with_server,
 }
 
 with scenarios, Keys, keys.KeyChecks = test_keys()
@@ -63,9 +64,8 @@ test "each entry and decision records the accountant who made it" {
     _ = eleni.post("{call}/bills", helpers.bill_body("late", "L1", [line("waste", 800)]))
     _ = eleni.post("/charges/1/review", `{"accepted_amount":4000,"reason":"Four tugs"}`)
     expect eleni.post("/voyages/1/invoices", "").int_at("issued_by") == 2
-    for path in ["/bills/2", "/payments/1"] {
-      _ = eleni.post("{path}/void", helpers.entered_wrongly)
-    }
+    _ = void(:bill, 2, eleni)
+    _ = void(:payment, 1, eleni)
 
     expect helpers.numbers(
       admin().get("/charges/1/reviews"),
@@ -145,7 +145,7 @@ test "a review lapses when the first log contradicts it, and keeps its amount" {
     call = helpers.start_tug_call()
     _ = bill(call, "final", "F1", [line("towage", 4000, 4)])
     _ = allow("review", 1, 3600)
-    expect admin().post("/voyages/1/invoices", "").json_at("total_usd") == "4500.00"
+    expect invoice_total() == "4500.00"
 
     file_log(call, tugs: 1)
     expect standings() == ["held beyond_log"] and held_and_accepted(call) == "3600.000 0.000"
@@ -225,7 +225,7 @@ fn start_call_with_reentered_account() -> Text {
   _ = bill(call, "late", "L1", [line("towage", 3000, 1)])
   expect standings() == ["accepted 0.00 5000.00", "held beyond_log"]
 
-  expect admin().post("/bills/1/void", helpers.entered_wrongly).status() == 204
+  expect void(:bill, 1).status() == 204
   expect standings() == ["void", "held was_beyond_log"]
   expect held_and_accepted(call) == "3000.000 0.000" and helpers.unbilled() == ""
 
@@ -247,7 +247,7 @@ test "a stray tug that a void would have released waits for a review, even if th
   with_server(() => {
     call = start_call_with_reentered_account()
     _ = allow("review", 3, 4000)
-    expect helpers.invoice_total() == "5000.00"
+    expect invoice_total() == "5000.00"
     file_log(call, tugs: 5)
     expect standings() == ["void", "held was_beyond_log", "accepted 0.00 5000.00"]
     expect outcome(allow("correction", 2, 3000)) == "409 held"
