@@ -173,6 +173,30 @@ test "a bill has to have lines, be in the call's currency and fit" {
   })
 }
 
+fn described_dues(count: Int, characters: Int) -> List<Text> {
+  description = "é".repeat(characters)
+  List.filled(count, "\{\"category\":\"port_dues\",\"amount\":1,\"description\":\"{description}\"}")
+}
+
+test "a bill may have 200 lines, descriptions of 500 characters and a reference of 100" {
+  with_server(() => {
+    call = helpers.start_tug_call()
+    for (count, characters, reference, status) in [
+      (201, 500, 100, 400),
+      (200, 501, 100, 400),
+      (200, 500, 101, 400),
+      (200, 500, 100, 201),
+    ] {
+      expect standings().is_empty()
+      lines = described_dues(count, characters)
+      expect bill(call, "late", "é".repeat(reference), lines.map(one => one[..])).status() == status
+    }
+
+    saved = admin().get("/bills/1")
+    expect saved.int_at("charges.size") == 200 and saved.body.count(`"status":"accepted"`) == 200
+  })
+}
+
 test "a voided bill frees its reference, and its share of the log for the bills that follow" {
   with_server(() => {
     call = start_call("Thalia")

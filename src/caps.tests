@@ -121,6 +121,20 @@ test "an assigned charge is outside the cap, and returns to its old place" {
   })
 }
 
+test "a bill that's entered again loses its assignment, and comes last under the cap" {
+  with_server(() => {
+    (call, dues) = (helpers.start_tug_call(), [line("port_dues", 800)])
+    _ = amend(100, [cap("charterer", "port_dues waste", "call", "1200")])
+    _ = bill(call, "late", "L1", dues)
+    _ = bill(call, "late", "L2", [line("waste", 800)])
+    expect assign(1, "50").status() == 200 and parts() == "500 1000"
+    _ = void(:bill, 1)
+    expect not bill(call, "late", "L1", dues).body.contains("assigned_percent")
+    expect admin().get("/charges/1").json_at("assigned_percent") == "50.00"
+    expect parts() == "0 1000 200" and moved() == "0 0 -800"
+  })
+}
+
 test "an assignment frees a voyage's room on other calls" {
   with_server(() => {
     _ = bill_capped_dues("voyage")

@@ -88,3 +88,14 @@ test "a payment's dollars have to be confirmed if they're over a tenth from its 
     expect pay(call, "advance", "TT-1", "4000", "3200", is_confirmed: true).status() == 201
   })
 }
+
+test "a revised rate checks the payments that follow it, and not those before" {
+  with_server(() => {
+    call = helpers.start_tug_call()
+    _ = pay(call, "advance", "TT-1", "4000", "5000")
+    expect admin().put("{call}/estimate", `{"rate":0.5,"lines":[]}`).status() == 204
+    expect admin().get("{call}/account").json_at("totals.advanced") == "4000.000"
+    expect outcome(pay(call, "advance", "TT-2", "4000", "5000")) == "409 unusual_rate"
+    expect pay(call, "advance", "TT-2", "4000", "8000").status() == 201
+  })
+}

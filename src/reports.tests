@@ -133,6 +133,52 @@ test "a late bill gains or loses only as it's paid, and an unused advance doesn'
   })
 }
 
+test "advances are used in the order that they were entered, whatever their dates" {
+  with_server(() => {
+    call = helpers.start_tug_call()
+    for (paid_on, usd) in [("2027-03-10", 5200), ("2027-03-01", 4800)] {
+      body = """
+        \{"kind":"advance","reference":"{paid_on}","paid_on":"{paid_on}","amount":4000,
+         "amount_usd":{usd}}
+        """
+      expect admin().post("{call}/payments", body).status() == 201
+    }
+
+    _ = bill(call, "late", "L1", [line("port_dues", 4000)])
+    expect_balance_and_exchange(-4000, 200)
+    _ = void(:payment, 1)
+    expect_balance_and_exchange(0, -200)
+  })
+}
+
+test "a charge that's released takes its place by its id among those that are paid" {
+  with_server(() => {
+    call = helpers.start_tug_call()
+    _ = pay(call, "advance", "TT-1", "4000", "5000")
+    _ = bill(call, "late", "L1", [line("towage", 4000, 4)], "0.75")
+    _ = bill(call, "late", "L2", [line("port_dues", 4000)])
+    expect helpers.standings() == ["held no_log", "accepted 0.00 5000.00"]
+    expect_balance_and_exchange(0, 0)
+    _ = admin().put("{call}/log", log_of(4))
+    expect_balance_and_exchange(4000, -333.33)
+  })
+}
+
+test "each charge is rounded by itself, so even a call in USD can show an exchange difference" {
+  with_server(() => {
+    _ = helpers.start_tug_call()
+    in_dollars = helpers.call_body(1, 1).replace("EUR", "USD").replace("0.8", "1")
+    call = "/port-calls/{helpers.created_id(admin().post("/port-calls", in_dollars))}"
+    _ = admin().put("{call}/estimate", `{"rate":1,"lines":[{"category":"waste","amount":3.01}]}`)
+    lines = [`{"category":"port_dues","amount":1.005}`, `{"category":"waste","amount":2.005}`]
+    _ = admin()
+      .post("{call}/bills", helpers.bill_body("late", "L1", lines, "1").replace("EUR", "USD"))
+    expect helpers.dollars("/charges", "cost_usd") == "1.01 2.01"
+    columns = "cost_usd overrun overrun_usd exchange_on_bills_usd"
+    expect numbers(admin().get("{call}/account"), "totals", columns) == "3.02 0.000 0.00 0.01"
+  })
+}
+
 test "what has been voided isn't in the account" {
   with_server(() => {
     call = start_overrun_call()

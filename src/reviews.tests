@@ -309,6 +309,32 @@ test "a stray tug that was kept held and then rejected still needs a review if i
   })
 }
 
+fn log_pilots(call: Str, jobs: Int, hours: Int) {
+  log = "\{\"pilot_jobs\":{jobs},\"pilot_hours\":{hours},\"tug_jobs\":0,\"tug_hours\":0}"
+  expect admin().put("{call}/log", log).status() == 204
+}
+
+test "a pilot is held as was_beyond_log until a review accepts it, and never after that" {
+  with_server(() => {
+    call = helpers.start_tug_call()
+    log_pilots(call, jobs: 2, hours: 3)
+    _ = bill(call, "late", "L1", [helpers.timed_line("pilotage", 800, 1, "3")])
+    _ = bill(call, "late", "L2", [helpers.timed_line("pilotage", 400, 1, "1")])
+    expect standings() == ["accepted 0.00 1000.00", "held beyond_log"]
+    _ = void(:bill, 1)
+    log_pilots(call, jobs: 5, hours: 10)
+    expect standings() == ["void", "held was_beyond_log"]
+    expect allow("review", 2, 0).text_at("status") == "rejected"
+    expect allow("correction", 2, 400).text_at("hold") == "was_beyond_log"
+    expect allow("review", 2, 400).text_at("status") == "accepted" and helpers.unbilled() == "500"
+
+    log_pilots(call, jobs: 0, hours: 0)
+    expect standings() == ["void", "held beyond_log"]
+    log_pilots(call, jobs: 1, hours: 1)
+    expect standings() == ["void", "accepted 0.00 500.00"] and helpers.unbilled() == "500"
+  })
+}
+
 test "a rejected repeat that's restored is accepted" {
   with_server(() => {
     call = start_call("Thalia")
