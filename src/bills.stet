@@ -9,8 +9,8 @@ import server/row
 import server/row_ids { Id }
 import server/verbs { Verbs }
 import ./access { Bills, Identity, Office }
+import ./captains_log { Hours, Jobs }
 import ./charges { Charge }
-import ./holds { Hours, Jobs }
 import ./inputs { Name, Note, Paging, Voiding }
 import ./money { Amount, Currency, Local, PositiveAmount, Rate }
 import ./port_calls
@@ -66,7 +66,7 @@ data Line is Json, Row {
 
 // Jobs in any other category would never be checked against the log. Older lines may have them.
 type NewLine = Line
-  where it.jobs == 0 or holds.is_logged(it.category),
+  where it.jobs == 0 or captains_log.is_logged(it.category),
     "can only have jobs if it's towage or pilotage"
 
 type Lines = List<NewLine> where 1 <= it.size <= inputs.max_lines

@@ -7,7 +7,8 @@ import server/http
 import server/row_ids { Id }
 import server/verbs { Verbs }
 import ./access { Charges, Identity, Office }
-import ./holds { Hold, Hours, Jobs }
+import ./captains_log { Hours, Jobs }
+import ./holds { Hold }
 import ./inputs { Paging }
 import ./money { Amount, Usd }
 import ./settlement { Status }

@@ -6,7 +6,7 @@ import ./money { Cost, Usd }
 import ./terms { Category, Percent, Terms }
 
 // One that isn't accepted costs 0.
-pub data Charge {
+pub data ChargeToDivide {
   port_call_id: Int,
   category: Category,
   cost_usd: Cost,
@@ -16,7 +16,7 @@ pub data Charge {
 // `moved_by_cap_usd` is what a cap added to the charterer's part, so it's negative if it took some.
 pub data Parts is Json, Row { owner_usd: Cost, charterer_usd: Cost, moved_by_cap_usd: Usd }
 
-fn by_percent(charge: Charge, agreed: Terms) -> Parts {
+fn by_percent(charge: ChargeToDivide, agreed: Terms) -> Parts {
   percent = charge.assigned_percent else agreed.charterer_percent(charge.category)
   split = terms.divide(charge.cost_usd, percent)
   Parts { owner_usd: split.owner, charterer_usd: split.charterer, moved_by_cap_usd: 0 }
@@ -35,7 +35,7 @@ fn fit(parts: Parts, party: caps.Party, edit room: Limit) -> Parts {
   }
 }
 
-pub data Divided { charge: Charge, parts: Parts }
+pub data Divided { charge: ChargeToDivide, parts: Parts }
 
 // A cap has a room for each call, or else one for the whole voyage.
 data Room { place_of_cap: Int, port_call_id: Int? }
@@ -46,7 +46,7 @@ fn room_of(place_of_cap: Int, per: caps.Per, port_call_id: Int) -> Room {
 
 // Takes charges in the order of their ids. With one that's under a cap, it needs all the others
 // that share its room.
-pub fn divide_all(charges: [Charge], agreed: Terms, all_caps: Caps) -> List<Divided> {
+pub fn divide_all(charges: [ChargeToDivide], agreed: Terms, all_caps: Caps) -> List<Divided> {
   claim result.size == charges.size
   claim every at, one in result {
     one.charge == charges[at] and starts_from_its_percent(one, agreed)
@@ -112,11 +112,11 @@ spec fn starts_from_its_percent(one: Divided, agreed: Terms) -> Bool {
   terms.is_share(one.charge.cost_usd, percent, one.parts.charterer_usd - one.parts.moved_by_cap_usd)
 }
 
-spec fn is_under(charge: Charge, cap: Cap) -> Bool {
+spec fn is_under(charge: ChargeToDivide, cap: Cap) -> Bool {
   charge.assigned_percent is none and cap.categories.has(charge.category)
 }
 
-spec fn counts_at(charge: Charge, cap: Cap, call: Int) -> Bool {
+spec fn counts_at(charge: ChargeToDivide, cap: Cap, call: Int) -> Bool {
   is_under(charge, cap) and (cap.per == :voyage or charge.port_call_id == call)
 }
 

@@ -5,8 +5,8 @@ const two_pilots_four_tugs = CaptainsLog {
   tug_hours: 6,
 }
 
-fn billed(category: Category, jobs: Jobs = 0, hours: Hours = 0) -> Charge {
-  Charge {
+fn billed(category: Category, jobs: Jobs = 0, hours: Hours = 0) -> ChargeToVet {
+  ChargeToVet {
     bill_id: 1,
     category,
     amount: 100,
@@ -19,7 +19,7 @@ fn billed(category: Category, jobs: Jobs = 0, hours: Hours = 0) -> Charge {
   }
 }
 
-fn holds_of(charges: [Charge], log: CaptainsLog? = two_pilots_four_tugs) -> List<Hold?> {
+fn holds_of(charges: [ChargeToVet], log: CaptainsLog? = two_pilots_four_tugs) -> List<Hold?> {
   vet(charges, log).map(one => if one.verdict is :held(hold) { some(hold) } else { none })
 }
 
@@ -30,7 +30,7 @@ test "a charge may reach the log, but not pass it" {
 }
 
 test "a stray tug counts on top of those that were billed before" {
-  stray = Charge { ..billed(:towage, 1), bill_id: 2 }
+  stray = ChargeToVet { ..billed(:towage, 1), bill_id: 2 }
   expect holds_of([billed(:towage, 3), stray]) == [none, none]
   expect holds_of([billed(:towage, 4), stray]) == [none, :beyond_log]
 }
@@ -38,7 +38,8 @@ test "a stray tug counts on top of those that were billed before" {
 test "a held charge uses up the log until it's rejected" {
   excessive = billed(:towage, 5)
   expect holds_of([excessive, billed(:towage, 4)]) == [:beyond_log, :beyond_log]
-  expect holds_of([Charge { ..excessive, reviewed_amount: 0 }, billed(:towage, 4)]) == [none, none]
+  expect holds_of([ChargeToVet { ..excessive, reviewed_amount: 0 }, billed(:towage, 4)])
+    == [none, none]
 }
 
 test "what the log can't vouch for is held" {
@@ -47,18 +48,18 @@ test "what the log can't vouch for is held" {
 }
 
 test "another bill's copy of a charge is held, even if the first was rejected" {
-  first = Charge { ..billed(:waste), reviewed_amount: each(none, some(0), some(50)) }
-  later = Charge { ..billed(:waste), bill_id: 2 }
+  first = ChargeToVet { ..billed(:waste), reviewed_amount: each(none, some(0), some(50)) }
+  later = ChargeToVet { ..billed(:waste), bill_id: 2 }
   expect holds_of([first, later]) == [none, :repeats_a_charge]
   expect holds_of([first, billed(:waste)]) == [none, none]
-  expect holds_of([first, Charge { ..later, amount: 99 }]) == [none, none]
-  expect holds_of([first, Charge { ..later, category: :crew }]) == [none, none]
+  expect holds_of([first, ChargeToVet { ..later, amount: 99 }]) == [none, none]
+  expect holds_of([first, ChargeToVet { ..later, category: :crew }]) == [none, none]
 }
 
 test "a held charge waits behind a later one that was reviewed, and an accepted one doesn't" {
   first = billed(:towage, 2, 4)
-  reviewed = Charge { ..each(billed(:towage, 3), billed(:towage, 1, 3)), reviewed_amount: 100 }
+  reviewed = ChargeToVet { ..each(billed(:towage, 3), billed(:towage, 1, 3)), reviewed_amount: 100 }
   expect holds_of([first, reviewed]) == [:beyond_log, none]
-  expect holds_of([first, Charge { ..reviewed, reviewed_amount: 0 }]) == [none, none]
-  expect holds_of([Charge { ..first, was_accepted: true }, reviewed]) == [none, none]
+  expect holds_of([first, ChargeToVet { ..reviewed, reviewed_amount: 0 }]) == [none, none]
+  expect holds_of([ChargeToVet { ..first, was_accepted: true }, reviewed]) == [none, none]
 }

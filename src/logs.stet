@@ -6,7 +6,7 @@ import server/db { Page, Tx }
 import server/http { MaybeStaff }
 import server/verbs { Verbs }
 import ./access { Identity }
-import ./holds { CaptainsLog }
+import ./captains_log { CaptainsLog }
 import ./inputs { Paging }
 import ./port_calls
 import ./settlement

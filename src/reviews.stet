@@ -6,8 +6,8 @@ import server/db { Page, Tx }
 import server/http
 import server/verbs { Verbs }
 import ./access { Identity, Office }
+import ./captains_log
 import ./charges { Charge }
-import ./holds
 import ./inputs { Paging, Reason }
 import ./money { Amount }
 import ./settlement
@@ -73,7 +73,7 @@ fn decide(office: Office, edit tx: Tx, charge: Charge, decision: Decision) -> Ch
     set reviewed_amount = {amount},
       is_only_corrected = case status
         when 'held' then false
-        when 'rejected' then {holds.is_logged(charge.category)}
+        when 'rejected' then {captains_log.is_logged(charge.category)}
         else reviewed_amount is null or is_only_corrected
       end,
       was_beyond_log = was_beyond_log and not {charge.status == :held and amount > 0}

@@ -8,9 +8,11 @@ import server/db { Tx }
 import server/row
 import ./access
 import ./caps { Caps }
+import ./captains_log { CaptainsLog }
 import ./division { Parts }
-import ./holds { CaptainsLog, Hold, Verdict }
+import ./holds { Hold, Verdict }
 import ./money { Amount, Cost, Rate }
+import ./standing
 import ./terms { Category, Percent, Terms }
 
 pub type Status = accepted | held | rejected | void
@@ -61,7 +63,7 @@ data Saved is Row {
   parts: Parts,
 }
 
-data Line is Row { saved: Saved, charge: holds.Charge, rate: Rate }
+data Line is Row { saved: Saved, charge: holds.ChargeToVet, rate: Rate }
 
 // A charge as it was read, and where it now stands.
 data Decided { saved: Saved, category: Category, outcome: Outcome }
@@ -85,12 +87,12 @@ fn decide(lines: [Line], log: CaptainsLog?) -> List<Decided> {
   })
 }
 
-fn Decided.to_divide(self) -> division.Charge {
+fn Decided.to_divide(self) -> division.ChargeToDivide {
   claim result.category == @category and result.cost_usd == @outcome.cost_usd
   claim result.assigned_percent == @saved.assigned_percent
   claim result.port_call_id == @saved.port_call_id
 
-  division.Charge {
+  division.ChargeToDivide {
     port_call_id: @saved.port_call_id,
     category: @category,
     cost_usd: @outcome.cost_usd,
@@ -179,13 +181,13 @@ pub fn settle(edit tx: Tx, port_call_id: Int, change: Change = :other) {
     """)
 
   if change == :new_log {
-    lapsed = revise(edit lines, all => holds.lapse_reviews(all, logs[0], previous: logs.get(1)))
+    lapsed = revise(edit lines, all => standing.lapse_reviews(all, logs[0], previous: logs.get(1)))
     tx.execute("update {books.charges} set is_only_corrected = true where id = any({lapsed})")
   }
 
-  _ = revise(edit lines, all => holds.displace(all, logs.first()))
+  _ = revise(edit lines, all => standing.displace(all, logs.first()))
   if change == :voided_bill {
-    kept = revise(edit lines, all => holds.keep_held(all, logs.first()))
+    kept = revise(edit lines, all => standing.keep_held(all, logs.first()))
     tx.execute("update {books.charges} set was_beyond_log = true where id = any({kept})")
   }
 
@@ -195,7 +197,10 @@ pub fn settle(edit tx: Tx, port_call_id: Int, change: Change = :other) {
 }
 
 // Gives the lines the charges that `revised` makes of theirs, and returns the ids that changed.
-fn revise(edit lines: [Line], revised: fn([holds.Charge]) -> List<holds.Charge>) -> List<Int> {
+fn revise(
+  edit lines: [Line],
+  revised: fn([holds.ChargeToVet]) -> List<holds.ChargeToVet>,
+) -> List<Int> {
   charges = revised(lines.map(line => line.charge))
   var changed = List<Int>()
   for at, charge in charges {
