@@ -106,7 +106,7 @@ fn add_bill(office: Office, edit tx: Tx, id: Int, new: NewBill) -> Created<Itemi
 
   added = new.lines.map(line => NewCharge { port_call_id: id, bill_id, line })
   _ = tx.insert_all(access.charges(office), added)
-  settlement.settle(edit tx, id)
+  settlement.settle(edit tx, id, :bill_entered)
   Created(show_bill(office, edit tx, bill_id))
 }
 
@@ -148,5 +148,5 @@ fn void_bill(office: Office, edit tx: Tx, id: Int, voiding: Voiding) {
     where bill_id = {id}
     """)
 
-  settlement.settle(edit tx, bill.port_call_id, :voided_bill)
+  settlement.settle(edit tx, bill.port_call_id, :bill_voided)
 }

@@ -1,33 +1,15 @@
-// Vets a call's charges, to find which are accepted and which are held for review. holds_spec.stet
-// says what the claims' words mean.
+// Vets a call's charges, to find which are accepted and which are held for review. standing.stet
+// says what can happen to a charge before that, and holds_spec.stet what the claims' words mean.
 import json { Json }
 import sql { Row }
-import ./captains_log { CaptainsLog, Hours, Jobs, is_logged }
+import ./captains_log { CaptainsLog, is_logged }
 import ./holds_spec {
   covers_all_accepted, covers_all_unreviewed, covers_jobs_if_reviews_fit, is_copy, is_covered,
   is_released_job, is_within_billed, is_within_prior, leaves_room, releases_any, skips_vetting,
   true_reason, would_release,
 }
 import ./money { Amount }
-import ./terms { Category }
-
-// `reviewed_amount` is what an accountant has allowed, which is 0 if they rejected the charge.
-// `is_only_corrected` means that this overrules no hold, because they only changed its amount while
-// it was accepted, as for a credit note, or restored a rejected tug or pilot, or because their
-// review has lapsed. `was_accepted` is how it stood before the change that's being settled.
-// `was_beyond_log` means that voiding a bill would have released it, and that no review has
-// accepted it since.
-pub data ChargeToVet is Row {
-  bill_id: Int,
-  category: Category,
-  amount: Amount,
-  jobs: Jobs,
-  hours: Hours,
-  reviewed_amount: Amount?,
-  is_only_corrected: Bool,
-  was_accepted: Bool,
-  was_beyond_log: Bool,
-}
+import ./standing { ChargeToVet }
 
 pub type Hold = no_log | no_job_named | beyond_log | was_beyond_log | repeats_a_charge
 pub Hold is Json
@@ -35,28 +17,17 @@ pub Hold is Row
 
 pub type Verdict = accepted(Amount) | held(Hold) | rejected
 
-pub fn ChargeToVet.is_reviewed(self) -> Bool {
-  @reviewed_amount is not none and not @is_only_corrected
-}
-
-// A held charge uses up the log too, since it may yet be accepted.
-fn ChargeToVet.uses_log(self, category: Category) -> Bool {
-  @category == category and @reviewed_amount != some(0)
-}
-
-pub fn ChargeToVet.is_already_accepted(self, category: Category) -> Bool {
-  @uses_log(category) and (@was_accepted or @is_reviewed())
-}
-
 // A later charge counts against this one only if it was accepted first. So no job is released a
 // second time, and yet accepting an extra job doesn't hold those that were within the log.
-fn ChargeToVet.yields_to(self, later: ChargeToVet) -> Bool {
-  not @was_accepted and later.is_already_accepted(@category)
+fn yields_to(charge: ChargeToVet, later: ChargeToVet) -> Bool {
+  not charge.has_place and later.is_already_accepted(charge.category)
 }
 
 // A rejected charge counts here, or sending it again would get it past its review.
-fn ChargeToVet.repeats(self, other: ChargeToVet) -> Bool {
-  @bill_id != other.bill_id and @category == other.category and @amount == other.amount
+fn repeats(charge: ChargeToVet, other: ChargeToVet) -> Bool {
+  charge.bill_id != other.bill_id
+    and charge.category == other.category
+    and charge.amount == other.amount
 }
 
 fn reason_to_hold(
@@ -67,17 +38,17 @@ fn reason_to_hold(
 ) -> Hold? {
   category = charge.category
   if not is_logged(category) {
-    return if earlier.any(other => charge.repeats(other)) { :repeats_a_charge } else { none }
+    return if earlier.any(other => repeats(charge, other)) { :repeats_a_charge } else { none }
   }
 
-  if charge.was_beyond_log { return :was_beyond_log }
+  if charge.needs == :review { return :was_beyond_log }
   filed = log else return :no_log
   if charge.jobs == 0 { return :no_job_named }
   logged = filed.work(category)
   jobs = earlier.sum(other => if other.uses_log(category) { other.jobs } else { 0 })
-    + later.sum(other => if charge.yields_to(other) { other.jobs } else { 0 })
+    + later.sum(other => if yields_to(charge, other) { other.jobs } else { 0 })
   hours = earlier.sum(other => if other.uses_log(category) { other.hours } else { 0 })
-    + later.sum(other => if charge.yields_to(other) { other.hours } else { 0 })
+    + later.sum(other => if yields_to(charge, other) { other.hours } else { 0 })
   is_beyond = jobs + charge.jobs > logged.jobs or hours + charge.hours > logged.hours
   if is_beyond { :beyond_log } else { none }
 }
@@ -91,13 +62,18 @@ pub fn verdict(
   log: CaptainsLog?,
 ) -> Verdict {
   // A review or a rejection is the last word.
-  claim if skips_vetting(charge) and charge.reviewed_amount is some(allowed) {
-    result == if allowed == 0 { Verdict.rejected } else { Verdict.accepted(allowed) }
+  claim if skips_vetting(charge) {
+    result
+      == if charge.allowed_amount == some(0) {
+        Verdict.rejected
+      } else {
+        Verdict.accepted(charge.allowed_amount else charge.amount)
+      }
   }
 
   // Without one, a charge is accepted as it was billed or corrected, or else held.
   claim if not skips_vetting(charge) {
-    result == :accepted(charge.reviewed_amount else charge.amount) or result is :held(_)
+    result == :accepted(charge.allowed_amount else charge.amount) or result is :held(_)
   }
 
   // The log has to cover it, on top of all that was billed before and not rejected. To be newly
@@ -105,7 +81,7 @@ pub fn verdict(
   // for one that a void would have released.
   claim if not skips_vetting(charge) and charge.category is :pilotage | :towage {
     (result is :accepted(_))
-      == (is_covered(charge, earlier, later, log) and not charge.was_beyond_log)
+      == (is_covered(charge, earlier, later, log) and charge.needs != :review)
   }
 
   // Any other is held if it's a copy of one on an earlier bill, and only then.
@@ -116,9 +92,9 @@ pub fn verdict(
   // The reviewer is told the true reason.
   claim if result is :held(hold) { hold == true_reason(charge, log) }
 
-  if charge.reviewed_amount == some(0) { return :rejected }
-  amount = charge.reviewed_amount else charge.amount
-  if charge.is_reviewed() { return :accepted(amount) }
+  if charge.is_rejected() { return :rejected }
+  amount = charge.allowed_amount else charge.amount
+  if charge.needs == :nothing { return :accepted(amount) }
   hold = reason_to_hold(charge, earlier, later, log) else return :accepted(amount)
   :held(hold)
 }

@@ -1,3 +1,6 @@
+import ./captains_log { Hours, Jobs }
+import ./terms { Category }
+
 const two_pilots_four_tugs = CaptainsLog {
   pilot_jobs: 2,
   pilot_hours: 3,
@@ -7,15 +10,15 @@ const two_pilots_four_tugs = CaptainsLog {
 
 fn billed(category: Category, jobs: Jobs = 0, hours: Hours = 0) -> ChargeToVet {
   ChargeToVet {
+    id: 1,
     bill_id: 1,
     category,
     amount: 100,
     jobs,
     hours,
-    reviewed_amount: none,
-    is_only_corrected: false,
-    was_accepted: false,
-    was_beyond_log: false,
+    allowed_amount: none,
+    needs: :vetting,
+    has_place: false,
   }
 }
 
@@ -38,7 +41,7 @@ test "a stray tug counts on top of those that were billed before" {
 test "a held charge uses up the log until it's rejected" {
   excessive = billed(:towage, 5)
   expect holds_of([excessive, billed(:towage, 4)]) == [:beyond_log, :beyond_log]
-  expect holds_of([ChargeToVet { ..excessive, reviewed_amount: 0 }, billed(:towage, 4)])
+  expect holds_of([ChargeToVet { ..excessive, allowed_amount: 0 }, billed(:towage, 4)])
     == [none, none]
 }
 
@@ -48,7 +51,13 @@ test "what the log can't vouch for is held" {
 }
 
 test "another bill's copy of a charge is held, even if the first was rejected" {
-  first = ChargeToVet { ..billed(:waste), reviewed_amount: each(none, some(0), some(50)) }
+  allowed_amount: Amount? = each(none, some(0), some(50))
+  first = ChargeToVet {
+    ..billed(:waste),
+    allowed_amount,
+    needs: if allowed_amount is none { :vetting } else { :nothing },
+  }
+
   later = ChargeToVet { ..billed(:waste), bill_id: 2 }
   expect holds_of([first, later]) == [none, :repeats_a_charge]
   expect holds_of([first, billed(:waste)]) == [none, none]
@@ -58,8 +67,13 @@ test "another bill's copy of a charge is held, even if the first was rejected" {
 
 test "a held charge waits behind a later one that was reviewed, and an accepted one doesn't" {
   first = billed(:towage, 2, 4)
-  reviewed = ChargeToVet { ..each(billed(:towage, 3), billed(:towage, 1, 3)), reviewed_amount: 100 }
+  reviewed = ChargeToVet {
+    ..each(billed(:towage, 3), billed(:towage, 1, 3)),
+    allowed_amount: 100,
+    needs: :nothing,
+  }
+
   expect holds_of([first, reviewed]) == [:beyond_log, none]
-  expect holds_of([first, ChargeToVet { ..reviewed, reviewed_amount: 0 }]) == [none, none]
-  expect holds_of([ChargeToVet { ..first, was_accepted: true }, reviewed]) == [none, none]
+  expect holds_of([first, ChargeToVet { ..reviewed, allowed_amount: 0 }]) == [none, none]
+  expect holds_of([ChargeToVet { ..first, has_place: true }, reviewed]) == [none, none]
 }

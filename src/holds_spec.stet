@@ -10,19 +10,20 @@
 //
 // Hours are counted in hundredths.
 import ./captains_log { CaptainsLog, logged_hours, logged_jobs }
-import ./holds { ChargeToVet, Hold, Vetted }
+import ./holds { Hold, Vetted }
+import ./standing { ChargeToVet }
 import ./terms { Category }
 
 // ## Before vetting
 
 // Whether an accountant has had the last word, by rejecting the charge or by letting it through.
 pub spec fn skips_vetting(charge: ChargeToVet) -> Bool {
-  charge.reviewed_amount is some(allowed) and (allowed == 0 or not charge.is_only_corrected)
+  charge.needs == :nothing or (charge.allowed_amount is some(allowed) and allowed == 0)
 }
 
 // Whether it uses up the log for the charges that come after it.
 pub spec fn is_unrejected(charge: ChargeToVet, category: Category) -> Bool {
-  charge.category == category and not (charge.reviewed_amount is some(allowed) and allowed == 0)
+  charge.category == category and not (charge.allowed_amount is some(allowed) and allowed == 0)
 }
 
 // The jobs that those charges use up.
@@ -37,7 +38,7 @@ pub spec fn unrejected_hours(charges: [ChargeToVet], category: Category) -> Int 
 
 // Whether it's accepted already, so that even the charges before it have to leave it room.
 pub spec fn is_prior(charge: ChargeToVet, category: Category) -> Bool {
-  is_unrejected(charge, category) and (charge.was_accepted or skips_vetting(charge))
+  is_unrejected(charge, category) and (charge.has_place or skips_vetting(charge))
 }
 
 // The jobs that have to be left for those charges.
@@ -62,7 +63,7 @@ pub spec fn is_covered(
   hours_left =
     logged_hours(log, category) - unrejected_hours(earlier, category) - charge.hours.units
   if charge.jobs == 0 { return false }
-  if charge.was_accepted { return jobs_left >= 0 and hours_left >= 0 }
+  if charge.has_place { return jobs_left >= 0 and hours_left >= 0 }
   jobs_left >= prior_jobs(later, category) and hours_left >= prior_hours(later, category)
 }
 
@@ -70,7 +71,7 @@ pub spec fn is_covered(
 pub spec fn would_release(charges: [ChargeToVet], at: Int, log: CaptainsLog?) -> Bool {
   charge = charges.get(at) else return false
   charge.category is :pilotage | :towage
-    and not (skips_vetting(charge) or charge.was_accepted or charge.was_beyond_log)
+    and not (skips_vetting(charge) or charge.has_place or charge.needs == :review)
     and is_covered(charge, charges[..at], charges[at + 1..], log)
 }
 
@@ -94,7 +95,7 @@ pub spec fn is_copy(charge: ChargeToVet, other: ChargeToVet) -> Bool {
 // Why the charge is held, if it is.
 pub spec fn true_reason(charge: ChargeToVet, log: CaptainsLog?) -> Hold {
   if charge.category is not :pilotage | :towage { return :repeats_a_charge }
-  if charge.was_beyond_log { return :was_beyond_log }
+  if charge.needs == :review { return :was_beyond_log }
   if log is none { return :no_log }
   if charge.jobs == 0 { :no_job_named } else { :beyond_log }
 }
@@ -156,13 +157,13 @@ pub spec fn covers_all_unreviewed(vetted: [Vetted], category: Category, log: Cap
 
 // Whether this vetting has newly accepted any of the category's charges without a review.
 pub spec fn releases_any(vetted: [Vetted], category: Category) -> Bool {
-  vetted.any(one => is_accepted_unreviewed(one, category) and not one.charge.was_accepted)
+  vetted.any(one => is_accepted_unreviewed(one, category) and not one.charge.has_place)
 }
 
 // Whether this is a tug or a pilot that it has newly accepted without a review.
 pub spec fn is_released_job(one: Vetted) -> Bool {
   (is_accepted_unreviewed(one, :pilotage) or is_accepted_unreviewed(one, :towage))
-    and not one.charge.was_accepted
+    and not one.charge.has_place
 }
 
 // ## Partway through vetting

@@ -35,5 +35,5 @@ fn file_log(user: MaybeStaff<Identity>, edit tx: Tx, id: Int, work: CaptainsLog)
   _ = port_calls.find(user, edit tx, id)
   filed_by = user.caller.id.account_id
   tx.insert(access.logs_of(user, id), NewVersion { port_call_id: id, work, filed_by })
-  settlement.settle(edit tx, id, :new_log)
+  settlement.settle(edit tx, id, :log_filed)
 }

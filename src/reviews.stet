@@ -1,4 +1,5 @@
 // An accountant's decision on a charge: to accept all of it, a part, or nothing.
+// standing.stet says what that does to it.
 import error
 import json { Json }
 import sql { Row }
@@ -6,7 +7,6 @@ import server/db { Page, Tx }
 import server/http
 import server/verbs { Verbs }
 import ./access { Identity, Office }
-import ./captains_log
 import ./charges { Charge }
 import ./inputs { Paging, Reason }
 import ./money { Amount }
@@ -42,20 +42,25 @@ fn review(office: Office, edit tx: Tx, id: Int, decision: Decision) -> Charge {
     fail error.conflict("That charge isn't held.", code: "not_held")
   }
 
-  decide(office, edit tx, charge, decision)
+  record(office, edit tx, charge, decision)
+  settlement.settle(edit tx, charge.port_call_id, :reviewed(id, decision.accepted_amount))
+  charges.find(office, edit tx, id)
 }
 
 // This is also how to enter an agent's credit note.
 fn correct(office: Office, edit tx: Tx, id: Int, decision: Decision) -> Charge {
   charge = charges.find(office, edit tx, id)
   match charge.status {
-    :accepted | :rejected => decide(office, edit tx, charge, decision)
+    :accepted | :rejected => record(office, edit tx, charge, decision)
     :held => fail error.conflict("That charge is waiting for a review.", code: "held")
     :void => fail inputs.already_void()
   }
+
+  settlement.settle(edit tx, charge.port_call_id, :corrected(id, decision.accepted_amount))
+  charges.find(office, edit tx, id)
 }
 
-fn decide(office: Office, edit tx: Tx, charge: Charge, decision: Decision) -> Charge {
+fn record(office: Office, edit tx: Tx, charge: Charge, decision: Decision) {
   (id, amount) = (charge.id.value, decision.accepted_amount)
   if amount > charge.amount {
     fail inputs.invalid("accepted_amount", "is more than was billed")
@@ -65,21 +70,4 @@ fn decide(office: Office, edit tx: Tx, charge: Charge, decision: Decision) -> Ch
     insert into {access.reviews(office)} (charge_id, accepted_amount, reason, decided_by)
     values ({id}, {amount}, {decision.reason}, {office.id.account_id})
     """)
-
-  // Only a review overrules the log. A correction leaves an accepted charge as reviewed as it was,
-  // and restores a rejected tug or pilot as unreviewed. Restoring any other lets a repeat through.
-  tx.must_change("""
-    update {access.charges(office)}
-    set reviewed_amount = {amount},
-      is_only_corrected = case status
-        when 'held' then false
-        when 'rejected' then {captains_log.is_logged(charge.category)}
-        else reviewed_amount is null or is_only_corrected
-      end,
-      was_beyond_log = was_beyond_log and not {charge.status == :held and amount > 0}
-    where id = {id}
-    """)
-
-  settlement.settle(edit tx, charge.port_call_id)
-  charges.find(office, edit tx, id)
 }

@@ -8,11 +8,11 @@ import server/db { Tx }
 import server/row
 import ./access
 import ./caps { Caps }
-import ./captains_log { CaptainsLog }
+import ./captains_log { CaptainsLog, Hours, Jobs }
 import ./division { Parts }
 import ./holds { Hold, Verdict }
 import ./money { Amount, Cost, Rate }
-import ./standing
+import ./standing { ChargeToVet, Event }
 import ./terms { Category, Percent, Terms }
 
 pub type Status = accepted | held | rejected | void
@@ -63,26 +63,53 @@ data Saved is Row {
   parts: Parts,
 }
 
-data Line is Row { saved: Saved, charge: holds.ChargeToVet, rate: Rate }
+data Line is Row {
+  saved: Saved,
+  bill_id: Int,
+  category: Category,
+  amount: Amount,
+  jobs: Jobs,
+  hours: Hours,
+  standing: standing.Columns,
+  rate: Rate,
+}
+
+fn Line.to_vet(self) -> ChargeToVet {
+  claim result.category == @category
+
+  ChargeToVet {
+    id: @saved.id,
+    bill_id: @bill_id,
+    category: @category,
+    amount: @amount,
+    jobs: @jobs,
+    hours: @hours,
+    allowed_amount: @standing.reviewed_amount,
+    needs: @standing.needs(),
+    has_place: @saved.outcome.status == :accepted,
+  }
+}
 
 // A charge as it was read, and where it now stands.
 data Decided { saved: Saved, category: Category, outcome: Outcome }
 
-// Takes all of a call's lines, in the order that they were entered.
-fn decide(lines: [Line], log: CaptainsLog?) -> List<Decided> {
+// Takes all of a call's lines, in the order that they were entered, and how each now stands.
+fn decide(lines: [Line], charges: [ChargeToVet], log: CaptainsLog?) -> List<Decided> {
+  require charges.size == lines.size
+
   // Each gets its own verdict, and its own bill's rate.
   claim result.size == lines.size
   claim every at, line in lines {
-    verdict = holds.vet(lines.map(each => each.charge), log)[at].verdict
+    verdict = holds.vet(charges, log)[at].verdict
     result[at].saved == line.saved
-      and result[at].category == line.charge.category
+      and result[at].category == line.category
       and follows(result[at].outcome, verdict, line.rate)
   }
 
-  vetted = holds.vet(lines.map(line => line.charge), log)
+  vetted = holds.vet(charges, log)
   List.filled_by(lines.size, at => Decided {
     saved: lines[at].saved,
-    category: lines[at].charge.category,
+    category: lines[at].category,
     outcome: outcome_of(vetted[at].verdict, lines[at].rate),
   })
 }
@@ -155,13 +182,9 @@ fn save_divided(edit tx: Tx, charges: [Decided], charter: Charter) {
   }
 }
 
-// What is being settled. Only a new log makes a review lapse, and only a void keeps a charge held
-// that the log has room for.
-pub type Change = new_log | voided_bill | other
-
 // Brings the call's charges up to date, along with those that share a cap with them. It returns
 // nothing, since its caller may be a captain.
-pub fn settle(edit tx: Tx, port_call_id: Int, change: Change = :other) {
+pub fn settle(edit tx: Tx, port_call_id: Int, event: Event) {
   books = access.books_to_settle()
   charter = row.required(tx.one<Charter>("""
     select voyage.* from {books.port_calls} join {books.voyages} on voyage.id = port_call.voyage_id
@@ -172,43 +195,39 @@ pub fn settle(edit tx: Tx, port_call_id: Int, change: Change = :other) {
     "select * from {books.logs} where port_call_id = {port_call_id} order by id desc limit 2"
   )
 
-  var lines = tx.all<Line>("""
-    select charge.*, charge.status = 'accepted' as was_accepted, bill.rate
+  lines = tx.all<Line>("""
+    select charge.*, bill.rate
     from {books.charges} join {books.bills} on bill.id = charge.bill_id
     where charge.port_call_id = {port_call_id} and bill.port_call_id = {port_call_id}
       and charge.status <> 'void'
     order by charge.id
     """)
 
-  if change == :new_log {
-    lapsed = revise(edit lines, all => standing.lapse_reviews(all, logs[0], previous: logs.get(1)))
-    tx.execute("update {books.charges} set is_only_corrected = true where id = any({lapsed})")
-  }
+  before = lines.map(line => line.to_vet())
+  charges = standing.after(event, before, logs.first(), previous: logs.get(1))
+  save_standings(edit tx, before, charges)
 
-  _ = revise(edit lines, all => standing.displace(all, logs.first()))
-  if change == :voided_bill {
-    kept = revise(edit lines, all => standing.keep_held(all, logs.first()))
-    tx.execute("update {books.charges} set was_beyond_log = true where id = any({kept})")
-  }
-
-  var affected = decide(lines, logs.first()) + sharing_room(edit tx, port_call_id, charter)
+  var affected = decide(lines, charges, logs.first()) + sharing_room(edit tx, port_call_id, charter)
   affected.sort_by_int(charge => charge.saved.id)
   save_divided(edit tx, affected, charter)
 }
 
-// Gives the lines the charges that `revised` makes of theirs, and returns the ids that changed.
-fn revise(
-  edit lines: [Line],
-  revised: fn([holds.ChargeToVet]) -> List<holds.ChargeToVet>,
-) -> List<Int> {
-  charges = revised(lines.map(line => line.charge))
-  var changed = List<Int>()
-  for at, charge in charges {
-    if charge != lines[at].charge { changed.push(lines[at].saved.id) }
-    lines[at].charge = charge
+// This goes before the outcomes, since the database lets only a held tug or pilot be reviewed.
+fn save_standings(edit tx: Tx, before: [ChargeToVet], after: [ChargeToVet]) {
+  var changed = List<ChargeToVet>()
+  for at, charge in after {
+    if charge.columns() != before[at].columns() { changed.push(charge) }
   }
 
-  changed
+  if changed.is_empty() { return }
+  by_id = Map.of(changed, charge => ("{charge.id}", charge.columns()))
+  tx.execute("""
+    update {access.books_to_settle().charges}
+    set (reviewed_amount, is_only_corrected, was_beyond_log) = (
+      select * from jsonb_to_record({json.AsText(by_id)}::jsonb -> charge.id::text) as given (
+        reviewed_amount numeric, is_only_corrected boolean, was_beyond_log boolean))
+    where id = any({changed.map(charge => charge.id)})
+    """)
 }
 
 // Divides the voyage's costs again. Nothing is vetted, so no status or cost can change.
