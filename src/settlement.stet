@@ -1,4 +1,5 @@
-// Works out where each of a call's charges stands, and who bears it. Whatever changes the bills,
+// Keeps the saved charges up to date. It reads them, has standing.stet, holds.stet and
+// division.stet work on them in that order, and saves what has changed. Whatever changes the bills,
 // the log or the reviews calls `settle`, and whatever changes only who bears a cost calls
 // `divide_again`.
 import format { Flat }
@@ -9,7 +10,7 @@ import server/row
 import ./access
 import ./caps { Caps }
 import ./captains_log { CaptainsLog, Hours, Jobs }
-import ./division { Parts }
+import ./division { ChargeToDivide, Parts }
 import ./holds { Hold, Verdict }
 import ./money { Amount, Cost, Rate }
 import ./standing { ChargeToVet, Event }
@@ -55,18 +56,22 @@ spec fn costs_nobody(outcome: Outcome) -> Bool {
   outcome.accepted_amount == 0 and outcome.cost_usd == 0
 }
 
-data Saved is Row {
+// ## Working out the entries
+
+// A charge as the books have it: what came of it, and who bears that.
+data Entry is Row {
   id: Int,
   port_call_id: Int,
+  category: Category,
   assigned_percent: Percent?,
   outcome: Outcome,
   parts: Parts,
 }
 
-data Line is Row {
-  saved: Saved,
+// An entry, with all that its outcome depends on.
+data EntryToVet is Row {
+  entry: Entry,
   bill_id: Int,
-  category: Category,
   amount: Amount,
   jobs: Jobs,
   hours: Hours,
@@ -74,112 +79,80 @@ data Line is Row {
   rate: Rate,
 }
 
-fn Line.to_vet(self) -> ChargeToVet {
-  claim result.category == @category
+fn EntryToVet.charge(self) -> ChargeToVet {
+  claim result.category == @entry.category
 
   ChargeToVet {
-    id: @saved.id,
+    id: @entry.id,
     bill_id: @bill_id,
-    category: @category,
+    category: @entry.category,
     amount: @amount,
     jobs: @jobs,
     hours: @hours,
     allowed_amount: @standing.reviewed_amount,
     needs: @standing.needs(),
-    has_place: @saved.outcome.status == :accepted,
+    has_place: @entry.outcome.status == :accepted,
   }
 }
 
-// A charge as it was read, and where it now stands.
-data Decided { saved: Saved, category: Category, outcome: Outcome }
-
-// Takes all of a call's lines, in the order that they were entered, and how each now stands.
-fn decide(lines: [Line], charges: [ChargeToVet], log: CaptainsLog?) -> List<Decided> {
-  require charges.size == lines.size
+// Takes all of a call's rows, in the order that they were entered, and how each charge now stands.
+fn with_outcomes(rows: [EntryToVet], charges: [ChargeToVet], log: CaptainsLog?) -> List<Entry> {
+  require charges.size == rows.size
 
   // Each gets its own verdict, and its own bill's rate.
-  claim result.size == lines.size
-  claim every at, line in lines {
-    verdict = holds.vet(charges, log)[at].verdict
-    result[at].saved == line.saved
-      and result[at].category == line.category
-      and follows(result[at].outcome, verdict, line.rate)
+  claim result.size == rows.size
+  claim every at, one in rows {
+    result[at] == Entry { ..one.entry, outcome: result[at].outcome }
+      and follows(result[at].outcome, holds.vet(charges, log)[at].verdict, one.rate)
   }
 
   vetted = holds.vet(charges, log)
-  List.filled_by(lines.size, at => Decided {
-    saved: lines[at].saved,
-    category: lines[at].category,
-    outcome: outcome_of(vetted[at].verdict, lines[at].rate),
+  List.filled_by(rows.size, at => Entry {
+    ..rows[at].entry,
+    outcome: outcome_of(vetted[at].verdict, rows[at].rate),
   })
 }
 
-fn Decided.to_divide(self) -> division.ChargeToDivide {
+fn Entry.to_divide(self) -> ChargeToDivide {
   claim result.category == @category and result.cost_usd == @outcome.cost_usd
-  claim result.assigned_percent == @saved.assigned_percent
-  claim result.port_call_id == @saved.port_call_id
+  claim result.assigned_percent == @assigned_percent
+  claim result.port_call_id == @port_call_id
 
-  division.ChargeToDivide {
-    port_call_id: @saved.port_call_id,
+  ChargeToDivide {
+    port_call_id: @port_call_id,
     category: @category,
     cost_usd: @outcome.cost_usd,
-    assigned_percent: @saved.assigned_percent,
+    assigned_percent: @assigned_percent,
   }
 }
+
+// Takes entries in the order of their ids.
+fn with_parts(entries: [Entry], agreed: Terms, all_caps: Caps) -> List<Entry> {
+  // Each gets its own parts, and dividing it changes neither its status nor its cost.
+  claim result.size == entries.size
+  claim every at, entry in entries {
+    parts = division.divide_all(entries.map(each => each.to_divide()), agreed, all_caps)[at].parts
+    result[at] == Entry { ..entry, parts }
+  }
+
+  // Nobody bears a part of one that's held or rejected.
+  claim every entry in result {
+    if costs_nobody(entry.outcome) {
+      entry.parts.owner_usd == 0 and entry.parts.charterer_usd == 0
+    }
+  }
+
+  divided = division.divide_all(entries.map(entry => entry.to_divide()), agreed, all_caps)
+  List.filled_by(entries.size, at => Entry { ..entries[at], parts: divided[at].parts })
+}
+
+// ## Settling
 
 // A voyage's terms.
 data Charter is Row { id: Int, charterer_percent: json.AsText<Terms>, caps: json.AsText<Caps> }
 
-// Returns the charges as they're to be saved.
-fn divide(charges: [Decided], agreed: Terms, all_caps: Caps) -> List<Saved> {
-  // Each gets its own parts, and dividing it changes neither its status nor its cost.
-  claim result.size == charges.size
-  claim every at, charge in charges {
-    parts = division.divide_all(charges.map(each => each.to_divide()), agreed, all_caps)[at].parts
-    result[at] == Saved { ..charge.saved, outcome: charge.outcome, parts }
-  }
-
-  // Nobody bears a part of one that's held or rejected.
-  claim every saved in result {
-    if costs_nobody(saved.outcome) {
-      saved.parts.owner_usd == 0 and saved.parts.charterer_usd == 0
-    }
-  }
-
-  divided = division.divide_all(charges.map(charge => charge.to_divide()), agreed, all_caps)
-  List.filled_by(charges.size, at => Saved {
-    ..charges[at].saved,
-    outcome: charges[at].outcome,
-    parts: divided[at].parts,
-  })
-}
-
-data Columns is Json { outcome: Flat<Outcome>, parts: Flat<Parts> }
-
-fn save_divided(edit tx: Tx, charges: [Decided], charter: Charter) {
-  books = access.books_to_settle()
-  divided = divide(charges, charter.charterer_percent.value, charter.caps.value)
-  var changed = List<Saved>()
-  for at, saved in divided {
-    if saved != charges[at].saved { changed.push(saved) }
-  }
-
-  // A statement for each charge would prepare all of the table's rules each time, which is slow.
-  for batch in changed.chunks(1000) {
-    by_id = Map.of(
-      batch,
-      saved => ("{saved.id}", Columns { outcome: Flat(saved.outcome), parts: Flat(saved.parts) }),
-    )
-
-    tx.execute("""
-      update {books.charges}
-      set (status, hold, accepted_amount, cost_usd, owner_usd, charterer_usd, moved_by_cap_usd) = (
-        select * from jsonb_to_record({json.AsText(by_id)}::jsonb -> charge.id::text) as given (
-          status text, hold text, accepted_amount numeric, cost_usd numeric, owner_usd numeric,
-          charterer_usd numeric, moved_by_cap_usd numeric))
-      where id = any({batch.map(saved => saved.id)})
-      """)
-  }
+fn Charter.divide(self, entries: [Entry]) -> List<Entry> {
+  with_parts(entries, @charterer_percent.value, @caps.value)
 }
 
 // Brings the call's charges up to date, along with those that share a cap with them. It returns
@@ -195,7 +168,7 @@ pub fn settle(edit tx: Tx, port_call_id: Int, event: Event) {
     "select * from {books.logs} where port_call_id = {port_call_id} order by id desc limit 2"
   )
 
-  lines = tx.all<Line>("""
+  rows = tx.all<EntryToVet>("""
     select charge.*, bill.rate
     from {books.charges} join {books.bills} on bill.id = charge.bill_id
     where charge.port_call_id = {port_call_id} and bill.port_call_id = {port_call_id}
@@ -203,14 +176,53 @@ pub fn settle(edit tx: Tx, port_call_id: Int, event: Event) {
     order by charge.id
     """)
 
-  before = lines.map(line => line.to_vet())
+  before = rows.map(one => one.charge())
   charges = standing.after(event, before, logs.first(), previous: logs.get(1))
   save_standings(edit tx, before, charges)
 
-  var affected = decide(lines, charges, logs.first()) + sharing_room(edit tx, port_call_id, charter)
-  affected.sort_by_int(charge => charge.saved.id)
-  save_divided(edit tx, affected, charter)
+  others = sharing_room(edit tx, port_call_id, charter)
+  saved = in_id_order(rows.map(one => one.entry) + others)
+  vetted = in_id_order(with_outcomes(rows, charges, logs.first()) + others)
+  save_entries(edit tx, saved, charter.divide(vetted))
 }
+
+fn in_id_order(take entries: List<Entry>) -> List<Entry> {
+  entries.sort_by_int(entry => entry.id)
+  entries
+}
+
+// Divides the voyage's costs again. Nothing is vetted, so no status or cost can change.
+pub fn divide_again(edit tx: Tx, voyage_id: Int) {
+  books = access.books_to_settle()
+  charter = row.required(tx.find<Charter>(books.voyages, voyage_id))
+  saved = accepted(edit tx, voyage_id, books.charges.read_only())
+  save_entries(edit tx, saved, charter.divide(saved))
+}
+
+// Those of `rows` that are accepted on the voyage, in the order of their ids.
+fn accepted(edit tx: Tx, voyage_id: Int, rows: sql.Rows<access.Charges>) -> List<Entry> {
+  books = access.books_to_settle()
+  tx.all<Entry>("""
+    select charge.* from {rows} join {books.port_calls} on port_call.id = charge.port_call_id
+    where port_call.voyage_id = {voyage_id} and charge.status = 'accepted'
+    order by charge.id
+    """)
+}
+
+// The charges on the voyage's other calls that may share a cap's room with this one's. Reading them
+// makes the calls' writers conflict, so it's left out unless there's a cap on the voyage.
+fn sharing_room(edit tx: Tx, port_call_id: Int, charter: Charter) -> List<Entry> {
+  capped = charter.caps.value.filter(cap => cap.per == :voyage).flat_map(cap => cap.categories)
+  if capped.is_empty() { return [] }
+  others = access.books_to_settle().charges
+    .read_only()
+    .where("port_call_id <> {port_call_id} and category = any({capped})")
+
+  accepted(edit tx, charter.id, others)
+}
+
+// ## Saving what has changed
+// Each of these takes the same charges twice, in the same order.
 
 // This goes before the outcomes, since the database lets only a held tug or pilot be reviewed.
 fn save_standings(edit tx: Tx, before: [ChargeToVet], after: [ChargeToVet]) {
@@ -230,39 +242,31 @@ fn save_standings(edit tx: Tx, before: [ChargeToVet], after: [ChargeToVet]) {
     """)
 }
 
-// Divides the voyage's costs again. Nothing is vetted, so no status or cost can change.
-pub fn divide_again(edit tx: Tx, voyage_id: Int) {
-  books = access.books_to_settle()
-  charter = row.required(tx.find<Charter>(books.voyages, voyage_id))
-  save_divided(edit tx, accepted(edit tx, voyage_id, books.charges.read_only()), charter)
-}
+data EntryColumns is Json { outcome: Flat<Outcome>, parts: Flat<Parts> }
 
-data Stored is Row { saved: Saved, category: Category }
+fn save_entries(edit tx: Tx, before: [Entry], after: [Entry]) {
+  var changed = List<Entry>()
+  for at, entry in after {
+    if entry != before[at] { changed.push(entry) }
+  }
 
-// Those of `rows` that are accepted on the voyage, in the order of their ids.
-fn accepted(edit tx: Tx, voyage_id: Int, rows: sql.Rows<access.Charges>) -> List<Decided> {
-  books = access.books_to_settle()
-  stored = tx.all<Stored>("""
-    select charge.* from {rows} join {books.port_calls} on port_call.id = charge.port_call_id
-    where port_call.voyage_id = {voyage_id} and charge.status = 'accepted'
-    order by charge.id
-    """)
+  // A statement for each charge would prepare all of the table's rules each time, which is slow.
+  for batch in changed.chunks(1000) {
+    by_id = Map.of(
+      batch,
+      entry => (
+        "{entry.id}",
+        EntryColumns { outcome: Flat(entry.outcome), parts: Flat(entry.parts) },
+      ),
+    )
 
-  stored.map(one => Decided {
-    saved: one.saved,
-    category: one.category,
-    outcome: one.saved.outcome,
-  })
-}
-
-// The charges on the voyage's other calls that may share a cap's room with this one's. Reading them
-// makes the calls' writers conflict, so it's left out unless there's a cap on the voyage.
-fn sharing_room(edit tx: Tx, port_call_id: Int, charter: Charter) -> List<Decided> {
-  capped = charter.caps.value.filter(cap => cap.per == :voyage).flat_map(cap => cap.categories)
-  if capped.is_empty() { return [] }
-  others = access.books_to_settle().charges
-    .read_only()
-    .where("port_call_id <> {port_call_id} and category = any({capped})")
-
-  accepted(edit tx, charter.id, others)
+    tx.execute("""
+      update {access.books_to_settle().charges}
+      set (status, hold, accepted_amount, cost_usd, owner_usd, charterer_usd, moved_by_cap_usd) = (
+        select * from jsonb_to_record({json.AsText(by_id)}::jsonb -> charge.id::text) as given (
+          status text, hold text, accepted_amount numeric, cost_usd numeric, owner_usd numeric,
+          charterer_usd numeric, moved_by_cap_usd numeric))
+      where id = any({batch.map(entry => entry.id)})
+      """)
+  }
 }
