@@ -87,7 +87,7 @@ proof fn rest_is_not_counted(items: [Item], rest: [Item], counted: Int) {
 // ## What the claims mean
 // Amounts are in thousandths here.
 
-spec fn total(items: [Item]) -> Int { items.sum(item => item.amount.units) }
+pub spec fn total(items: [Item]) -> Int { items.sum(item => item.amount.units) }
 
 spec fn loss_in_cents(sent: [Item], back: [Item]) -> Int {
   counted = min(total(sent), total(back))

@@ -29,34 +29,15 @@ data CallTotals is Row {
   agent_id: Int,
   currency: Text,
   totals: Totals,
-  lists: json.AsText<exchange.Lists>,
   owner_usd: Usd,
   charterer_usd: Usd,
 }
 
-fn CallTotals.figures(self) -> Figures { variance.figures(@totals, @lists.value) }
-
-// A charge that isn't accepted has no cost, which a constraint ensures. Most of an agent's calls
-// are square, and their figures need no lists, so those are left empty.
+// A charge that isn't accepted has no cost, which a constraint ensures.
 fn call_totals(office: Office) -> sql.Rows<CallTotals> {
   """
     select port_call.id, port_call.agent_id, port_call.currency, port_call.estimate_rate,
-      estimate.*, billed.*, paid.*,
-      case when accepted + refunded = advanced + settled then json_build_object()
-        else json_build_object(
-          'sent', array(
-            select json_build_object('amount', amount, 'usd', amount_usd)
-            from {access.payments(office)}
-            where port_call_id = port_call.id and voided_by is null and kind <> 'refund' order by id),
-          'back', array(
-            select json_build_object('amount', amount, 'usd', amount_usd)
-            from {access.payments(office)}
-            where port_call_id = port_call.id and voided_by is null and kind = 'refund' order by id
-          ) || array(
-            select json_build_object('amount', accepted_amount, 'usd', cost_usd)
-            from {access.charges(office)}
-            where port_call_id = port_call.id and status = 'accepted' order by id))
-      end as lists
+      estimate.*, billed.*, paid.*
     from {access.port_calls(office)},
       lateral (
         select coalesce(sum(amount), 0) as estimated
@@ -78,6 +59,35 @@ fn call_totals(office: Office) -> sql.Rows<CallTotals> {
           coalesce(sum(amount_usd) filter (where kind = 'refund'), 0) as refunded_usd
         from {access.payments(office)}
         where port_call_id = port_call.id and voided_by is null) paid
+    """
+}
+
+// All that a call's figures are worked out from.
+data Workings is Row { call: CallTotals, lists: json.AsText<exchange.Lists>? }
+
+fn Workings.figures(self) -> Figures { variance.figures(@call.totals, @lists?.value) }
+
+// A square call's lists are null, since reading them is slow and `variance.figures` doesn't need
+// them. It requires them of any other call, so a slip in this test of the balance would fail the
+// request, and not show a wrong figure.
+fn workings(office: Office) -> sql.Rows<Workings> {
+  """
+    select totals.*,
+      case when accepted + refunded <> advanced + settled then json_build_object(
+        'sent', array(
+          select json_build_object('amount', amount, 'usd', amount_usd)
+          from {access.payments(office)}
+          where port_call_id = totals.id and voided_by is null and kind <> 'refund' order by id),
+        'back', array(
+          select json_build_object('amount', amount, 'usd', amount_usd)
+          from {access.payments(office)}
+          where port_call_id = totals.id and voided_by is null and kind = 'refund' order by id
+        ) || array(
+          select json_build_object('amount', accepted_amount, 'usd', cost_usd)
+          from {access.charges(office)}
+          where port_call_id = totals.id and status = 'accepted' order by id))
+      end as lists
+    from {call_totals(office)} totals
     """
 }
 
@@ -178,7 +188,7 @@ data Account is Json {
 
 fn show_account(office: Office, edit tx: Tx, id: Int) -> Account {
   port_call = port_calls.find_for_office(office, edit tx, id)
-  call = row.required(tx.find<CallTotals>(call_totals(office), id))
+  found = row.required(tx.find<Workings>(workings(office), id))
   final_account = tx.one<Int>("""
     select id from {access.bills(office)}
     where port_call_id = {id} and kind = 'final' and voided_by is null
@@ -189,9 +199,9 @@ fn show_account(office: Office, edit tx: Tx, id: Int) -> Account {
     port_call,
     has_final_account: final_account is not none,
     categories: match_by_category(office, edit tx, id),
-    totals: call.figures(),
-    owner_usd: call.owner_usd,
-    charterer_usd: call.charterer_usd,
+    totals: found.figures(),
+    owner_usd: found.call.owner_usd,
+    charterer_usd: found.call.charterer_usd,
     caps: voyage.caps.value.map(cap => usage_of(office, edit tx, cap, port_call)),
   }
 }
@@ -203,11 +213,11 @@ data StatementLine is Json { port_call_id: Int, currency: Text, totals: Figures 
 // The calls that make up an agent's balances.
 fn show_statement(office: Office, edit tx: Tx, id: Int, paging: Paging) -> Page<StatementLine> {
   _ = error.found(tx.find<Agent>(access.agents(office), id))
-  calls = tx.page<CallTotals>(call_totals(office).where("agent_id = {id}"), "id", paging.page())
-  items = calls.items.map(call => StatementLine {
-    port_call_id: call.id,
-    currency: call.currency,
-    totals: call.figures(),
+  calls = tx.page<Workings>(workings(office).where("agent_id = {id}"), "id", paging.page())
+  items = calls.items.map(one => StatementLine {
+    port_call_id: one.call.id,
+    currency: one.call.currency,
+    totals: one.figures(),
   })
 
   Page { items, next: calls.next }
@@ -226,14 +236,14 @@ fn list_balances(office: Office, edit tx: Tx, filter: Filter, paging: Paging) ->
 }
 
 fn balances_of(office: Office, edit tx: Tx, agent: Agent) -> Balances {
-  calls = tx.all<CallTotals>(
-    "select * from {call_totals(office)} calls where agent_id = {agent.id.value} order by currency"
+  calls = tx.all<Workings>(
+    "select * from {workings(office)} calls where agent_id = {agent.id.value} order by currency"
   )
 
   var currencies = Map<Text, Figures?>()
-  for call in calls {
-    edit sum = currencies.get_or_insert(call.currency, Figures {})
-    sum = sum?.plus(call.figures())
+  for one in calls {
+    edit sum = currencies.get_or_insert(one.call.currency, Figures {})
+    sum = sum?.plus(one.figures())
   }
 
   Balances { agent, currencies }

@@ -22,6 +22,8 @@ pub data Totals is Row {
   refunded_usd: UsdTotal,
 }
 
+fn Totals.balance(self) -> Local { @accepted + @refunded - @advanced - @settled }
+
 // A positive balance is owed to the agent, and a negative one is the owner's money in their hands.
 pub data Figures is Json {
   estimated: Local = 0,
@@ -109,8 +111,11 @@ spec fn adds_up(shown: Figures) -> Bool {
 // An agent answers for prices in their own currency, so that's where an overrun is measured.
 pub fn overrun(estimated: Amount, accepted: Amount) -> Amount { max(accepted - estimated, 0) }
 
-// If the balance is 0, everything counts in full, so `lists` isn't read and may be empty.
-pub fn figures(totals: Totals, lists: exchange.Lists) -> Figures {
+// Most calls are square, which means that their balance is 0. Every item then counts in full, so
+// the totals are enough, and `lists` may be none to save reading them.
+pub fn figures(totals: Totals, lists: exchange.Lists?) -> Figures {
+  require lists is not none or totals.balance() == 0
+
   claim result.overrun == max(totals.accepted - totals.estimated, 0)
   claim result.balance == totals.accepted - totals.advanced - totals.settled + totals.refunded
   claim result.estimated == totals.estimated
@@ -146,7 +151,7 @@ pub fn figures(totals: Totals, lists: exchange.Lists) -> Figures {
 
   // Until then, it's on just the sums that have been both sent and billed or refunded.
   claim if result.balance != 0 {
-    result.exchange_on_payments_usd == exchange.on_payments(lists)
+    lists is some(open) and result.exchange_on_payments_usd == exchange.on_payments(open)
   }
 
   claim never panics
@@ -155,7 +160,6 @@ pub fn figures(totals: Totals, lists: exchange.Lists) -> Figures {
 
   // What the call would have cost if the rate had stayed where it was.
   at_estimate_rate = money.to_usd(totals.accepted, totals.estimate_rate)
-  balance = totals.accepted + totals.refunded - totals.advanced - totals.settled
   Figures {
     estimated: totals.estimated,
     held: totals.held,
@@ -164,30 +168,49 @@ pub fn figures(totals: Totals, lists: exchange.Lists) -> Figures {
     advanced: totals.advanced,
     settled: totals.settled,
     refunded: totals.refunded,
-    balance,
+    balance: totals.balance(),
     estimated_usd,
     overrun_usd: max(at_estimate_rate - estimated_usd, 0),
     unspent_usd: max(estimated_usd - at_estimate_rate, 0),
     exchange_on_bills_usd: totals.cost_usd - at_estimate_rate,
     cost_usd: totals.cost_usd,
-    exchange_on_payments_usd: if balance == 0 {
-      totals.paid_usd - totals.refunded_usd - totals.cost_usd
-    } else {
-      exchange.on_payments(lists)
-    },
+    exchange_on_payments_usd: exchange_on_payments(totals, lists),
   }
+}
+
+fn exchange_on_payments(totals: Totals, lists: exchange.Lists?) -> Usd {
+  if totals.balance() == 0 {
+    return totals.paid_usd - totals.refunded_usd - totals.cost_usd
+  }
+
+  exchange.on_payments(lists else panic("a call that isn't square comes with its lists"))
+}
+
+// A square call's totals give the figure that its lists would.
+pub proof fn square_call_needs_no_lists(totals: Totals, lists: exchange.Lists) {
+  require totals.balance() == 0, are_lists_of(totals, lists)
+  claim figures(totals, none).exchange_on_payments_usd == exchange.on_payments(lists)
+}
+
+// Whether the lists add up to the totals, in the port's currency and in dollars.
+spec fn are_lists_of(totals: Totals, lists: exchange.Lists) -> Bool {
+  exchange.total(lists.sent) == totals.advanced.units + totals.settled.units
+    and exchange.total(lists.back) == totals.refunded.units + totals.accepted.units
+    and lists.sent.sum(item => item.usd) == totals.paid_usd
+    and lists.back.sum(item => item.usd) == totals.refunded_usd + totals.cost_usd
 }
 
 // However the rate moves after the estimate, and whatever is paid, the overrun stays the same.
 pub proof fn overrun_ignores_exchange(
   a: Totals,
   b: Totals,
-  a_lists: exchange.Lists,
-  b_lists: exchange.Lists,
+  a_lists: exchange.Lists?,
+  b_lists: exchange.Lists?,
 ) {
   require a.estimate_rate == b.estimate_rate
     and a.estimated == b.estimated
     and a.accepted == b.accepted
+  require a_lists is not none or a.balance() == 0, b_lists is not none or b.balance() == 0
   claim figures(a, a_lists).overrun == figures(b, b_lists).overrun
     and figures(a, a_lists).overrun_usd == figures(b, b_lists).overrun_usd
 }

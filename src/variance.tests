@@ -1,3 +1,6 @@
+import sim
+import tasks
+
 // 8,000 euros were estimated at $10,000.
 const estimated = Totals {
   estimate_rate: 0.8,
@@ -74,6 +77,15 @@ test "a canceled call's advance may come back worth less" {
 
 test "any totals have figures" (totals: Totals, lists: exchange.Lists) {
   _ = figures(totals, lists)
+}
+
+test "a call that isn't square has no figures without its lists" {
+  square = Totals { ..estimated, accepted: 80, cost_usd: 100, advanced: 80, paid_usd: 110 }
+  expect figures(square, none).exchange_on_payments_usd == 10
+
+  sim.allow_panics(1)
+  open = Totals { ..square, advanced: each(79, 81) }
+  expect tasks.isolated(() => figures(open, none)) fails tasks.StopReport { .. }
 }
 
 test "adding figures leaves none out" {
