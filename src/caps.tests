@@ -2,13 +2,11 @@ import keys
 import sql
 import tasks
 import server/scenarios
-import server/test_db
-import ./database
 import ./helpers {
   admin, allow, amend, assign, bill, cap, dollars, invoice_total, line, log_of, outcome, parts,
   standings, start_two_calls, test_keys, unbilled, void, with_server,
 }
-import ./main
+import ./old_builds { builds_before, old_bill, old_calls, upgrade }
 
 with scenarios, Keys, keys.KeyChecks = test_keys()
 
@@ -276,24 +274,15 @@ test "a bill that races a change on another call, or to the cap, gets the room t
 }
 
 test "a voyage that was saved before there were caps has none, and keeps its figures" {
-  // These steps end before `create_assignment`.
-  earlier = database.Migrations.steps[..44]
+  set_time_limit(5m)
   saved: Sql = """
-    insert into agent (name) values ('Maas');
-    insert into vessel (name) values ('Thalia');
-    insert into charterer (name) values ('Northern Grain');
-    insert into voyage (vessel_id, charterer_id, reference, charterer_percent)
-      values (1, 1, '1', '\{"unless_listed":75}');
-    insert into port_call (voyage_id, agent_id, port, arrives_on, currency, estimate_rate)
-      values (1, 1, 'Rotterdam', '2027-03-05', 'EUR', 0.8);
-    insert into bill (port_call_id, agent_id, kind, reference, issued_on, rate, entered_by)
-      values (1, 1, 'final', 'F1', '2027-03-20', 0.8, 1);
+    update voyage set charterer_percent = '\{"unless_listed":75}';
     insert into charge (port_call_id, bill_id, category, description, amount, jobs, hours, status,
         accepted_amount, cost_usd, owner_usd, charterer_usd)
       values (1, 1, 'crew', '', 800, 0, 0, 'accepted', 800, 1000, 250, 750)
     """
 
-  test_db.run(main.main, earlier, inserts: [saved], () => {
+  upgrade(each(builds_before(:with_caps)), [old_calls, old_bill, saved], () => {
     expect admin().get("/voyages/1").json_at("caps") == "[]"
     expect standings() == ["accepted 250.00 750.00"] and moved() == "0" and unbilled() == "750"
     expect amend(75, [cap("charterer", "crew", "call", "600")]).status() == 204 and parts() == "600"

@@ -3,26 +3,12 @@
 import keys
 import sql
 import tasks
-import server/db
 import server/scenarios
-import server/test_db
-import ./helpers {
-  admin, bill, first_steps, line, outcome, pay, steps_with_old_key, test_keys, void,
-}
-import ./main
+import ./database { Build }
+import ./helpers { admin, bill, line, outcome, pay, test_keys, void }
+import ./old_builds { old_calls }
 
 with scenarios, Keys, keys.KeyChecks = test_keys()
-
-// The first agent has two calls, and the second has one.
-const calls: Sql = """
-  insert into agent (name) values ('Maas'), ('Elbe');
-  insert into vessel (name) values ('Thalia');
-  insert into charterer (name) values ('Northern Grain');
-  insert into voyage (vessel_id, charterer_id, reference, charterer_percent)
-    values (1, 1, '1', '\{"unless_listed":100}');
-  insert into port_call (voyage_id, agent_id, port, arrives_on, currency, estimate_rate)
-    select 1, agent_id, 'Rotterdam', '2027-03-05', 'EUR', 0.8 from unnest(array[1, 1, 2]) agent_id
-  """
 
 // Enters each row of the table `copy` as an advance, a bill and a receipt, with that row's id.
 const entries: Sql = """
@@ -39,14 +25,12 @@ const entries: Sql = """
   drop table copy
   """
 
-// Starts the server on what a build with those migrations saved. `copies` creates the table `copy`.
-fn upgrade(earlier: [db.Step], copies: Sql, scene: fn()) {
-  test_db.run(main.main, earlier, autostart: false, inserts: [calls, copies, entries], () => {
-    // So many migrations take longer than the 10 s of simulated time that `autostart` waits.
-    scenarios.start([])
-    expect scenarios.becomes_true(2m, () => admin().get("/healthz").end is :status(200))
-    scene()
-  })
+// The last build whose key for names missed the rarer dashes and invisible characters.
+const last_with_old_key = Build.with_moves
+
+// Starts the server on what that build saved. `copies` creates the table `copy`.
+fn upgrade(build: Build, copies: Sql, scene: fn()) {
+  old_builds.upgrade(build, [old_calls, copies, entries], scene)
 }
 
 const with_en_dash: Sql = """
@@ -64,8 +48,8 @@ fn advanced() -> Text {
 }
 
 test "voiding the first of two stored copies doesn't let a third in, and voiding both does" {
-  (steps, copies) = each((first_steps(), with_en_dash), (steps_with_old_key(), with_hyphen_bullet))
-  upgrade(steps, copies, () => {
+  (build, copies) = each((Build.first, with_en_dash), (last_with_old_key, with_hyphen_bullet))
+  upgrade(build, copies, () => {
     expect advanced() == "16000.000" and helpers.standings() == ["held no_log", "held no_log"]
     for (id, outcomes) in [
       (1, ["409 duplicate_payment", "409 duplicate_bill"]),
@@ -111,7 +95,7 @@ const three_copies: Sql = """
 
 test "another copy is refused just while any stands, in whatever order they're undone" {
   set_time_limit(5m)
-  upgrade(each(first_steps(), steps_with_old_key()), three_copies, () => {
+  upgrade(each(Build.first, last_with_old_key), three_copies, () => {
     order = each([5, 6, 7], [5, 7, 6], [6, 5, 7], [6, 7, 5], [7, 5, 6], [7, 6, 5])
     for entry in Entry.all {
       for id in order {
@@ -128,7 +112,7 @@ test "another copy is refused just while any stands, in whatever order they're u
 
 test "no copy gets in while two of three are undone at the same time" {
   set_time_limit(5m)
-  upgrade(steps_with_old_key(), three_copies, () => {
+  upgrade(last_with_old_key, three_copies, () => {
     entry = each(Entry.all)
     _ = simulate(only: [], () => tasks.map_index(3, i => {
       if i == 2 { expect enter(entry, "A\u{2013}1") == 409 } else { undo(entry, 5 + i) }
@@ -146,7 +130,7 @@ const thousands_of_copies: Sql = """
 
 test "thousands of stored copies don't stop an upgrade" {
   set_time_limit(5m)
-  upgrade(first_steps(), thousands_of_copies, () => {
+  upgrade(Build.first, thousands_of_copies, () => {
     expect advanced() == "64000000.000"
     undo(:payment, 7999)
     expect enter(:payment, "A-4000") == 409

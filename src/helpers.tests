@@ -17,14 +17,6 @@ pub fn test_keys() -> FakeKeys {
 
 pub fn with_server(scene: fn()) { test_db.run(main.main, database.Migrations.steps, scene) }
 
-// The migrations that the first build had.
-pub fn first_steps() -> List<db.Step> { database.Migrations.steps[..18] }
-
-// Those of the last build with the old key for names, which didn't have `skip_keep_unique`.
-pub fn steps_with_old_key() -> List<db.Step> {
-  database.Migrations.steps[..36] + database.Migrations.steps[37..57]
-}
-
 // A refusal's status and code, as in "409 name_taken", or else just the status.
 pub fn outcome(reply: Reply) -> Text {
   if not reply.body.contains(`"code":`) { return "{reply.status()}" }

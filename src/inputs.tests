@@ -1,13 +1,10 @@
 import json
 import keys
 import unicode
-import server/db { Schema }
 import server/scenarios { Reply }
-import server/test_db
-import ./database
 import ./helpers { admin, bill, line, pay, receipt, test_keys, with_server }
-import ./main
 import ./money { Amount, Cost, Rate, Usd }
+import ./old_builds { builds_before, upgrade }
 
 with scenarios, Keys, keys.KeyChecks = test_keys()
 
@@ -135,17 +132,14 @@ test "the characters beside those still count, and a name is shown as it was typ
 }
 
 test "a database that already has names that read the same is upgraded, and keeps both" {
-  // These steps end before `create_name_key`, or the insert would be refused.
-  earlier = database.Migrations.steps[..32]
   twins: Sql = "insert into agent (name) values ('Maas Agencies'), ('Maas  Agencies')"
-  test_db.run(main.main, earlier, inserts: [twins], () => {
+  upgrade(each(builds_before(:with_name_keys)), [twins], () => {
     expect enter_at(:agent, "Maas\u{a0}Agencies").status() == 409
     expect admin().get("/agents").int_at("items.size") == 2
   })
 }
 
 test "names that only the wider key makes the same are kept too, and no third is let in" {
-  earlier = helpers.steps_with_old_key()
   twins: Sql = """
     insert into agent (name) values ('A\u{2043}1'), ('A\u{2e3a}1');
     insert into vessel (name) select name from agent;
@@ -154,7 +148,7 @@ test "names that only the wider key makes the same are kept too, and no third is
       select 1, 1, name, '\{"unless_listed":0}' from agent
     """
 
-  test_db.run(main.main, earlier, inserts: [twins], () => {
+  upgrade(:with_moves, [twins], () => {
     for place in [Place.agent, :vessel, :charterer, :voyage] {
       expect enter_at(place, "A-1").status() == 409
       expect admin().get("/{place.name}s").int_at("items.size") == 2

@@ -2,13 +2,11 @@ import keys
 import sql
 import tasks
 import server/scenarios
-import server/test_db
-import ./database
 import ./helpers {
   add_voyage, admin, amend, assign, bill, cap, created_id, dollars, invoice, invoice_total, line,
   move, numbers, outcome, parts, standings, test_keys, unbilled, void, with_server,
 }
-import ./main
+import ./old_builds { builds_before, old_bill, old_calls, upgrade }
 
 with scenarios, Keys, keys.KeyChecks = test_keys()
 
@@ -193,18 +191,10 @@ test "a credit stays with the voyage that was invoiced, even for a void bill or 
 }
 
 test "a call that was invoiced before there were moves is credited too" {
-  // These steps end before `call_stays_with_its_vessel`.
-  earlier = database.Migrations.steps[..48]
+  set_time_limit(5m)
   saved: Sql = """
-    insert into agent (name) values ('Maas');
-    insert into vessel (name) values ('Thalia');
-    insert into charterer (name) values ('Northern Grain');
     insert into voyage (vessel_id, charterer_id, reference, charterer_percent)
-      values (1, 1, 'V', '\{"unless_listed":100}'), (1, 1, 'W', '\{"unless_listed":50}');
-    insert into port_call (voyage_id, agent_id, port, arrives_on, currency, estimate_rate)
-      values (1, 1, 'Rotterdam', '2027-03-05', 'EUR', 0.8);
-    insert into bill (port_call_id, agent_id, kind, reference, issued_on, rate, entered_by)
-      values (1, 1, 'final', 'F1', '2027-03-20', 0.8, 1);
+      values (1, 1, 'W', '\{"unless_listed":50}');
     with issued as (insert into invoice (voyage_id, total_usd, issued_by) values (1, 1000, 1)),
       line as (insert into invoice_line values (1, 1, 1000))
     insert into charge (port_call_id, bill_id, category, description, amount, jobs, hours, status,
@@ -212,7 +202,7 @@ test "a call that was invoiced before there were moves is credited too" {
       values (1, 1, 'crew', '', 800, 0, 0, 'accepted', 800, 1000, 1000, 1000)
     """
 
-  test_db.run(main.main, earlier, inserts: [saved], () => {
+  upgrade(each(builds_before(:with_moves)), [old_calls, old_bill, saved], () => {
     expect unbilled(v) == "" and move(a, w).status() == 200
     expect invoice_total(v) == "-1000.00" and invoice_total(w) == "500.00"
   })
