@@ -490,10 +490,14 @@ test "the sums in a charge and in an invoice have to agree" {
     start_invoiced_call()
     expect attempt(["update charge set charterer_usd = 0 where id = 2"]) == "divided_exactly"
     expect attempt(["update charge set status = 'held' where id = 2"]) == "only_accepted_costs"
+    expect attempt(["update charge set owner_usd = 0.01 where id = 1"]) == "divided_exactly"
+    expect attempt([note_invoiced(1, 0)]) == "invoiced_as_recorded"
     expect attempt([note_invoiced(2, 500)]) == "invoiced_as_recorded"
     expect attempt([add_invoice(500), add_invoice_line(2, 2, 500)]) == "invoiced_as_recorded"
     expect attempt([add_invoice(501), add_invoice_line(2, 2, 500), note_invoiced(2, 500)])
       == "invoice_adds_up"
+    expect attempt([add_invoice(5)]) == "invoice_adds_up"
+    expect attempt(["update charge set description = 'Fee' where id = 1"]) == "saved"
   })
 }
 

@@ -1,10 +1,8 @@
 // Tests of the server as a whole.
 import keys
 import server/access_test { Customer }
-import server/db { Db }
 import server/request_search
 import server/scenarios { Reply }
-import server/test_db
 import server/two_worlds
 import ./helpers {
   admin, bill, created_id, invoice, line, log_of, standings, test_keys, with_server,
@@ -122,26 +120,5 @@ test "a bill is saved whole and once, whatever fails" {
     _ = simulate(() => bill(call, "final", "F1", lines))
     expect helpers.outcome(bill(call, "final", "F1", lines)) is "201" | "409 duplicate_bill"
     expect standings() == ["accepted 1000.00 0.00", "held no_log"]
-  })
-}
-
-test "the database refuses books that don't add up" {
-  with_server(() => {
-    _ = set_up_vessel("Thalia")
-    with Db = test_db.of_scene() {
-      expect db.transaction(
-        tx => tx.execute("update charge set owner_usd = 0.01 where id = 1")
-      ) fails _
-      expect db.transaction(
-        tx => tx.execute("update charge set status = 'held' where id = 1")
-      ) fails _
-      expect db.transaction(
-        tx => tx.execute("update charge set invoiced_usd = 0 where id = 1")
-      ) fails _
-      expect db.transaction(
-        tx => tx.execute("insert into invoice (voyage_id, total_usd, issued_by) values (1, 5, 1)")
-      ) fails _
-      db.transaction(tx => tx.execute("update charge set description = 'Tugs' where id = 1"))
-    }
   })
 }
