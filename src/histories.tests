@@ -20,18 +20,19 @@ data Item { service: Service, effort: Effort, is_dear: Bool }
 
 type Reviser = admin | accountant
 
-// An action that names a charge, a bill or a payment counts back from the call's newest.
+// `back` counts from the call's newest charge, bill or payment. A decision accepts that many
+// `thirds` of what was billed, and each other number picks from a list of choices.
 type Action =
-  | bill(Item, Item?, Few)
-  | log(Effort, Effort)
-  | decide(Few, Few)
-  | void_bill(Few)
-  | amend(Few, Few?)
-  | assign(Few, Few?)
-  | move(Few)
-  | revise(Few, Reviser)
-  | pay(PaymentKind, Few)
-  | void_payment(Few)
+  | bill(first: Item, second: Item?, rate: Few)
+  | log(pilots: Effort, tugs: Effort)
+  | decide(back: Few, thirds: Few)
+  | void_bill(back: Few)
+  | amend(terms: Few, caps: Few?)
+  | assign(back: Few, percent: Few?)
+  | move(voyage: Few)
+  | revise(estimate: Few, by: Reviser)
+  | pay(kind: PaymentKind, amount: Few)
+  | void_payment(back: Few)
   | invoice
   | crash
 
@@ -267,6 +268,8 @@ fn act(edit books: Books, step: Step) {
       start([])
     }
   }
+
+  books.note_accepted()
 }
 
 fn add_bill(edit books: Books, call: Int, items: [Item], rate: Int) {
@@ -405,7 +408,6 @@ fn run(steps: [Step]) {
     var books = open_books()
     for step in steps {
       act(edit books, step)
-      books.note_accepted()
       compare_charges(books)
       compare_account(books, step.call)
       compare_sums(books)
@@ -427,212 +429,281 @@ test "one call agrees with the model after every step" (
   run((opening + actions).map(action => Step { call: 0, action }))
 }
 
-// A generated list is mostly too short to fill four calls, so these histories are drawn evenly.
-fn draw_step(edit rng: random.Rng) -> Step {
-  [call, a, b] = [rng.below(4), rng.below(4), rng.below(4)]
-  action: Action = match rng.below(22) {
-    0..=5 => :bill(draw_item(edit rng), draw_item(edit rng), a)
-    6..=8 => :log(Effort { jobs: max(a, 1), hours: 3 }, Effort { jobs: 3, hours: b })
-    9..=10 => :decide(a, b)
-    11 => :void_bill(a)
-    12 => :amend(a, b)
-    13 => :revise(a, Reviser.all[b % 2])
-    14..=16 => :pay(PaymentKind.all[rng.below(3)], a)
-    17 => if b == 0 { :crash } else { :void_payment(a) }
-    18..=19 => :invoice
-    else => :assign(a, draw_or_none(edit rng))
+// ## Drawing a history
+// A generated list is mostly too short to reach the rarer cases, so these histories are drawn from
+// seeds. Each test gives the odds of its kinds of step.
+
+type History { rng: random.Rng, steps: List<Step> = [] }
+
+fn History.new(seed: Int) -> History { History { rng: random.new(seed) } }
+
+fn History.add(edit self, count: Int, draw: fn(edit random.Rng) -> Step) {
+  for _ in 0..count { @steps.push(draw(edit @rng)) }
+}
+
+// Each choice comes with its odds, so one with 2 is picked twice as often as one with 1.
+fn pick<T: Copy>(edit rng: random.Rng, odds: [(T, Int)]) -> T {
+  one_of(edit rng, odds.flat_map(((choice, times)) => List.filled(times, choice)))
+}
+
+fn one_of<T: Copy>(edit rng: random.Rng, choices: [T]) -> T {
+  choices[if choices.size == 1 { 0 } else { rng.below(choices.size) }]
+}
+
+fn few(edit rng: random.Rng) -> Few { rng.between(0, 3) }
+
+fn few_or_none(edit rng: random.Rng) -> Few? { one_of<Few?>(edit rng, [0, 1, 2, 3, none, none]) }
+
+fn any_effort(edit rng: random.Rng) -> Effort {
+  Effort { jobs: few(edit rng), hours: few(edit rng) }
+}
+
+fn one_job(edit rng: random.Rng, most_hours: Few) -> Effort {
+  Effort { jobs: 1, hours: rng.between(0, most_hours) }
+}
+
+fn any_item(edit rng: random.Rng) -> Item {
+  effort = Effort { jobs: one_of<Few>(edit rng, [0, 1, 1, 1, 2]), hours: rng.between(0, 2) }
+  Item { service: one_of(edit rng, Service.all), effort, is_dear: one_of(edit rng, [true, false]) }
+}
+
+// ## Histories of the whole office
+
+type OfficeWork =
+  | bill
+  | bill_of_one_line
+  | log               // of any jobs, with the most hours
+  | log_of_most_tugs  // and of any hours for them
+  | decide
+  | void_bill
+  | void_bill_or_payment
+  | void_payment_or_crash
+  | amend
+  | amend_with_caps
+  | assign
+  | move
+  | revise
+  | pay
+  | advance
+  | invoice
+
+const every_call: List<Few> = [0, 1, 2, 3]
+
+fn office_step(edit rng: random.Rng, calls: [Few], odds: [(OfficeWork, Int)]) -> Step {
+  (call, a, b) = (one_of(edit rng, calls), few(edit rng), few(edit rng))
+  action: Action = match pick(edit rng, odds) {
+    :bill => :bill(any_item(edit rng), any_item(edit rng), a)
+    :bill_of_one_line => :bill(any_item(edit rng), none, a)
+    :log => :log(Effort { jobs: a, hours: 3 }, Effort { jobs: b, hours: 3 })
+    :log_of_most_tugs => :log(Effort { jobs: max(a, 1), hours: 3 }, Effort { jobs: 3, hours: b })
+    :decide => :decide(a, b)
+    :void_bill => :void_bill(a)
+    :void_bill_or_payment => if b == 0 { :void_bill(a) } else { :void_payment(a) }
+    :void_payment_or_crash => if b == 0 { :crash } else { :void_payment(a) }
+    :amend => :amend(a, few_or_none(edit rng))
+    :amend_with_caps => :amend(a, b)
+    :assign => :assign(a, few_or_none(edit rng))
+    :move => :move(a)
+    :revise => :revise(a, Reviser.all[b % Reviser.all.size])
+    :pay => :pay(one_of(edit rng, PaymentKind.all), a)
+    :advance => :pay(:advance, a)
+    :invoice => :invoice
   }
 
   Step { call, action }
 }
 
-fn draw_or_none(edit rng: random.Rng) -> Few? { Few.of(rng.below(6)) }
-
-fn draw_item(edit rng: random.Rng) -> Item {
-  effort = Effort { jobs: [0, 1, 1, 1, 2][rng.below(5)], hours: rng.below(3) }
-  Item { service: Service.all[rng.below(4)], effort, is_dear: rng.below(2) == 0 }
+// Gives each voyage terms of its own, and one of the choices of caps that isn't empty.
+fn History.cap_both_voyages(edit self) {
+  for call in [0, 1] {
+    @add(1, rng => Step { call, action: :amend(terms: 1 + call, caps: rng.between(1, 3)) })
+  }
 }
 
 test "a busy office agrees with the model after every step" {
   set_time_limit(5m)
-  var rng = random.new(each(0..8)), steps = List<Step>()
-  for _ in 0..80 { steps.push(draw_step(edit rng)) }
-  run(steps)
+  var history = History(seed: each(0..8))
+  history.add(80, rng => office_step(edit rng, every_call, [
+    (:bill, 6),
+    (:log_of_most_tugs, 3),
+    (:decide, 2),
+    (:void_bill, 1),
+    (:amend_with_caps, 1),
+    (:revise, 1),
+    (:pay, 3),
+    (:void_payment_or_crash, 1),
+    (:invoice, 2),
+    (:assign, 2),
+  ]))
+
+  run(history.steps)
 }
 
-// The histories above seldom have a decision and then a different log on the same charge.
-test "one call's tugs agree with the model, as logs and decisions come in any order" {
-  set_time_limit(5m)
-  var rng = random.new(each(0..12)), steps = List<Step>()
-  for _ in 0..30 {
-    effort = Effort { jobs: 1, hours: rng.below(2) }
-    action: Action = match rng.below(10) {
-      0..=1 => :bill(Item { service: :towage, effort, is_dear: true }, none, 0)
-      2..=5 => :log(effort, Effort { jobs: rng.below(4), hours: 1 + rng.below(3) })
-      6..=8 => :decide(rng.below(4), rng.below(4))
-      else => :void_bill(rng.below(4))
-    }
-
-    steps.push(Step { call: 0, action })
-  }
-
-  run(steps)
-}
-
-// Here bills and reviews often come before the first log, and tugs and pilots rise and fall apart.
-test "reviews lapse as in the model, however the log changes" {
-  set_time_limit(5m)
-  var rng = random.new(each(0..12)), steps = List<Step>()
-  for at in 0..30 {
-    action: Action = match rng.below(if at < 6 { 5 } else { 10 }) {
-      0..=1 => {
-        item = Item {
-          ..draw_item(edit rng),
-          service: if rng.below(2) == 0 { :towage } else { :pilotage },
-        }
-
-        :bill(item, none, 0)
-      }
-      2..=4 => :decide(rng.below(4), rng.below(4))
-      else => :log(draw_logged(edit rng), draw_logged(edit rng))
-    }
-
-    steps.push(Step { call: 0, action })
-  }
-
-  run(steps)
-}
-
-fn draw_logged(edit rng: random.Rng) -> Effort {
-  Effort { jobs: rng.below(4), hours: rng.below(4) }
-}
-
-// Here the log soon fills up, and bills are often voided while later ones are held.
-test "voids release no tug or pilot, and what follows agrees with the model" {
-  set_time_limit(5m)
-  var rng = random.new(each(0..12)), steps = List<Step>()
-  steps.push(Step {
-    call: 0,
-    action: :log(Effort { jobs: 1, hours: 3 }, Effort { jobs: 2, hours: 3 }),
-  })
-
-  for at in 0..30 {
-    action: Action = match rng.below(if at < 4 { 4 } else { 12 }) {
-      0..=3 => {
-        service = Service.all[rng.below(5) % 3]
-        :bill(
-          Item { service, effort: Effort { jobs: 1, hours: rng.below(3) }, is_dear: true },
-          none,
-          0,
-        )
-      }
-      4..=6 => :void_bill(1 + rng.below(3))
-      7..=10 => :decide(rng.below(4), 3 * rng.below(2))
-      else => :log(draw_logged(edit rng), draw_logged(edit rng))
-    }
-
-    steps.push(Step { call: 0, action })
-  }
-
-  run(steps)
-}
-
-// Here both voyages start with caps, and most steps change how their room is used.
+// Here most steps change how a cap's room is used, and the first voyage's calls get most of them.
 test "caps and assignments agree with the model, whichever call changes" {
   set_time_limit(5m)
-  var rng = random.new(each(0..8)), steps = List<Step>()
-  for call in [0, 1] {
-    steps.push(Step { call, action: :amend(1 + call, 1 + rng.below(3)) })
-  }
+  var history = History(seed: each(0..8))
+  history.cap_both_voyages()
+  history.add(45, rng => office_step(edit rng, calls: [0, 0, 2, 2, 1, 3], odds: [
+    (:bill, 5),
+    (:log, 2),
+    (:decide, 2),
+    (:assign, 3),
+    (:void_bill, 1),
+    (:amend, 1),
+    (:invoice, 1),
+  ]))
 
-  for _ in 0..45 {
-    [call, a, b] = [[0, 0, 2, 2, 1, 3][rng.below(6)], rng.below(4), rng.below(4)]
-    action: Action = match rng.below(15) {
-      0..=4 => :bill(draw_item(edit rng), draw_item(edit rng), a)
-      5..=6 => :log(Effort { jobs: a, hours: 3 }, Effort { jobs: b, hours: 3 })
-      7..=8 => :decide(a, b)
-      9..=11 => :assign(a, draw_or_none(edit rng))
-      12 => :void_bill(a)
-      13 => :amend(a, draw_or_none(edit rng))
-      else => :invoice
-    }
-
-    steps.push(Step { call, action })
-  }
-
-  run(steps)
+  run(history.steps)
 }
 
 // Here calls go back and forth between voyages with different caps, which are invoiced often.
 test "moves agree with the model, whatever has been invoiced" {
   set_time_limit(5m)
-  var rng = random.new(each(0..8)), steps = List<Step>()
-  for call in [0, 1] {
-    steps.push(Step { call, action: :amend(1 + call, 1 + rng.below(3)) })
-  }
+  var history = History(seed: each(0..8))
+  history.cap_both_voyages()
+  history.add(50, rng => office_step(edit rng, every_call, [
+    (:bill, 4),
+    (:log, 1),
+    (:decide, 1),
+    (:assign, 1),
+    (:void_bill, 1),
+    (:amend, 1),
+    (:advance, 1),
+    (:move, 6),
+    (:invoice, 4),
+  ]))
 
-  for _ in 0..50 {
-    [call, a, b] = [rng.below(4), rng.below(4), rng.below(4)]
-    action: Action = match rng.below(20) {
-      0..=3 => :bill(draw_item(edit rng), draw_item(edit rng), a)
-      4 => :log(Effort { jobs: a, hours: 3 }, Effort { jobs: b, hours: 3 })
-      5 => :decide(a, b)
-      6 => :assign(a, draw_or_none(edit rng))
-      7 => :void_bill(a)
-      8 => :amend(a, draw_or_none(edit rng))
-      9 => :pay(:advance, a)
-      10..=15 => :move(a)
-      else => :invoice
-    }
-
-    steps.push(Step { call, action })
-  }
-
-  run(steps)
+  run(history.steps)
 }
 
 // Here one call is billed, paid and refunded in any order, and each sum has a rate of its own.
 test "an unpaid bill or an unused advance changes no exchange difference, whatever came before" {
   set_time_limit(5m)
-  var rng = random.new(each(0..12))
+  var history = History(seed: each(0..12))
+  history.add(25, rng => office_step(edit rng, calls: [0], odds: [
+    (:bill_of_one_line, 4),
+    (:pay, 5),
+    (:decide, 2),
+    (:void_bill_or_payment, 1),
+  ]))
+
   with_server(() => {
     var books = open_books()
-    for _ in 0..25 {
-      [a, b] = [rng.below(4), rng.below(4)]
-      action: Action = match rng.below(12) {
-        0..=3 => :bill(draw_item(edit rng), none, a)
-        4..=8 => :pay(PaymentKind.all[rng.below(3)], a)
-        9..=10 => :decide(a, b)
-        else => if b == 0 { :void_bill(a) } else { :void_payment(a) }
-      }
-
+    for step in history.steps {
       (balance, before) = balance_and_exchange()
-      act(edit books, Step { call: 0, action })
-      books.note_accepted()
-      is_unpaid = action is :bill(_, _, _) and balance >= 0
-      is_unused = action is :pay(:advance, _) and balance <= 0
+      act(edit books, step)
+      is_unpaid = step.action is :bill(_, _, _) and balance >= 0
+      is_unused = step.action is :pay(:advance, _) and balance <= 0
       if is_unpaid or is_unused { expect balance_and_exchange().1 == before }
       compare_account(books, 0)
     }
   })
 }
 
-// Here half of the decisions reject a charge, so many of the rest restore one.
+// ## Histories of one call's tugs and pilots
+// The office's histories seldom have a decision and then a different log on the same charge.
+
+type JobWork = bill | log | decide | void_bill
+
+fn at_first_call(action: Action) -> Step { Step { call: 0, action } }
+
+fn bill_for(item: Item) -> Action { :bill(item, second: none, rate: 0) }
+
+// Every bill is for one tug.
+fn tug_step(edit rng: random.Rng, odds: [(JobWork, Int)]) -> Step {
+  effort = one_job(edit rng, most_hours: 1)
+  at_first_call(match pick(edit rng, odds) {
+    :bill => bill_for(Item { service: :towage, effort, is_dear: true })
+    :log => :log(pilots: effort, tugs: Effort { jobs: few(edit rng), hours: rng.between(1, 3) })
+    :decide => :decide(back: few(edit rng), thirds: few(edit rng))
+    :void_bill => :void_bill(few(edit rng))
+  })
+}
+
+test "one call's tugs agree with the model, as logs and decisions come in any order" {
+  set_time_limit(5m)
+  var history = History(seed: each(0..12))
+  history.add(30, rng => tug_step(edit rng, [(:bill, 2), (:log, 4), (:decide, 3), (:void_bill, 1)]))
+  run(history.steps)
+}
+
+// Tugs and pilots are billed alike, and rise and fall apart in the log.
+fn lapsing_step(edit rng: random.Rng, odds: [(JobWork, Int)]) -> Step {
+  at_first_call(match pick(edit rng, odds) {
+    :bill => bill_for(Item {
+      ..any_item(edit rng),
+      service: one_of(edit rng, [Service.towage, :pilotage]),
+    })
+    :log => :log(any_effort(edit rng), any_effort(edit rng))
+    :decide => :decide(back: few(edit rng), thirds: few(edit rng))
+    :void_bill => :void_bill(few(edit rng))
+  })
+}
+
+// Here bills and reviews come before the first log.
+test "reviews lapse as in the model, however the log changes" {
+  set_time_limit(5m)
+  var history = History(seed: each(0..12))
+  history.add(6, rng => lapsing_step(edit rng, [(:bill, 2), (:decide, 3)]))
+  history.add(24, rng => lapsing_step(edit rng, [(:bill, 2), (:decide, 3), (:log, 5)]))
+  run(history.steps)
+}
+
+// A void is mostly of an earlier bill than the newest, and a decision is for all or nothing.
+fn voiding_step(edit rng: random.Rng, odds: [(JobWork, Int)]) -> Step {
+  at_first_call(match pick(edit rng, odds) {
+    :bill => {
+      service = one_of(edit rng, [Service.towage, :pilotage, :waste, :towage, :pilotage])
+      bill_for(Item { service, effort: one_job(edit rng, most_hours: 2), is_dear: true })
+    }
+    :log => :log(any_effort(edit rng), any_effort(edit rng))
+    :decide => :decide(back: few(edit rng), thirds: one_of<Few>(edit rng, [0, 3]))
+    :void_bill => :void_bill(back: rng.between(1, 3))
+  })
+}
+
+// Here the log soon fills up, and bills are often voided while later ones are held.
+test "voids release no tug or pilot, and what follows agrees with the model" {
+  set_time_limit(5m)
+  var history = History(seed: each(0..12))
+  history.steps.push(
+    at_first_call(:log(Effort { jobs: 1, hours: 3 }, Effort { jobs: 2, hours: 3 }))
+  )
+  history.add(4, rng => voiding_step(edit rng, [(:bill, 4)]))
+  history.add(26, rng => voiding_step(edit rng, [
+    (:bill, 4),
+    (:void_bill, 3),
+    (:decide, 4),
+    (:log, 1),
+  ]))
+  run(history.steps)
+}
+
+// Half of the decisions reject a charge, so many of the rest restore one.
+fn restoring_step(edit rng: random.Rng, odds: [(JobWork, Int)]) -> Step {
+  effort = one_job(edit rng, most_hours: 1)
+  at_first_call(match pick(edit rng, odds) {
+    :bill => {
+      service = pick(edit rng, [(Service.towage, 5), (:pilotage, 1)])
+      bill_for(Item { service, effort, is_dear: true })
+    }
+    :log => :log(Effort { jobs: 1, hours: 3 }, Effort { jobs: rng.between(1, 3), hours: 3 })
+    :decide => :decide(back: few(edit rng), thirds: one_of<Few>(edit rng, [0, 0, 2, 3]))
+    :void_bill => :void_bill(few(edit rng))
+  })
+}
+
 test "restored tugs and pilots agree with the model, however they were rejected" {
   set_time_limit(5m)
-  var rng = random.new(each(0..12)), steps = List<Step>()
-  for at in 0..35 {
-    effort = Effort { jobs: 1, hours: rng.below(2) }
-    action: Action = match if at < 4 { at } else { 3 + rng.below(10) } {
-      0 | 4 => :log(Effort { jobs: 1, hours: 3 }, Effort { jobs: 1 + rng.below(3), hours: 3 })
-      1..=3 =>
-        :bill(Item { service: Service.all[rng.below(6) / 5], effort, is_dear: true }, none, 0)
-      5 => :void_bill(rng.below(4))
-      else => :decide(rng.below(4), [0, 0, 2, 3][rng.below(4)])
-    }
-
-    steps.push(Step { call: 0, action })
-  }
-
-  run(steps)
+  var history = History(seed: each(0..12))
+  history.add(1, rng => restoring_step(edit rng, [(:log, 1)]))
+  history.add(3, rng => restoring_step(edit rng, [(:bill, 1)]))
+  history.add(31, rng => restoring_step(edit rng, [
+    (:bill, 1),
+    (:log, 1),
+    (:void_bill, 1),
+    (:decide, 7),
+  ]))
+  run(history.steps)
 }
