@@ -226,20 +226,24 @@ fn sharing_room(edit tx: Tx, port_call_id: Int, charter: Charter) -> List<Entry>
 
 // This goes before the outcomes, since the database lets only a held tug or pilot be reviewed.
 fn save_standings(edit tx: Tx, before: [ChargeToVet], after: [ChargeToVet]) {
-  var changed = List<ChargeToVet>()
+  var ids_by_change = Map<standing.Columns, List<Int>>()
   for at, charge in after {
-    if charge.columns() != before[at].columns() { changed.push(charge) }
+    var change = charge.columns()
+    if change == before[at].columns() { continue }
+
+    // An amount that stays the same is left out, so all of a log's lapses share one statement.
+    if charge.allowed_amount == before[at].allowed_amount { change.reviewed_amount = none }
+    ids_by_change.get_or_insert(change, []).push(charge.id)
   }
 
-  if changed.is_empty() { return }
-  by_id = Map.of(changed, charge => ("{charge.id}", charge.columns()))
-  tx.execute("""
-    update {access.books_to_settle().charges}
-    set (reviewed_amount, is_only_corrected, was_beyond_log) = (
-      select * from jsonb_to_record({json.AsText(by_id)}::jsonb -> charge.id::text) as given (
-        reviewed_amount numeric, is_only_corrected boolean, was_beyond_log boolean))
-    where id = any({changed.map(charge => charge.id)})
-    """)
+  for change, ids in ids_by_change {
+    tx.execute("""
+      update {access.books_to_settle().charges}
+      set reviewed_amount = coalesce({change.reviewed_amount}, reviewed_amount),
+        is_only_corrected = {change.is_only_corrected}, was_beyond_log = {change.was_beyond_log}
+      where id = any({ids})
+      """)
+  }
 }
 
 data EntryColumns is Json { outcome: Flat<Outcome>, parts: Flat<Parts> }

@@ -3,7 +3,6 @@
 // Each `Event` at a call goes through `after`, which says what it does to the call's charges.
 // holds.stet then vets them all afresh, and finds each accepted, held or rejected. A void charge is
 // left out of both, since nothing more happens to it.
-import json { Json }
 import sql { Row }
 import ./captains_log {
   CaptainsLog, Hours, Jobs, is_first_or_lower, is_logged, logged_hours, logged_jobs,
@@ -287,11 +286,7 @@ proof fn count_alike(kept: [ChargeToVet], charges: [ChargeToVet], category: Cate
 // Shipped migrations name these columns, so they keep the names that they were first given.
 // `is_only_corrected` now marks any amount that doesn't let its charge through, so it's also set by
 // a lapse or a restoration. A place isn't saved, since just the accepted charges start with one.
-pub data Columns is Json, Row {
-  reviewed_amount: Amount?,
-  is_only_corrected: Bool,
-  was_beyond_log: Bool,
-}
+pub data Columns is Row { reviewed_amount: Amount?, is_only_corrected: Bool, was_beyond_log: Bool }
 
 pub fn Columns.needs(self) -> Need {
   if @was_beyond_log { return :review }
@@ -305,7 +300,7 @@ pub fn ChargeToVet.columns(self) -> Columns {
 
   Columns {
     reviewed_amount: @allowed_amount,
-    is_only_corrected: @needs != :nothing,
+    is_only_corrected: @allowed_amount is not none and @needs != :nothing,
     was_beyond_log: @needs == :review,
   }
 }
