@@ -34,7 +34,7 @@ README.md says what checks each of these, by its number.
 - A charge that a review accepts is held again only if that review lapses. A correction is never a review, so it leaves an accepted charge as open to a hold as it was.
 - A rejected charge stays rejected until a correction restores it. A tug or pilot charge is then unreviewed, however it was rejected. It takes back its place in the log, so it may be held, and so may a later one that was accepted without a review. Any other is accepted, even if it's a repeat.
 - A tug charge's review lapses only as a log is filed that's the call's first, or has fewer tug jobs or tug hours than the one before. It lapses if the charge is accepted and names a job, and its jobs or hours, with those of the earlier tug charges that were accepted until then, exceed the new log. The same goes for pilots. The charge is then held as `beyond_log`, and is checked like any unreviewed one, though it keeps its list of reviews.
-- Some decisions from earlier builds count for more. A correction from before the migration `add_charge_is_only_corrected` counts as a review, and so does one that restored a charge before `reviewed_only_while_held`. A review that a stored log contradicted before reviews could lapse stands until its call gets a lower log.
+- Some decisions from earlier builds count for more. A correction from before the migration `add_charge_is_only_corrected` counts as a review, and so does one that restored a tug or pilot before `reviewed_only_while_held`. A review that a stored log contradicted before reviews could lapse stands until its call gets a lower log.
 
 ### Dividing costs
 - A cost is divided at its bill's rate, so the charterer shares in the move between the estimate and the bill. What is gained or lost in paying the agent stays with the owner.
