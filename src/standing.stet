@@ -70,6 +70,21 @@ pub fn after(
 ) -> List<ChargeToVet> {
   claim result.size == charges.size
 
+  // Only a review that accepts a tug or a pilot lets it through, or ends its wait for one.
+  claim every at, charge in charges {
+    if charge.category is :pilotage | :towage and not accepts(event, charge) {
+      (result[at].needs != :nothing or charge.needs == :nothing)
+        and (result[at].needs == :review or charge.needs != :review)
+    }
+  }
+
+  // Only a new log makes a review lapse.
+  claim every at, charge in charges {
+    if event != :log_filed and charge.needs == :nothing and charge.allowed_amount != some(0) {
+      result[at].needs == :nothing
+    }
+  }
+
   // `void_releases_no_job` is about `keep_held`, so nothing may come after that.
   claim if event == :bill_voided { result == keep_held(displace(charges, log), log) }
 
@@ -307,6 +322,11 @@ pub fn ChargeToVet.columns(self) -> Columns {
 
 // ## What the claims mean
 // holds_spec.stet has the other terms.
+
+// Whether the event is a review that accepts all or part of this charge.
+spec fn accepts(event: Event, charge: ChargeToVet) -> Bool {
+  event is :reviewed(id, amount) and id == charge.id and amount > 0
+}
 
 // Whether vetting would hold a tug or a pilot, even if it had to leave no room for later ones.
 spec fn is_displaced(charge: ChargeToVet, earlier: [ChargeToVet], log: CaptainsLog?) -> Bool {
