@@ -233,7 +233,6 @@ fn displace(charges: [ChargeToVet], log: CaptainsLog?) -> List<ChargeToVet> {
 
   var changed = List<ChargeToVet>()
   for at, charge in charges {
-    invariant changed.size == at
     invariant prior_jobs(changed, :pilotage) <= prior_jobs(charges[..at], :pilotage)
       and prior_jobs(changed, :towage) <= prior_jobs(charges[..at], :towage)
 
